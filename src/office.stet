@@ -11,13 +11,19 @@ pub type Place = Size
 pub data Student { name: Text }
 
 // The line isn't stored apart from the questions, so none can drop out of it or be in it twice.
-pub type Status = waiting(Place)
+pub type Status = waiting(Place) | being_helped | answered | withdrawn | follow_up
+
+pub fn Status.is_open(self) -> Bool { self is :waiting(_) | :being_helped }
+
+// The questions that are answered together, in the order that they were entered.
+pub type Turn = List<QuestionId>
 
 pub data Question { student: StudentId, text: Text, status: Status }
 
 pub type Office {
   pub readonly students: List<Student> = [],
   pub readonly questions: List<Question> = [],
+  pub readonly is_over: Bool = false,
 }
   claim every question in @questions { question.student < @students.size }
 
@@ -26,9 +32,51 @@ pub type Office {
     if question.status is :waiting(place) { place < @questions.size }
   }
 
+  // **Nothing is left hanging.**
+  claim if @is_over {
+    every question in @questions { question.status is :answered | :withdrawn | :follow_up }
+  }
+
+  claim every method { loses_no_question(old @questions, @questions) }
+
+// Each question stays with its student, stays as it was settled, and is answered only after a call.
+spec fn loses_no_question(before: [Question], after: [Question]) -> Bool {
+  before.size <= after.size and every id in 0..before.size {
+    after[id].student == before[id].student and match before[id].status {
+      :waiting(_) => after[id].status is not :answered
+      :being_helped => after[id].status is not :waiting(_)
+      else => after[id].status == before[id].status
+    }
+  }
+}
+
 pub fn Office.new() -> Office { Office {} }
 
 pub fn Office.asker(self, id: QuestionId) -> read Student { @students[@questions[id].student] }
+
+pub fn Office.questions_that_are(self, status: Status) -> List<QuestionId> {
+  var found = List<QuestionId>()
+  for id, question in @questions {
+    if question.status == status { found.push(id) }
+  }
+
+  found
+}
+
+// The turns that are still to be called, from the front.
+pub fn Office.line(self) -> List<Turn> {
+  var turns = List.filled(@questions.size, List<QuestionId>())
+  for id, question in @questions {
+    if question.status is :waiting(place) { turns[place].push(id) }
+  }
+
+  turns.retain(turn => not turn.is_empty())
+  turns
+}
+
+pub fn Office.is_helping(self) -> Bool {
+  @questions.any(question => question.status is :being_helped)
+}
 
 pub fn Office.arrive(edit self, name: Str) -> StudentId {
   claim result < @students.size
@@ -39,9 +87,72 @@ pub fn Office.arrive(edit self, name: Str) -> StudentId {
 
 // Adds a question at the back of the line.
 pub fn Office.ask(edit self, student: StudentId, text: Str) -> QuestionId {
-  require student < @students.size
+  require student < @students.size, not @is_over
 
   id = @questions.size
   @questions.push(Question { student, text, status: :waiting(id) })
   id
+}
+
+fn Office.front(self) -> Place? {
+  var front: Place? = none
+  for question in @questions {
+    if question.status is :waiting(place) { front = min(place, front else place) }
+  }
+
+  front
+}
+
+// Calls in the turn at the front of the line. Returns false if nobody is waiting.
+pub fn Office.call_next(edit self) -> Bool {
+  require not @is_helping()
+
+  front = @front() else return false
+  for edit question in @questions {
+    if question.status == :waiting(front) { question.status = :being_helped }
+  }
+
+  true
+}
+
+// Marks the questions that were called in as answered.
+pub fn Office.finish_turn(edit self) {
+  for edit question in @questions {
+    if question.status is :being_helped { question.status = :answered }
+  }
+}
+
+// The ways to settle a question without answering it.
+pub type Unanswered = withdrawn | follow_up
+
+pub fn Office.set_aside(edit self, id: QuestionId, outcome: Unanswered) {
+  require id < @questions.size, @questions[id].status.is_open()
+
+  @questions[id].status = match outcome {
+    :withdrawn => :withdrawn
+    :follow_up => :follow_up
+  }
+}
+
+// Puts a student's open questions on the follow-up list.
+pub fn Office.leave(edit self, student: StudentId) {
+  for edit question in @questions {
+    if question.student == student and question.status.is_open() { question.status = :follow_up }
+  }
+}
+
+// Puts every open question on the follow-up list.
+pub fn Office.end(edit self) {
+  claim @is_over
+  claim every id in 0..(old @questions).size {
+    if (old @questions)[id].status is :waiting(_) | :being_helped {
+      @questions[id].status is :follow_up
+    }
+  }
+
+  for edit question in @questions {
+    if question.status.is_open() { question.status = :follow_up }
+  }
+
+  @is_over = true
 }
