@@ -1,20 +1,103 @@
 // The state of the interface, and what the professor can do to it. There are no ports here.
 import ./form { Form }
-import ./office { Office }
+import ./office { Office, QuestionId, Unanswered }
+import ./rows { Row }
 
 // What the keys act on.
-pub type Mode = browsing | filling(Form)
+pub type Mode = browsing | filling(Form) | quitting
 
-pub type App { pub readonly office: Office, pub selected: Size = 0, pub mode: Mode = :browsing }
+// What the last key did, or why it did nothing.
+pub type Notice = done(Text) | refused(Text)
 
-pub fn App.new(take office: Office) -> App { App { office } }
+pub type App {
+  pub readonly office: Office,
+  pub readonly rows: List<Row>,
+  pub selected: Size = 0,
+  pub mode: Mode = :browsing,
+  pub notice: Notice? = none,
+}
+
+pub fn App.new(take office: Office) -> App { App { rows: rows.of(office), office } }
+
+pub fn App.selected_row(self) -> Row? { @rows.get(@selected) }
+
+fn App.select(edit self, id: QuestionId) {
+  if @rows.find_where(row => row.questions == [id]) is some(at) { @selected = at }
+}
+
+// Every change to the office ends here.
+fn App.commit(edit self, take next: Office, message: Str) {
+  @office = next
+  @rows = rows.of(@office)
+  @selected = min(@selected, max(@rows.size - 1, 0))
+  @mode = :browsing
+  @notice = :done(message)
+}
+
+fn App.refuse(edit self, reason: Str) { @notice = :refused(reason) }
+
+// The students who asked these questions, each once.
+pub fn App.names(self, questions: [QuestionId]) -> Text {
+  students = Set.of(questions.map(id => @office.questions[id].student))
+  students.map(student => @office.students[student].name).join(", ")
+}
 
 pub fn App.submit_form(edit self) {
   :filling(form) = copy @mode else return
-  @selected = form.submit(edit @office) catch mistake {
+  var next = copy @office
+  id = form.submit(edit next) catch mistake {
     @mode = :filling(Form { ..form, mistake })
     return
   }
 
-  @mode = :browsing
+  @commit(copy next, "Entered a question from {next.asker(id).name}.")
+  @select(id)
+}
+
+// Finishes the turn that has been called in, or else calls the next.
+pub fn App.advance(edit self) {
+  var next = copy @office
+  if next.is_helping() {
+    next.finish_turn()
+    @commit(next, "Answered {@names(@office.questions_that_are(:being_helped))}.")
+  } else {
+    if not next.call_next() { return @refuse("Nobody is waiting.") }
+    message = "Calling {@names(next.questions_that_are(:being_helped))}."
+    @commit(next, message)
+  }
+
+  @selected = 0
+}
+
+pub fn App.set_aside(edit self, outcome: Unanswered) {
+  row = @selected_row() else return
+  var next = copy @office
+  for id in row.questions { next.set_aside(id, outcome) }
+  verb = match outcome {
+    :withdrawn => "Withdrawn by"
+    :follow_up => "To follow up with"
+  }
+
+  @commit(next, "{verb} {@names(row.questions)}.")
+}
+
+// Returns the selected question, unless a whole huddle is selected.
+fn App.one_question(edit self) -> QuestionId? {
+  row = try @selected_row()
+  if row.kind is not :heading { return row.first() }
+  @refuse("Select one of the huddle's questions first.")
+  none
+}
+
+pub fn App.student_left(edit self) {
+  id = @one_question() else return
+  var next = copy @office
+  next.leave(@office.questions[id].student)
+  @commit(next, "{@names([id])} left. Their questions are on the follow-up list.")
+}
+
+pub fn App.end(edit self) {
+  var next = copy @office
+  next.end()
+  @commit(next, "Office hours are over.")
 }

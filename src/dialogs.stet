@@ -10,6 +10,7 @@ pub fn show(edit app: App) {
   match app.mode {
     :browsing => {}
     :filling(_) => form_dialog(edit app)
+    :quitting => quit_dialog(edit app)
   }
 }
 
@@ -48,4 +49,16 @@ fn input(field: Field, title: Str, edit value: Text, hint: Str = "") -> Bool {
   })
 
   is_entered
+}
+
+fn quit_dialog(edit app: App) {
+  ui.dialog("quit", "End office hours?", width: width, gap: 1, () => {
+    open = app.office.questions.count(question => question.status.is_open())
+    ui.text(
+      "Ending puts {open.with_noun("open question", "open questions")} on the follow-up list."
+    )
+    if ui.is_pressed(:char('e'), help: "end") { app.end() }
+    if ui.is_pressed(:escape, help: "go back") { app.mode = :browsing }
+    ui.key_help()
+  })
 }

@@ -3,11 +3,13 @@
 // A waiting line for office hours, which fills the terminal.
 import cli
 import io
+import printf
 import screen_io { ScreenIo }
 import terminal
 import extra/term_ui as ui
 import ./app { App }
 import ./office { Office }
+import ./report
 import ./view
 
 // Runs the waiting line for office hours.
@@ -36,7 +38,9 @@ fn main() -> u8 {
     return io.report(1, "huddles: can't use the terminal: {e}")
   }
 
-  // Save the user's work however it ended, but act on what they chose only after a quit.
+  // However the screen closed, no question is left out of the report.
+  app.end()
+  for line in report.lines(app.office) { Console.print(printf.replace_control_chars(line)) }
   match ending {
     :quit => 0
     :interrupted => 130  // as a shell reports Ctrl-C

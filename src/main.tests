@@ -10,13 +10,13 @@ with Env = FakeEnv.new(),
   Stdout, Console = FakeStdout.new(),
   Terminal = FakeTerminal.new()
 
-test "q quits, and the terminal is put back" {
+test "the follow-up list is printed, and the terminal is put back" {
   // If the q were lost, the program would rightly keep running.
   run_as_written()
   Stdin.after(1s, "aAnn\rrecursion\r")
-  Stdin.after(2s, "q")
+  Stdin.after(2s, "qeq")
   expect main() == 0 and Terminal.mode is :normal
-  expect Stdout.out.contains("recursion")
+  expect Stdout.out.contains("1 to follow up.\n- Ann: recursion\n")
 }
 
 test "Ctrl-C isn't a success" {

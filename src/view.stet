@@ -1,24 +1,56 @@
 // What the screen shows, and what each key does.
 import extra/term_ui as ui
+import extra/tui { Style }
 import ./app { App }
+import ./board
 import ./dialogs
 import ./form { Form }
+import ./report
 
 // This runs again after every key or timer, so it changes the state only inside a handler.
 pub fn show(edit app: App) {
-  ui.panel("Line", height: :fill, () => line_list(edit app))
-  if ui.is_pressed(:char('a'), help: "add a student") { app.mode = :filling(Form {}) }
-  if ui.is_pressed(:char('q'), help: "quit") { ui.quit() }
+  // A notice lasts until the next key.
+  ui.intercept_keys(_ => {
+    app.notice = none
+    false
+  })
+
+  if app.office.is_over { return follow_up_screen(app) }
+  ui.panel("Line · {report.tally(app.office)}", height: :fill, () => board.show(edit app))
+  notice_line(app)
+  browsing_keys(edit app)
   ui.key_help()
   dialogs.show(edit app)
 }
 
-fn line_list(edit app: App) {
-  if app.office.questions.is_empty() {
-    return ui.text("Nobody is waiting. Press a to add a student.")
+fn notice_line(app: App) {
+  match app.notice {
+    some(:done(message)) => ui.label(message)
+    some(:refused(reason)) => ui.label(reason, style: Style { color: :red, bold: true })
+    none => ui.label("")
+  }
+}
+
+fn browsing_keys(edit app: App) {
+  if ui.is_pressed(:enter, help: if app.office.is_helping() { "answered" } else { "call next" }) {
+    app.advance()
   }
 
-  app.selected = ui.list("line", app.office.questions.size, app.selected, id => {
-    ui.label("{id + 1} {app.office.asker(id).name}: {app.office.questions[id].text}")
+  if ui.is_pressed(:char('a'), help: "add student") { app.mode = :filling(Form {}) }
+  if ui.is_pressed(:char('w'), help: "withdraw") { app.set_aside(:withdrawn) }
+  if ui.is_pressed(:char('f'), help: "follow up") { app.set_aside(:follow_up) }
+  if ui.is_pressed(:char('l'), help: "left") { app.student_left() }
+  if ui.is_pressed(:char('q'), help: "quit") { app.mode = :quitting }
+}
+
+fn follow_up_screen(app: App) {
+  lines = report.follow_up_lines(app.office)
+  ui.label(" Office hours are over: {report.tally(app.office)}.", style: Style { bold: true })
+  ui.panel("Follow up", height: :fill, padding: (1, 0), () => {
+    if lines.is_empty() { return ui.text("There's nothing to follow up.") }
+    ui.scroll_list("follow-ups", lines.size, at => ui.text(lines[at]))
   })
+
+  if ui.is_pressed(:char('q'), help: "quit and print this list") { ui.quit() }
+  ui.key_help()
 }

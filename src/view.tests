@@ -1,23 +1,26 @@
 // A Session runs the view with no terminal.
-import ./office { Office }
+import ./samples { office_of }
+
+const down = "\x1b[B"
 
 type Desk { app: App, session: ui.Session }
 
-fn Desk.new() -> Desk {
-  Desk { app: App.new(Office.new()), session: ui.Session.new((80, 24)) }
+fn Desk.new(entries: [Str] = []) -> Desk {
+  Desk { app: App.new(office_of(entries)), session: ui.Session.new((80, 24)) }
 }
 
-// Types the keys, and returns the text on the screen.
+// Types the keys, and returns the text on the screen with one space between words.
 fn Desk.press(edit self, keys: Str) -> Text {
   @session.send_keys(keys, uses_alt: false)
-  @session.render((edit provider) => with ui.View = edit provider { show(edit @app) }).text()
+  frame = @session.render((edit provider) => with ui.View = edit provider { show(edit @app) })
+  frame.text().lines().map(line => line.words().list().join(" ")).join("\n")
 }
 
 test "students join the line in the order that they're entered" {
   var desk = Desk.new()
   expect desk.press("").contains("Nobody is waiting")
   screen = desk.press("aAnn\rrecursion\raBo\rpointers\r")
-  expect screen.contains("1 Ann: recursion") and screen.contains("2 Bo: pointers")
+  expect screen.contains("1 Ann recursion") and screen.contains("2 Bo pointers")
 }
 
 test "a form with a blank stays open at that field" {
@@ -25,4 +28,22 @@ test "a form with a blank stays open at that field" {
   expect desk.press("a \rrecursion\r").contains("Enter a name.")
   expect desk.session.focused_name() == "name" and desk.app.office.students.is_empty()
   expect desk.press("\x1b").contains("Nobody is waiting")
+}
+
+test "Enter calls the next turn, and then marks it answered" {
+  var desk = Desk.new(["Ann: heaps", "Bo: tries"])
+  screen = desk.press("\r")
+  expect screen.contains("now Ann heaps") and screen.contains("1 Bo tries")
+  expect desk.press("\r").contains("1 answered, 0 withdrawn, 0 to follow up")
+  expect desk.press("\r\r\r").contains("Nobody is waiting.\n")
+}
+
+test "the last screen lists what wasn't answered or withdrawn" {
+  var desk = Desk.new(["Ann: heaps", "Bo: tries", "Cy: stacks", "Di: queues", "Bo: sets"])
+  expect desk.press("w{down}f").contains("To follow up with Cy.")
+  expect desk.press("\r\r{down}l").contains("Bo left.")
+  expect desk.press("q").contains("Ending puts 1 open question on")
+  screen = desk.press("e")
+  expect screen.contains("1 answered, 1 withdrawn, 3 to follow up")
+  expect screen.contains("│ - Bo: sets │\n│ - Cy: stacks │\n│ - Di: queues │")
 }

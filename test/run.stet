@@ -31,8 +31,8 @@ fn main() {
   var screen = tui.Pane.new(80, 24, 0)
   wait_for(terminal, edit screen, "Nobody is waiting")
   terminal.add("aAnn\rrecursion\r".bytes)
-  wait_for(terminal, edit screen, "Ann: recursion")
-  terminal.add("q".bytes)
+  wait_for(terminal, edit screen, "Entered a question from Ann")
+  terminal.add("qeq".bytes)
 
   // Read to the end, since it can't end while the terminal's buffer is full.
   while tasks.limit_waits(10s, () => terminal.next()) is not none {}
