@@ -1,5 +1,11 @@
-// Offices for the other tests to start from.
+// Offices and times for the other tests to start from.
+import zone { Zone }
+import ./clock { WallClock }
 import ./office { Office }
+
+pub const two_pm = Moment.from_ms(1_799_330_400_000)
+
+pub fn afternoon() -> WallClock { WallClock.new(Zone.new_utc(), two_pm) }
 
 // Each entry is a question, such as "Ann: heaps". Entries with one name belong to one student.
 pub fn office_of(entries: [Str]) -> Office {
