@@ -1,4 +1,6 @@
 // The state of the interface, and what the professor can do to it. There are no ports here.
+import ./clock { WallClock }
+import ./forecast { Forecast }
 import ./form { Form }
 import ./office { Office, QuestionId, Unanswered }
 import ./rows { Row }
@@ -11,13 +13,30 @@ pub type Notice = done(Text) | refused(Text)
 
 pub type App {
   pub readonly office: Office,
+  pub readonly clock: WallClock,
+  // These follow from the office and the clock. They're kept because the view runs very often.
   pub readonly rows: List<Row>,
+  pub readonly forecast: Forecast,
   pub selected: Size = 0,
   pub mode: Mode = :browsing,
   pub notice: Notice? = none,
 }
 
-pub fn App.new(take office: Office) -> App { App { rows: rows.of(office), office } }
+pub fn App.new(take office: Office, take clock: WallClock) -> App {
+  App { rows: rows.of(office), forecast: forecast.of(office, clock.now), office, clock }
+}
+
+fn App.refresh(edit self) {
+  @rows = rows.of(@office)
+  @forecast = forecast.of(@office, @clock.now)
+  @selected = min(@selected, max(@rows.size - 1, 0))
+}
+
+pub fn App.set_time(edit self, now: Moment) {
+  before = @clock.now
+  @clock.set(now)
+  if @clock.now != before { @refresh() }
+}
 
 pub fn App.selected_row(self) -> Row? { @rows.get(@selected) }
 
@@ -28,8 +47,7 @@ fn App.select(edit self, id: QuestionId) {
 // Every change to the office ends here.
 fn App.commit(edit self, take next: Office, message: Str) {
   @office = next
-  @rows = rows.of(@office)
-  @selected = min(@selected, max(@rows.size - 1, 0))
+  @refresh()
   @mode = :browsing
   @notice = :done(message)
 }
@@ -45,7 +63,7 @@ pub fn App.names(self, questions: [QuestionId]) -> Text {
 pub fn App.submit_form(edit self) {
   :filling(form) = copy @mode else return
   var next = copy @office
-  id = form.submit(edit next) catch mistake {
+  id = form.submit(edit next, @clock) catch mistake {
     @mode = :filling(Form { ..form, mistake })
     return
   }
@@ -61,7 +79,7 @@ pub fn App.advance(edit self) {
     next.finish_turn()
     @commit(next, "Answered {@names(@office.questions_that_are(:being_helped))}.")
   } else {
-    if not next.call_next() { return @refuse("Nobody is waiting.") }
+    if not next.call_next(@clock.now) { return @refuse("Nobody is waiting.") }
     message = "Calling {@names(next.questions_that_are(:being_helped))}."
     @commit(next, message)
   }

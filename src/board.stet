@@ -2,12 +2,17 @@
 import extra/term_ui as ui
 import extra/tui { Style }
 import ./app { App }
+import ./clock
+import ./forecast
 import ./rows { Row }
 
 table Column | title: Str | width: ui.Length | align: ui.Align {
   turn       | "#"        | :fixed(3)        | :right
   student    | "Student"  | :fixed(15)       | :left
   question   | "Question" | :fill            | :left
+  minutes    | "Min"      | :fixed(4)        | :right
+  wait       | "Wait"     | :fixed(5)        | :right
+  leaves     | "Leaves"   | :fixed(8)        | :right
 }
 
 data Cell { text: Text = "", style: Style = Style {} }
@@ -39,5 +44,20 @@ fn cell(app: App, row: Row, column: Column) -> Cell {
     }
     :student => Cell { text: app.office.asker(row.first()).name, style }
     :question => Cell { text: app.office.questions[row.first()].text, style }
+    :minutes => Cell { text: "{forecast.length(app.office, row.questions).ms() / 60_000}", style }
+    :wait => Cell { text: wait_text(app, row), style }
+    :leaves => leaves_cell(app, row)
   }
+}
+
+fn wait_text(app: App, row: Row) -> Text {
+  if row.position is none { return "" }
+  slot = app.forecast.slots.get(row.first()) else panic("each row is an open question")
+  clock.format_span(slot.starts - app.clock.now)
+}
+
+fn leaves_cell(app: App, row: Row) -> Cell {
+  time = app.clock.format(app.office.asker(row.first()).leaves_at else return Cell {})
+  if not app.forecast.is_too_late(app.office, row.first()) { return Cell { text: time } }
+  Cell { text: "!{time}", style: Style { color: :red, bold: true } }
 }

@@ -2,7 +2,7 @@
 import extra/term_ui as ui
 import extra/tui { Style }
 import ./app { App }
-import ./form { Field }
+import ./form { Field, usual_minutes }
 
 const width: ui.Length = :fixed(70)
 
@@ -31,8 +31,18 @@ fn form_dialog(edit app: App) {
 // Returns true when the professor has finished the form.
 fn form_fields(edit app: App) -> Bool {
   if edit app.mode is :filling(form) {
-    if input(:name, "Name", edit form.name) { ui.focus(Field.question.name) }
-    is_finished = input(:question, "Question", edit form.question)
+    if input(:name, "Name", edit form.name) { ui.focus(Field.leaves_at.name) }
+    if input(
+      :leaves_at,
+      "Leaves at",
+      edit form.leaves_at,
+      "3:30, or +45, or nothing if they can stay",
+    ) {
+      ui.focus(Field.question.name)
+    }
+
+    var is_finished = input(:question, "Question", edit form.question)
+    if input(:minutes, "Minutes", edit form.minutes, "{usual_minutes}") { is_finished = true }
     ui.text(form.mistake?.message else " ", style: Style { color: :red })
     return is_finished
   }

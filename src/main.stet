@@ -5,9 +5,12 @@ import cli
 import io
 import printf
 import screen_io { ScreenIo }
+import system
 import terminal
+import zone
 import extra/term_ui as ui
 import ./app { App }
+import ./clock { WallClock }
 import ./office { Office }
 import ./report
 import ./view
@@ -22,7 +25,7 @@ const time_to_stop = 5s
 fn run_on_screen(edit app: App) -> ui.Ending {
   (ending, received) = terminal.full_screen(time_to_stop, screen => with ScreenIo = screen.io() {
     ui.run(edit app, (edit draft, edit provider) => with ui.View = edit provider {
-      view.show(edit draft)
+      view.show(edit draft, Clock.now())
     })
   })
 
@@ -33,7 +36,8 @@ fn run_on_screen(edit app: App) -> ui.Ending {
 
 fn main() -> u8 {
   _ = cli.read<Options>("huddles") catch e { return cli.report(e) }
-  var app = App.new(Office.new())
+  local = zone.local(system.time_zone()) catch e { return io.report(2, "huddles: {e}") }
+  var app = App.new(Office.new(), WallClock.new(local, Clock.now()))
   ending = run_on_screen(edit app) catch e {
     return io.report(1, "huddles: can't use the terminal: {e}")
   }

@@ -1,9 +1,10 @@
 // These tests run the real main on a fake terminal. Time is simulated, so waiting takes no time.
 import sockets { FakeSignals }
-import system { FakeEnv, FakeLog, FakeStdin, FakeStdout }
+import system { FakeDisk, FakeEnv, FakeLog, FakeStdin, FakeStdout }
 import unix { FakeTerminal }
 
 with Env = FakeEnv.new(),
+  Fs, Disk = FakeDisk.new(),
   Log = FakeLog.new(),
   Signals = FakeSignals.new(),
   Stdin = FakeStdin { input: [], stays_open: true },
@@ -13,7 +14,7 @@ with Env = FakeEnv.new(),
 test "the follow-up list is printed, and the terminal is put back" {
   // If the q were lost, the program would rightly keep running.
   run_as_written()
-  Stdin.after(1s, "aAnn\rrecursion\r")
+  Stdin.after(1s, "aAnn\r\rrecursion\r")
   Stdin.after(2s, "qeq")
   expect main() == 0 and Terminal.mode is :normal
   expect Stdout.out.contains("1 to follow up.\n- Ann: recursion\n")

@@ -8,7 +8,10 @@ pub type QuestionId = Size
 // A lower place is nearer the front of the line. Some places may be empty.
 pub type Place = Size
 
-pub data Student { name: Text }
+// How long a question should take. It's at most a day.
+pub type Minutes = Int where 1 <= it <= 1440
+
+pub data Student { name: Text, leaves_at: Moment? }
 
 // The line isn't stored apart from the questions, so none can drop out of it or be in it twice.
 pub type Status = waiting(Place) | being_helped | answered | withdrawn | follow_up
@@ -18,11 +21,13 @@ pub fn Status.is_open(self) -> Bool { self is :waiting(_) | :being_helped }
 // The questions that are answered together, in the order that they were entered.
 pub type Turn = List<QuestionId>
 
-pub data Question { student: StudentId, text: Text, status: Status }
+pub data Question { student: StudentId, text: Text, minutes: Minutes, status: Status }
 
 pub type Office {
   pub readonly students: List<Student> = [],
   pub readonly questions: List<Question> = [],
+  // When the latest turn was called in.
+  pub readonly called_at: Moment? = none,
   pub readonly is_over: Bool = false,
 }
   claim every question in @questions { question.student < @students.size }
@@ -78,19 +83,19 @@ pub fn Office.is_helping(self) -> Bool {
   @questions.any(question => question.status is :being_helped)
 }
 
-pub fn Office.arrive(edit self, name: Str) -> StudentId {
+pub fn Office.arrive(edit self, name: Str, leaves_at: Moment?) -> StudentId {
   claim result < @students.size
 
-  @students.push(Student { name })
+  @students.push(Student { name, leaves_at })
   @students.size - 1
 }
 
 // Adds a question at the back of the line.
-pub fn Office.ask(edit self, student: StudentId, text: Str) -> QuestionId {
+pub fn Office.ask(edit self, student: StudentId, text: Str, minutes: Minutes) -> QuestionId {
   require student < @students.size, not @is_over
 
   id = @questions.size
-  @questions.push(Question { student, text, status: :waiting(id) })
+  @questions.push(Question { student, text, minutes, status: :waiting(id) })
   id
 }
 
@@ -104,7 +109,7 @@ fn Office.front(self) -> Place? {
 }
 
 // Calls in the turn at the front of the line. Returns false if nobody is waiting.
-pub fn Office.call_next(edit self) -> Bool {
+pub fn Office.call_next(edit self, now: Moment) -> Bool {
   require not @is_helping()
 
   front = @front() else return false
@@ -112,6 +117,7 @@ pub fn Office.call_next(edit self) -> Bool {
     if question.status == :waiting(front) { question.status = :being_helped }
   }
 
+  @called_at = now
   true
 }
 

@@ -3,12 +3,17 @@ import extra/term_ui as ui
 import extra/tui { Style }
 import ./app { App }
 import ./board
+import ./clock
 import ./dialogs
 import ./form { Form }
 import ./report
 
 // This runs again after every key or timer, so it changes the state only inside a handler.
-pub fn show(edit app: App) {
+pub fn show(edit app: App, now: Moment) {
+  // The timer's only job is to make the view run again.
+  _ = ui.every("clock", 1s)
+  app.set_time(now)
+
   // A notice lasts until the next key.
   ui.intercept_keys(_ => {
     app.notice = none
@@ -16,11 +21,27 @@ pub fn show(edit app: App) {
   })
 
   if app.office.is_over { return follow_up_screen(app) }
+  summary_line(app)
   ui.panel("Line · {report.tally(app.office)}", height: :fill, () => board.show(edit app))
   notice_line(app)
   browsing_keys(edit app)
   ui.key_help()
   dialogs.show(edit app)
+}
+
+fn summary_line(app: App) {
+  ui.row(gap: 3, padding: (1, 0), () => {
+    ui.label(app.clock.format(app.clock.now), style: Style { bold: true })
+    if not app.rows.is_empty() {
+      clears = app.forecast.clears
+      ui.label("clears at {app.clock.format(clears)} ({clock.format_span(clears - app.clock.now)})")
+    }
+
+    short = app.forecast.short_of_time(app.office).size
+    if short > 0 {
+      ui.label("{short} short of time (!)", style: Style { color: :red })
+    }
+  })
 }
 
 fn notice_line(app: App) {

@@ -30,7 +30,7 @@ fn main() {
   terminal = Exec.stream(child, :input) else panic("it has no terminal")
   var screen = tui.Pane.new(80, 24, 0)
   wait_for(terminal, edit screen, "Nobody is waiting")
-  terminal.add("aAnn\rrecursion\r".bytes)
+  terminal.add("aAnn\r\rrecursion\r".bytes)
   wait_for(terminal, edit screen, "Entered a question from Ann")
   terminal.add("qeq".bytes)
 

@@ -1,0 +1,25 @@
+import ./samples { office_of, two_pm }
+
+fn waits(office: Office, now: Moment) -> List<Duration> {
+  of(office, now).slots.values().map(slot => slot.starts - now)
+}
+
+test "each wait is the sum of the turns ahead" {
+  office = office_of(["Ann: heaps", "Bo: tries", "Cy: stacks"])
+  expect waits(office, two_pm) == [0m, 5m, 10m] and of(office, two_pm).clears == two_pm + 15m
+  expect of(office_of([]), two_pm).clears == two_pm
+}
+
+test "waits fall while a turn goes on, and stop falling when it runs over" {
+  var office = office_of(["Ann: heaps", "Bo: tries", "Cy: stacks"])
+  _ = office.call_next(two_pm)
+  expect waits(office, two_pm + 2m) == [0m, 3m, 8m]
+  expect waits(office, two_pm + 40m) == [0m, 0m, 5m]
+}
+
+test "a turn that ends just as its student must leave is in time" {
+  var office = office_of(["Ann: heaps"])
+  _ = office.ask(office.arrive("Bo", two_pm + 8m), "tries", 3)
+  expect of(office, two_pm).short_of_time(office).is_empty()
+  expect of(office, two_pm + 1m).short_of_time(office).keys() == [1]
+}
