@@ -23,3 +23,10 @@ test "a turn that ends just as its student must leave is in time" {
   expect of(office, two_pm).short_of_time(office).is_empty()
   expect of(office, two_pm + 1m).short_of_time(office).keys() == [1]
 }
+
+test "a huddle takes its longest question's time, and a minute for each other" {
+  var office = office_of(["Ann: heaps", "Bo: tries", "Cy: heaps"])
+  _ = office.ask(office.arrive("Di", none), "heaps", 9)
+  office.rearrange([[0, 2, 3], [1]])
+  expect waits(office, two_pm) == [0m, 0m, 0m, 11m]
+}

@@ -21,7 +21,16 @@ pub fn Status.is_open(self) -> Bool { self is :waiting(_) | :being_helped }
 // The questions that are answered together, in the order that they were entered.
 pub type Turn = List<QuestionId>
 
-pub data Question { student: StudentId, text: Text, minutes: Minutes, status: Status }
+pub data Question {
+  student: StudentId,
+  text: Text,
+  minutes: Minutes,
+  is_private: Bool = false,
+  status: Status,
+}
+
+// Why a change to the line wasn't made.
+pub type Refusal = private_in_huddle(QuestionId)
 
 pub type Office {
   pub readonly students: List<Student> = [],
@@ -37,12 +46,29 @@ pub type Office {
     if question.status is :waiting(place) { place < @questions.size }
   }
 
+  // **Private questions stay private,** both in the line and once they're called in.
+  claim keeps_privacy(@questions)
+
   // **Nothing is left hanging.**
   claim if @is_over {
     every question in @questions { question.status is :answered | :withdrawn | :follow_up }
   }
 
   claim every method { loses_no_question(old @questions, @questions) }
+
+spec fn is_in_huddle(questions: [Question], id: Int) -> Bool {
+  0 <= id < questions.size
+    and questions[id].status is :waiting(_) | :being_helped
+    and any other in 0..questions.size {
+      other != id and questions[other].status == questions[id].status
+    }
+}
+
+spec fn keeps_privacy(questions: [Question]) -> Bool {
+  every id in 0..questions.size {
+    not (questions[id].is_private and is_in_huddle(questions, id))
+  }
+}
 
 // Each question stays with its student, stays as it was settled, and is answered only after a call.
 spec fn loses_no_question(before: [Question], after: [Question]) -> Bool {
@@ -161,4 +187,58 @@ pub fn Office.end(edit self) {
   }
 
   @is_over = true
+}
+
+fn has_company(questions: [Question], id: QuestionId) -> Bool {
+  require id < questions.size
+  claim result == is_in_huddle(questions, id)
+
+  status = questions[id].status
+  if not status.is_open() { return false }
+  for other, question in questions {
+    if other != id and question.status == status { return true }
+  }
+
+  false
+}
+
+// A question has to be taken out of its huddle before it can be made private.
+pub fn Office.set_private(edit self, id: QuestionId, is_private: Bool) {
+  require id < @questions.size
+  claim fails == (is_private and is_in_huddle(old @questions, id))
+  claim if succeeds { @questions[id].is_private == is_private }
+
+  if is_private and has_company(@questions, id) { fail Refusal.private_in_huddle(id) }
+  @questions[id].is_private = is_private
+}
+
+// Returns the questions as they would stand in this line, which has to hold all that are waiting.
+fn arranged(questions: [Question], line: [Turn]) -> List<Question> {
+  var moved = copy questions
+  for id, edit question in moved {
+    if question.status is :waiting(_) {
+      place = line.find_where(turn => turn.has(id)) else panic("a plan keeps each waiting question")
+      question.status = :waiting(place)
+    }
+  }
+
+  moved
+}
+
+fn check_privacy(questions: [Question]) {
+  claim succeeds == keeps_privacy(questions)
+
+  for id, question in questions {
+    if question.is_private and has_company(questions, id) { fail Refusal.private_in_huddle(id) }
+  }
+}
+
+// Replaces the line. This is how huddles are made and broken up, and how turns are moved.
+pub fn Office.rearrange(edit self, line: [Turn]) {
+  require line.size <= @questions.size
+  claim if fails { identical(self, old self) }
+
+  moved = arranged(@questions, line)
+  check_privacy(moved)
+  @questions = moved
 }

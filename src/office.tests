@@ -28,3 +28,28 @@ test "the end puts the waiting and the half answered on the follow-up list" {
   office.end()
   expect statuses(office) == [:answered, :follow_up, :follow_up]
 }
+
+test "a huddle is called and answered together, and a student may be in several" {
+  var office = office_of(["Ann: heaps", "Ann: tries", "Bo: heaps", "Cy: tries"])
+  office.rearrange([[0, 2], [1, 3]])
+  _ = office.call_next(two_pm)
+  office.finish_turn()
+  expect statuses(office) == [:answered, :waiting(1), :answered, :waiting(1)]
+}
+
+test "a private question can move, but can't join a huddle or be joined" {
+  var office = office_of(["Ann: my grade", "Bo: heaps", "Ann: heaps"])
+  office.set_private(0, true)
+  expect office.rearrange(each([[0, 1], [2]], [[1], [0, 2]])) fails :private_in_huddle(0)
+  office.rearrange([[1, 2], [0]])
+  expect office.line() == [[1, 2], [0]]
+}
+
+test "a question in a huddle can't be made private, even once it's called in" {
+  var office = office_of(["Ann: heaps", "Bo: heaps"])
+  office.rearrange([[0, 1]])
+  if each(false, true) { _ = office.call_next(two_pm) }
+  expect office.set_private(1, true) fails :private_in_huddle(1)
+  office.set_aside(0, :withdrawn)
+  office.set_private(1, true)
+}

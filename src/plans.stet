@@ -1,0 +1,40 @@
+// Ways to rearrange the line. These only propose a new one, which the office may refuse.
+import ./office { QuestionId, Turn }
+
+// Takes the questions out of their turns, and leaves any empty turns so that positions stay valid.
+fn without(line: [Turn], questions: [QuestionId]) -> List<Turn> {
+  line.map(turn => turn.filter(id => not questions.has(id)))
+}
+
+fn closed_up(take line: List<Turn>) -> List<Turn> {
+  line.retain(turn => not turn.is_empty())
+  line
+}
+
+// Puts the questions in a huddle with the turn at this position.
+pub fn nest(line: [Turn], questions: [QuestionId], position: Size) -> List<Turn> {
+  var plan = without(line, questions)
+  plan[position].extend(questions)
+  plan[position].sort()
+  closed_up(plan)
+}
+
+// Gives the questions a turn of their own, just ahead of the one at this position. The line's size
+// stands for its back.
+pub fn put_before(line: [Turn], questions: [QuestionId], position: Size) -> List<Turn> {
+  var plan = without(line, questions)
+  plan.insert(position, copy questions)
+  closed_up(plan)
+}
+
+// Gives each question a turn of its own, where its arrival puts it: ahead of the first turn whose
+// questions all came later.
+pub fn separate(line: [Turn], questions: [QuestionId]) -> List<Turn> {
+  var plan = closed_up(without(line, questions))
+  for id in questions {
+    position = plan.find_where(turn => turn.all(other => other > id)) else plan.size
+    plan.insert(position, [id])
+  }
+
+  plan
+}
