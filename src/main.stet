@@ -1,4 +1,4 @@
-// huddles
+// huddles [--limit N]
 //
 // A waiting line for office hours, which fills the terminal.
 import cli
@@ -16,7 +16,11 @@ import ./report
 import ./view
 
 // Runs the waiting line for office hours.
-data Options is cli.Cli {}
+data Options {
+  limit: Size = 3,  // how often later arrivals may pass a student
+}
+
+Options is cli.Cli { limit as "--limit N" }
 
 // How long the program has to finish after a signal such as SIGTERM.
 const time_to_stop = 5s
@@ -35,9 +39,9 @@ fn run_on_screen(edit app: App) -> ui.Ending {
 }
 
 fn main() -> u8 {
-  _ = cli.read<Options>("huddles") catch e { return cli.report(e) }
+  options = cli.read<Options>("huddles") catch e { return cli.report(e) }
   local = zone.local(system.time_zone()) catch e { return io.report(2, "huddles: {e}") }
-  var app = App.new(Office.new(), WallClock.new(local, Clock.now()))
+  var app = App.new(Office.new(options.limit), WallClock.new(local, Clock.now()))
   ending = run_on_screen(edit app) catch e {
     return io.report(1, "huddles: can't use the terminal: {e}")
   }

@@ -1,5 +1,6 @@
 // One afternoon's office hours: who came, what they asked, and where each question stands. This
 // module knows nothing about the screen, and every change to the line goes through it.
+part passing
 
 // Students and questions are numbered in the order that they were entered, and are never removed.
 pub type StudentId = Size
@@ -11,7 +12,12 @@ pub type Place = Size
 // How long a question should take. It's at most a day.
 pub type Minutes = Int where 1 <= it <= 1440
 
-pub data Student { name: Text, leaves_at: Moment? }
+pub data Student {
+  name: Text,
+  leaves_at: Moment?,
+  // By turns that have already been called.
+  times_passed: Size = 0,
+}
 
 // The line isn't stored apart from the questions, so none can drop out of it or be in it twice.
 pub type Status = waiting(Place) | being_helped | answered | withdrawn | follow_up
@@ -30,9 +36,13 @@ pub data Question {
 }
 
 // Why a change to the line wasn't made.
-pub type Refusal = private_in_huddle(QuestionId)
+pub type Refusal = private_in_huddle(QuestionId) | over_limit(List<Overrun>)
+
+// A student whom a change would take over the limit, and how often they would then be passed.
+pub data Overrun { student: StudentId, passes: Int }
 
 pub type Office {
+  pub readonly pass_limit: Size,
   pub readonly students: List<Student> = [],
   pub readonly questions: List<Question> = [],
   // When the latest turn was called in.
@@ -48,6 +58,11 @@ pub type Office {
 
   // **Private questions stay private,** both in the line and once they're called in.
   claim keeps_privacy(@questions)
+  claim every method except [set_private] {
+    (old @questions).size <= @questions.size and every id in 0..(old @questions).size {
+      @questions[id].is_private == (old @questions)[id].is_private
+    }
+  }
 
   // **Nothing is left hanging.**
   claim if @is_over {
@@ -55,6 +70,33 @@ pub type Office {
   }
 
   claim every method { loses_no_question(old @questions, @questions) }
+
+  // **The limit holds.** Only an override takes a student over it, or further over it.
+  claim every method except [override_limit] {
+    keeps_limit(@pass_limit, old @students, old @questions, @students, @questions)
+  }
+
+  // Nothing gets around that by raising the limit, or by forgetting a pass.
+  claim every method {
+    @pass_limit == old @pass_limit
+      and (old @students).size <= @students.size
+      and every student in 0..(old @students).size {
+        @students[student].times_passed >= (old @students)[student].times_passed
+      }
+  }
+
+spec fn keeps_limit(
+  limit: Int,
+  old_students: [Student],
+  before: [Question],
+  students: [Student],
+  after: [Question],
+) -> Bool {
+  every student in 0..students.size {
+    total_passes(students, after, student)
+      <= max(limit, total_passes(old_students, before, student))
+  }
+}
 
 spec fn is_in_huddle(questions: [Question], id: Int) -> Bool {
   0 <= id < questions.size
@@ -81,7 +123,7 @@ spec fn loses_no_question(before: [Question], after: [Question]) -> Bool {
   }
 }
 
-pub fn Office.new() -> Office { Office {} }
+pub fn Office.new(pass_limit: Size) -> Office { Office { pass_limit } }
 
 pub fn Office.asker(self, id: QuestionId) -> read Student { @students[@questions[id].student] }
 
@@ -126,6 +168,14 @@ pub fn Office.ask(edit self, student: StudentId, text: Str, minutes: Minutes) ->
 }
 
 fn Office.front(self) -> Place? {
+  claim every question in @questions {
+    if question.status is :waiting(place) { result is some(first) and first <= place }
+  }
+
+  claim if result is some(first) {
+    any question in @questions { question.status == :waiting(first) }
+  }
+
   var front: Place? = none
   for question in @questions {
     if question.status is :waiting(place) { front = min(place, front else place) }
@@ -134,15 +184,62 @@ fn Office.front(self) -> Place? {
   front
 }
 
+fn called_in(questions: [Question], front: Place) -> List<Question> {
+  claim is_call(questions, result, front)
+
+  questions.map(question => if question.status == :waiting(front) {
+    Question { ..question, status: :being_helped }
+  } else {
+    question
+  })
+}
+
+spec fn is_call(before: [Question], after: [Question], front: Int) -> Bool {
+  after.size == before.size and every id in 0..before.size {
+    after[id]
+      == if before[id].status is :waiting(place) and place == front {
+        Question { ..before[id], status: :being_helped }
+      } else {
+        before[id]
+      }
+  }
+}
+
+spec fn is_left_behind(questions: [Question], student: Int) -> Bool {
+  any own in 0..questions.size {
+    any later in own + 1..questions.size {
+      questions[own].student == student
+        and questions[own].status is :waiting(_)
+        and questions[later].student != student
+        and questions[later].status is :being_helped
+    }
+  }
+}
+
 // Calls in the turn at the front of the line. Returns false if nobody is waiting.
 pub fn Office.call_next(edit self, now: Moment) -> Bool {
   require not @is_helping()
 
-  front = @front() else return false
-  for edit question in @questions {
-    if question.status == :waiting(front) { question.status = :being_helped }
+  // A pass is recorded for just those who are left waiting while a later question is called in.
+  claim every student in 0..@students.size {
+    @students[student].times_passed
+      == (old @students)[student].times_passed + Int(is_left_behind(@questions, student))
   }
 
+  front = @front() else return false
+  called = called_in(@questions, front)
+  record_passes(edit @students, @questions, front)
+  prove every student in 0..@students.size {
+    is_left_behind(called, student) == turn_passes(@questions, front, student)
+      and passes_ahead_of(called, called.size, student)
+          + Int(turn_passes(@questions, front, student))
+        <= passes_ahead_of(@questions, called.size, student)
+  } by {
+    call_leaves_behind(@questions, called, front, student)
+    call_moves_one_pass(@questions, called, front, called.size, student)
+  }
+
+  @questions = called
   @called_at = now
   true
 }
@@ -236,9 +333,48 @@ fn check_privacy(questions: [Question]) {
 // Replaces the line. This is how huddles are made and broken up, and how turns are moved.
 pub fn Office.rearrange(edit self, line: [Turn]) {
   require line.size <= @questions.size
+  claim if fails { identical(self, old self) } else { @questions == arranged(old @questions, line) }
+
+  // A change that breaks neither rule is never refused.
+  claim succeeds
+    == (keeps_privacy(arranged(old @questions, line))
+      and keeps_limit(
+        @pass_limit,
+        @students,
+        old @questions,
+        @students,
+        arranged(old @questions, line),
+      ))
+
+  moved = arranged(@questions, line)
+  check_privacy(moved)
+  overruns = @overruns(moved)
+  if not overruns.is_empty() { fail Refusal.over_limit(overruns) }
+  @questions = moved
+}
+
+// Like `rearrange`, on the professor's word that students may go over the limit this once. Nothing
+// overrides privacy.
+pub fn Office.override_limit(edit self, line: [Turn]) {
+  require line.size <= @questions.size
   claim if fails { identical(self, old self) }
 
   moved = arranged(@questions, line)
   check_privacy(moved)
   @questions = moved
+}
+
+// A student who is over the limit from an earlier override only counts if this makes it worse.
+fn Office.overruns(self, moved: [Question]) -> List<Overrun> {
+  claim result.is_empty() == keeps_limit(@pass_limit, @students, @questions, @students, moved)
+
+  var found = List<Overrun>()
+  for student in 0..@students.size {
+    passes = count_passes(@students, moved, student)
+    if passes > @pass_limit and passes > @passes(student) {
+      found.push(Overrun { student, passes })
+    }
+  }
+
+  found
 }

@@ -53,3 +53,60 @@ test "a question in a huddle can't be made private, even once it's called in" {
   office.set_aside(0, :withdrawn)
   office.set_private(1, true)
 }
+
+fn everyones_passes(office: Office) -> List<Int> {
+  List.filled_by(office.students.size, student => office.passes(student))
+}
+
+fn four_students(limit: Size) -> Office {
+  office_of(["Ann: heaps", "Bo: tries", "Cy: heaps", "Di: heaps"], limit)
+}
+
+test "a huddle is one pass, however many later arrivals are in it" {
+  var office = four_students(1)
+  office.rearrange([[0, 2, 3], [1]])
+  expect everyones_passes(office) == [0, 1, 0, 0]
+}
+
+test "the limit can be reached, but not passed" {
+  var office = four_students(1)
+  office.rearrange([[0], [2], [1], [3]])
+  expect office.rearrange([[0], [2], [3], [1]]) fails :over_limit([
+    Overrun { student: 1, passes: 2 },
+  ])
+  expect office.line() == [[0], [2], [1], [3]]
+}
+
+test "a pass still counts after its turn has been called, however that ends" {
+  var office = four_students(1)
+  office.rearrange([[2], [0], [1], [3]])
+  _ = office.call_next(two_pm)
+  if each(true, false) { office.finish_turn() } else { office.set_aside(2, :follow_up) }
+  expect everyones_passes(office) == [1, 1, 0, 0]
+  expect office.rearrange([[0], [3], [1]]) fails :over_limit(_)
+}
+
+test "an override covers one change, and doesn't hold up fair ones" {
+  var office = four_students(0)
+  office.override_limit([[1], [0], [2], [3]])
+  office.rearrange([[1], [0], [2, 3]])
+  expect office.rearrange([[1], [2, 3], [0]]) fails :over_limit([Overrun { student: 0, passes: 2 }])
+
+  // Once the move is taken back, it needs a new override.
+  office.rearrange([[0], [1], [2, 3]])
+  expect office.rearrange([[1], [0], [2, 3]]) fails :over_limit(_)
+}
+
+test "an override doesn't put a private question in a huddle" {
+  var office = four_students(0)
+  office.set_private(2, true)
+  expect office.override_limit([[0, 2], [1], [3]]) fails :private_in_huddle(2)
+}
+
+test "a second question joins the back, and a student can't pass themselves" {
+  var office = office_of(["Ann: heaps", "Ann: tries", "Bo: sets", "Ann: stacks"], 0)
+  office.rearrange([[1], [0], [2], [3]])
+  expect office.rearrange([[1], [0], [3], [2]]) fails :over_limit([
+    Overrun { student: 1, passes: 1 },
+  ])
+}

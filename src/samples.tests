@@ -9,8 +9,8 @@ pub fn afternoon() -> WallClock { WallClock.new(Zone.new_utc(), two_pm) }
 
 // Each entry is a five-minute question, such as "Ann: heaps". Entries with one name belong to one
 // student.
-pub fn office_of(entries: [Str]) -> Office {
-  var office = Office.new()
+pub fn office_of(entries: [Str], limit: Size = 3) -> Office {
+  var office = Office.new(limit)
   for entry in entries {
     (name, some(text)) = entry.cut_text(": ") else panic("an entry is `name: question`")
     student = office.students.find_where(known => known.name == name) else office.arrive(name, none)
