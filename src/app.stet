@@ -1,12 +1,16 @@
 // The state of the interface, and what the professor can do to it. There are no ports here.
+part arranging
+
 import ./clock { WallClock }
 import ./forecast { Forecast }
 import ./form { Form }
-import ./office { Office, QuestionId, Unanswered }
+import ./office { Office, QuestionId, Turn, Unanswered }
+import ./plans
 import ./rows { Row }
+import ./trial { Trial }
 
 // What the keys act on.
-pub type Mode = browsing | filling(Form) | quitting
+pub type Mode = browsing | filling(Form) | carrying(Turn) | confirming(Pending) | quitting
 
 // What the last key did, or why it did nothing.
 pub type Notice = done(Text) | refused(Text)
@@ -40,8 +44,11 @@ pub fn App.set_time(edit self, now: Moment) {
 
 pub fn App.selected_row(self) -> Row? { @rows.get(@selected) }
 
-fn App.select(edit self, id: QuestionId) {
-  if @rows.find_where(row => row.questions == [id]) is some(at) { @selected = at }
+// Selects the row for just these questions, or else the row for the first of them.
+fn App.select(edit self, questions: Turn) {
+  exact = @rows.find_where(row => row.questions == questions)
+  @selected =
+    exact else @rows.find_where(row => row.questions == questions.first_items(1)) else @selected
 }
 
 // Every change to the office ends here.
@@ -69,7 +76,7 @@ pub fn App.submit_form(edit self) {
   }
 
   @commit(copy next, "Entered a question from {next.asker(id).name}.")
-  @select(id)
+  @select([id])
 }
 
 // Finishes the turn that has been called in, or else calls the next.

@@ -13,6 +13,7 @@ table Column | title: Str | width: ui.Length | align: ui.Align {
   minutes    | "Min"      | :fixed(4)        | :right
   wait       | "Wait"     | :fixed(5)        | :right
   leaves     | "Leaves"   | :fixed(8)        | :right
+  passed     | "Passed"   | :fixed(6)        | :right
 }
 
 data Cell { text: Text = "", style: Style = Style {} }
@@ -36,18 +37,57 @@ pub fn show(edit app: App) {
 }
 
 fn cell(app: App, row: Row, column: Column) -> Cell {
-  style = Style { color: if row.position is none { :green } else { :usual } }
+  style = row_style(app, row)
   match column {
+    // A huddle's heading has what its questions share, and their own rows have the rest.
+    :turn | :wait if row.kind is :member => Cell {}
+    :leaves | :passed if row.kind is :heading => Cell {}
     :turn => Cell {
       text: if row.position is some(position) { "{position + 1}" } else { "now" },
       style,
     }
-    :student => Cell { text: app.office.asker(row.first()).name, style }
-    :question => Cell { text: app.office.questions[row.first()].text, style }
-    :minutes => Cell { text: "{forecast.length(app.office, row.questions).ms() / 60_000}", style }
+    :student => Cell { text: student_text(app, row), style }
+    :question => question_cell(app, row, style)
+    :minutes => Cell {
+      text: "{forecast.length(app.office, row.questions).ms() / 60_000}",
+      style: Style { ..style, dim: row.kind is :member },
+    }
     :wait => Cell { text: wait_text(app, row), style }
     :leaves => leaves_cell(app, row)
+    :passed => passed_cell(app, row)
   }
+}
+
+fn row_style(app: App, row: Row) -> Style {
+  is_carried = app.mode is :carrying(carried) and row.questions.all(id => carried.has(id))
+  Style {
+    color: if is_carried {
+      :yellow
+    } else if row.position is none {
+      :green
+    } else if row.kind is :heading {
+      :cyan
+    } else {
+      :usual
+    },
+    bold: row.kind is :heading,
+    underline: is_carried,
+  }
+}
+
+fn student_text(app: App, row: Row) -> Text {
+  match row.kind {
+    :alone => app.office.asker(row.first()).name
+    :heading => "Huddle of {row.questions.size}"
+    :member => "· {app.office.asker(row.first()).name}"
+  }
+}
+
+fn question_cell(app: App, row: Row, style: Style) -> Cell {
+  if row.kind is :heading { return Cell {} }
+  question = app.office.questions[row.first()]
+  if not question.is_private { return Cell { text: question.text, style } }
+  Cell { text: "[private] {question.text}", style: Style { ..style, color: :magenta } }
 }
 
 fn wait_text(app: App, row: Row) -> Text {
@@ -60,4 +100,16 @@ fn leaves_cell(app: App, row: Row) -> Cell {
   time = app.clock.format(app.office.asker(row.first()).leaves_at else return Cell {})
   if not app.forecast.is_too_late(app.office, row.first()) { return Cell { text: time } }
   Cell { text: "!{time}", style: Style { color: :red, bold: true } }
+}
+
+fn passed_cell(app: App, row: Row) -> Cell {
+  passes = app.office.passes(app.office.questions[row.first()].student)
+  limit = app.office.pass_limit
+  text = "{passes}/{limit}"
+  if passes > limit {
+    return Cell { text: "!{text}", style: Style { color: :red, bold: true } }
+  }
+
+  if passes == 0 { return Cell { text, style: Style { dim: true } } }
+  Cell { text, style: Style { color: if passes == limit { :yellow } else { :usual } } }
 }

@@ -1,14 +1,15 @@
 // The boxes that open over the line.
 import extra/term_ui as ui
 import extra/tui { Style }
-import ./app { App }
+import ./app { App, Pending }
 import ./form { Field, usual_minutes }
 
 const width: ui.Length = :fixed(70)
 
 pub fn show(edit app: App) {
   match app.mode {
-    :browsing => {}
+    :browsing | :carrying(_) => {}
+    :confirming(_) => confirm_dialog(edit app)
     :filling(_) => form_dialog(edit app)
     :quitting => quit_dialog(edit app)
   }
@@ -59,6 +60,33 @@ fn input(field: Field, title: Str, edit value: Text, hint: Str = "") -> Bool {
   })
 
   is_entered
+}
+
+// An override has a key of its own, so that it isn't given out of habit.
+fn confirm_dialog(edit app: App) {
+  :confirming(Pending { trial, .. }) = copy app.mode else return
+  ui.dialog("confirm", "This pushes students back", width: width, gap: 1, () => {
+    if not trial.overruns.is_empty() {
+      counts = trial.overruns.map(
+        overrun => "{app.office.students[overrun.student].name} ({overrun.passes})"
+      )
+      ui.text("Passed more often than the limit of {app.office.pass_limit}: {counts.join(", ")}.")
+    }
+
+    if not trial.stranded.is_empty() {
+      ui.text("No longer reached before they must leave: {app.names(trial.stranded)}.")
+    }
+
+    (key, help) = if trial.overruns.is_empty() {
+      ('y', "go ahead")
+    } else {
+      ('o', "override the limit")
+    }
+
+    if ui.is_pressed(:char(key), help: help) { app.confirm() }
+    if ui.is_pressed(:escape, help: "leave the line as it is") { app.mode = :browsing }
+    ui.key_help()
+  })
 }
 
 fn quit_dialog(edit app: App) {

@@ -35,8 +35,9 @@ pub data Question {
   status: Status,
 }
 
-// Why a change to the line wasn't made.
-pub type Refusal = private_in_huddle(QuestionId) | over_limit(List<Overrun>)
+// The two reasons for refusing a change.
+pub data PrivateInHuddle { question: QuestionId }
+pub data OverLimit { overruns: List<Overrun> }
 
 // A student whom a change would take over the limit, and how often they would then be passed.
 pub data Overrun { student: StudentId, passes: Int }
@@ -305,7 +306,7 @@ pub fn Office.set_private(edit self, id: QuestionId, is_private: Bool) {
   claim fails == (is_private and is_in_huddle(old @questions, id))
   claim if succeeds { @questions[id].is_private == is_private }
 
-  if is_private and has_company(@questions, id) { fail Refusal.private_in_huddle(id) }
+  if is_private and has_company(@questions, id) { fail PrivateInHuddle { question: id } }
   @questions[id].is_private = is_private
 }
 
@@ -326,7 +327,7 @@ fn check_privacy(questions: [Question]) {
   claim succeeds == keeps_privacy(questions)
 
   for id, question in questions {
-    if question.is_private and has_company(questions, id) { fail Refusal.private_in_huddle(id) }
+    if question.is_private and has_company(questions, id) { fail PrivateInHuddle { question: id } }
   }
 }
 
@@ -349,7 +350,7 @@ pub fn Office.rearrange(edit self, line: [Turn]) {
   moved = arranged(@questions, line)
   check_privacy(moved)
   overruns = @overruns(moved)
-  if not overruns.is_empty() { fail Refusal.over_limit(overruns) }
+  if not overruns.is_empty() { fail OverLimit { overruns } }
   @questions = moved
 }
 

@@ -6,6 +6,7 @@ import ./board
 import ./clock
 import ./dialogs
 import ./form { Form }
+import ./office { Turn }
 import ./report
 
 // This runs again after every key or timer, so it changes the state only inside a handler.
@@ -24,7 +25,12 @@ pub fn show(edit app: App, now: Moment) {
   summary_line(app)
   ui.panel("Line · {report.tally(app.office)}", height: :fill, () => board.show(edit app))
   notice_line(app)
-  browsing_keys(edit app)
+  if copy app.mode is :carrying(carried) {
+    carrying_keys(edit app, carried)
+  } else {
+    browsing_keys(edit app)
+  }
+
   ui.key_help()
   dialogs.show(edit app)
 }
@@ -37,6 +43,7 @@ fn summary_line(app: App) {
       ui.label("clears at {app.clock.format(clears)} ({clock.format_span(clears - app.clock.now)})")
     }
 
+    ui.label("pass limit {app.office.pass_limit}")
     short = app.forecast.short_of_time(app.office).size
     if short > 0 {
       ui.label("{short} short of time (!)", style: Style { color: :red })
@@ -48,6 +55,8 @@ fn notice_line(app: App) {
   match app.notice {
     some(:done(message)) => ui.label(message)
     some(:refused(reason)) => ui.label(reason, style: Style { color: :red, bold: true })
+    none if app.mode is :carrying(carried) =>
+      ui.label("Picked up {app.names(carried)}. Select another turn.")
     none => ui.label("")
   }
 }
@@ -58,10 +67,21 @@ fn browsing_keys(edit app: App) {
   }
 
   if ui.is_pressed(:char('a'), help: "add student") { app.mode = :filling(Form {}) }
+  if ui.is_pressed(:char(' '), help: "pick up") { app.pick_up() }
+  if ui.is_pressed(:char('x'), help: "unhuddle") { app.separate() }
+  if ui.is_pressed(:char('['), help: "earlier") { app.shift(:earlier) }
+  if ui.is_pressed(:char(']'), help: "later") { app.shift(:later) }
+  if ui.is_pressed(:char('p'), help: "private") { app.toggle_private() }
   if ui.is_pressed(:char('w'), help: "withdraw") { app.set_aside(:withdrawn) }
   if ui.is_pressed(:char('f'), help: "follow up") { app.set_aside(:follow_up) }
   if ui.is_pressed(:char('l'), help: "left") { app.student_left() }
   if ui.is_pressed(:char('q'), help: "quit") { app.mode = :quitting }
+}
+
+fn carrying_keys(edit app: App, carried: Turn) {
+  if ui.is_pressed(:char(' '), help: "huddle with this turn") { app.nest(carried) }
+  if ui.is_pressed(:char('b'), help: "put before it") { app.put_before(carried) }
+  if ui.is_pressed(:escape, help: "put down") { app.mode = :browsing }
 }
 
 fn follow_up_screen(app: App) {

@@ -1,12 +1,14 @@
 // A Session runs the view with no terminal.
 import ./samples { afternoon, office_of, two_pm }
 
+const escape = "\x1b"
+const up = "\x1b[A"
 const down = "\x1b[B"
 
 type Desk { app: App, session: ui.Session, now: Moment = two_pm }
 
-fn Desk.new(entries: [Str] = []) -> Desk {
-  Desk { app: App.new(office_of(entries), afternoon()), session: ui.Session.new((80, 24)) }
+fn Desk.new(entries: [Str] = [], limit: Size = 3) -> Desk {
+  Desk { app: App.new(office_of(entries, limit), afternoon()), session: ui.Session.new((80, 24)) }
 }
 
 // Types the keys, and returns the text on the screen with one space between words.
@@ -63,4 +65,56 @@ test "a time or an estimate that can't be read is refused" {
   expect desk.press("aBo\rsoon\rtries\t0\r").contains("Enter a time such as")
   expect desk.press("\x15\r\r").contains("Enter a number of minutes")
   expect desk.session.focused_name() == "minutes" and desk.app.office.students.is_empty()
+}
+
+const three: List<Str> = ["Ann: heaps", "Bo: tries", "Cy: stacks"]
+
+test "Space picks a question up and nests it, and x takes it out again" {
+  var desk = Desk.new(three)
+  expect desk.press("{down}{down} ").contains("Picked up Cy.")
+  screen = desk.press("{up}{up} ")
+  expect screen.contains("1 Huddle of 2 6 0m") and screen.contains("· Cy stacks 5 0/3")
+  expect screen.contains("2 Bo tries 5 6m 1/3")
+  expect desk.press("x").contains("2 Bo tries 5 5m 0/3")
+    and desk.app.office.line() == [[0], [1], [2]]
+}
+
+test "a turn moves a step at a time, or straight to a place" {
+  var desk = Desk.new(three)
+  expect desk.press("[").contains("can't go any earlier")
+  _ = desk.press("]]")
+  expect desk.app.office.line() == [[1], [2], [0]]
+  _ = desk.press(" {up}{up}b")
+  expect desk.app.office.line() == [[0], [1], [2]] and desk.app.selected == 0
+}
+
+test "a turn that has been called in stays as it is" {
+  var desk = Desk.new(three)
+  expect desk.press("\r{each("]", " ", "x", "{down} {up} ")}").contains("already been called in")
+  expect desk.app.office.line() == [[1], [2]]
+}
+
+test "the screen says why a private question can't be in a huddle" {
+  var desk = Desk.new(three)
+  expect desk.press("p").contains("Ann [private] heaps")
+  expect desk.press("{down} {up} ").contains("Ann's question is private")
+  expect desk.press("{down}{down} p").contains("A question in a huddle can't be private.")
+  expect desk.app.office.line() == [[0], [1, 2]]
+}
+
+test "going over the limit takes the override key, each time" {
+  var desk = Desk.new(three, 0)
+  expect desk.press("]").contains("Passed more often than the limit of 0: Ann (1).")
+  _ = desk.press("y\r ]{escape}")
+  expect desk.app.office.line() == [[0], [1], [2]]
+  expect desk.press("]o").contains("2 Ann heaps 5 5m !1/0")
+  expect desk.press("]").contains("limit of 0: Ann (2).")
+}
+
+test "a move that would make someone miss their turn asks first" {
+  var desk = Desk.new()
+  screen = desk.press("aAnn\r+7\rheaps\raBo\r\rtries\r[")
+  expect screen.contains("No longer reached before they must leave: Ann.")
+  expect desk.app.office.line() == [[0], [1]]
+  expect desk.press("y").contains("2 Ann heaps 5 5m !2:07pm 1/3")
 }

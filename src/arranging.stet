@@ -1,0 +1,89 @@
+// The professor's ways to rearrange the line. Any that would hurt a student asks first.
+part of app
+
+// A change that's waiting for the professor's word.
+pub data Pending { trial: Trial, moved: Turn, message: Text }
+
+fn App.attempt(edit self, plan: [Turn], moved: Turn, message: Str) {
+  if plan == @office.line() { return @refuse("That wouldn't change the line.") }
+  tried = trial.of(@office, plan, @clock.now) catch refusal {
+    return @refuse(
+      "{@names([refusal.question])}'s question is private, so it can't be in a huddle."
+    )
+  }
+
+  pending = Pending { trial: tried, moved, message }
+  if pending.trial.hurts_nobody() { @apply(pending) } else { @mode = :confirming(pending) }
+}
+
+fn App.apply(edit self, take pending: Pending) {
+  remark = if pending.trial.overruns.is_empty() { "" } else { " The limit was overridden." }
+  @commit(pending.trial.outcome, pending.message + remark)
+  @select(pending.moved)
+}
+
+pub fn App.confirm(edit self) {
+  if copy @mode is :confirming(pending) { @apply(pending) }
+}
+
+// Returns the selected row and its turn's position, unless that has been called in.
+fn App.waiting_row(edit self) -> (Row, Size)? {
+  row = try @selected_row()
+  if row.position is some(position) { return (row, position) }
+  @refuse("That turn has already been called in.")
+  none
+}
+
+pub fn App.pick_up(edit self) {
+  (row, _) = @waiting_row() else return
+  @mode = :carrying(row.questions)
+}
+
+// Nests the questions in the selected turn.
+pub fn App.nest(edit self, carried: Turn) {
+  (_, position) = @waiting_row() else return
+  line = @office.line()
+  message = "Huddled {@names(line[position] + carried)}."
+  @attempt(plans.nest(line, carried, position), carried, message)
+}
+
+// Puts the questions ahead of the selected turn.
+pub fn App.put_before(edit self, carried: Turn) {
+  (_, position) = @waiting_row() else return
+  @attempt(plans.put_before(@office.line(), carried, position), carried, "Moved {@names(carried)}.")
+}
+
+pub type Direction = earlier | later
+
+// Moves the selected row's whole turn by one.
+pub fn App.shift(edit self, direction: Direction) {
+  (row, position) = @waiting_row() else return
+  var plan = @office.line()
+  neighbor = if direction is :earlier { position - 1 } else { position + 1 }
+  if not 0 <= neighbor < plan.size { return @refuse("That turn can't go any {direction.name}.") }
+  message = "Moved {@names(plan[position])} {direction.name}."
+  plan.swap(position, neighbor)
+  @attempt(plan, row.questions, message)
+}
+
+// Takes the selected question out of its huddle, or breaks up the selected huddle.
+pub fn App.separate(edit self) {
+  (row, _) = @waiting_row() else return
+  if row.kind is :alone { return @refuse("That question isn't in a huddle.") }
+  message = "Took {@names(row.questions)} out of the huddle."
+  @attempt(plans.separate(@office.line(), row.questions), row.questions, message)
+}
+
+pub fn App.toggle_private(edit self) {
+  id = @one_question() else return
+  var next = copy @office
+  is_private = not @office.questions[id].is_private
+  next.set_private(id, is_private) catch _ {
+    return @refuse("A question in a huddle can't be private. Take it out with x first.")
+  }
+
+  @commit(
+    next,
+    "{@names([id])}'s question is {if is_private { "now" } else { "no longer" }} private.",
+  )
+}
