@@ -75,7 +75,8 @@ pub fn App.submit_form(edit self) {
     return
   }
 
-  @commit(copy next, "Entered a question from {next.asker(id).name}.")
+  verb = if form.purpose is :correction(_) { "Corrected" } else { "Entered" }
+  @commit(copy next, "{verb} a question from {next.asker(id).name}.")
   @select([id])
 }
 
@@ -112,6 +113,16 @@ fn App.one_question(edit self) -> QuestionId? {
   if row.kind is not :heading { return row.first() }
   @refuse("Select one of the huddle's questions first.")
   none
+}
+
+pub fn App.add_question(edit self) {
+  id = @one_question() else return
+  @mode = :filling(Form { purpose: :new_question(@office.questions[id].student) })
+}
+
+pub fn App.correct(edit self) {
+  id = @one_question() else return
+  @mode = :filling(Form.to_correct(@office, id, @clock))
 }
 
 pub fn App.student_left(edit self) {

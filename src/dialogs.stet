@@ -1,23 +1,32 @@
 // The boxes that open over the line.
 import extra/term_ui as ui
 import extra/tui { Style }
-import ./app { App, Pending }
-import ./form { Field, usual_minutes }
+import ./app { App }
+import ./form { Field, Form, Purpose, usual_minutes }
+import ./trial { Trial }
 
 const width: ui.Length = :fixed(70)
 
 pub fn show(edit app: App) {
-  match app.mode {
+  match copy app.mode {
     :browsing | :carrying(_) => {}
-    :confirming(_) => confirm_dialog(edit app)
-    :filling(_) => form_dialog(edit app)
+    :confirming(pending) => confirm_dialog(edit app, pending.trial)
+    :filling(form) => form_dialog(edit app, form.purpose)
     :quitting => quit_dialog(edit app)
   }
 }
 
-fn form_dialog(edit app: App) {
-  ui.dialog("form", "A student arrives", width: width, () => {
-    if form_fields(edit app) {
+fn form_dialog(edit app: App, purpose: Purpose) {
+  title = match purpose {
+    :new_student => "A student arrives"
+    :new_question(student) => "Another question from {app.office.students[student].name}"
+    :correction(_) => "Edit"
+  }
+
+  ui.dialog("form", title, width: width, () => {
+    var is_finished = false
+    if edit app.mode is :filling(draft) { is_finished = form_fields(edit draft) }
+    if is_finished {
       app.submit_form()
       if app.mode is :filling(form) and form.mistake is some(mistake) {
         ui.focus(mistake.field.name)
@@ -25,30 +34,27 @@ fn form_dialog(edit app: App) {
     }
 
     if ui.is_pressed(:escape) { app.mode = :browsing }
-    ui.label("Enter goes on · Tab next field · Esc cancel", style: Style { dim: true })
+    ui.label("Enter goes on · Tab next field · Space ticks the box · Esc cancel", style: Style {
+      dim: true,
+    })
   })
 }
 
 // Returns true when the professor has finished the form.
-fn form_fields(edit app: App) -> Bool {
-  if edit app.mode is :filling(form) {
+fn form_fields(edit form: Form) -> Bool {
+  if form.purpose is not :new_question(_) {
     if input(:name, "Name", edit form.name) { ui.focus(Field.leaves_at.name) }
-    if input(
-      :leaves_at,
-      "Leaves at",
-      edit form.leaves_at,
-      "3:30, or +45, or nothing if they can stay",
-    ) {
-      ui.focus(Field.question.name)
-    }
-
-    var is_finished = input(:question, "Question", edit form.question)
-    if input(:minutes, "Minutes", edit form.minutes, "{usual_minutes}") { is_finished = true }
-    ui.text(form.mistake?.message else " ", style: Style { color: :red })
-    return is_finished
+    hint = "3:30, or +45, or nothing if they can stay"
+    if input(:leaves_at, "Leaves at", edit form.leaves_at, hint) { ui.focus(Field.question.name) }
   }
 
-  false
+  var is_finished = input(:question, "Question", edit form.question)
+  if input(:minutes, "Minutes", edit form.minutes, "{usual_minutes}") { is_finished = true }
+  ui.checkbox(Field.private.name, "Private, so never in a huddle", edit form.is_private)
+  ui.text(form.mistake?.message else " ", style: Style { color: :red })
+
+  // The inputs keep Enter for themselves, so this is for the checkbox.
+  ui.is_pressed(:enter) or is_finished
 }
 
 // Returns true at Enter.
@@ -63,8 +69,7 @@ fn input(field: Field, title: Str, edit value: Text, hint: Str = "") -> Bool {
 }
 
 // An override has a key of its own, so that it isn't given out of habit.
-fn confirm_dialog(edit app: App) {
-  :confirming(Pending { trial, .. }) = copy app.mode else return
+fn confirm_dialog(edit app: App, trial: Trial) {
   ui.dialog("confirm", "This pushes students back", width: width, gap: 1, () => {
     if not trial.overruns.is_empty() {
       counts = trial.overruns.map(

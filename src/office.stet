@@ -168,6 +168,18 @@ pub fn Office.ask(edit self, student: StudentId, text: Str, minutes: Minutes) ->
   id
 }
 
+pub fn Office.correct_student(edit self, id: StudentId, name: Str, leaves_at: Moment?) {
+  require id < @students.size
+
+  @students[id] = Student { ..@students[id], name, leaves_at }
+}
+
+pub fn Office.correct_question(edit self, id: QuestionId, text: Str, minutes: Minutes) {
+  require id < @questions.size
+
+  @questions[id] = Question { ..@questions[id], text, minutes }
+}
+
 fn Office.front(self) -> Place? {
   claim every question in @questions {
     if question.status is :waiting(place) { result is some(first) and first <= place }

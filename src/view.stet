@@ -1,6 +1,6 @@
 // What the screen shows, and what each key does.
 import extra/term_ui as ui
-import extra/tui { Style }
+import extra/tui { Run, Style }
 import ./app { App }
 import ./board
 import ./clock
@@ -31,7 +31,6 @@ pub fn show(edit app: App, now: Moment) {
     browsing_keys(edit app)
   }
 
-  ui.key_help()
   dialogs.show(edit app)
 }
 
@@ -62,26 +61,53 @@ fn notice_line(app: App) {
 }
 
 fn browsing_keys(edit app: App) {
-  if ui.is_pressed(:enter, help: if app.office.is_helping() { "answered" } else { "call next" }) {
-    app.advance()
-  }
+  if ui.is_pressed(:enter) { app.advance() }
+  if ui.is_pressed(:char('a')) { app.mode = :filling(Form { purpose: :new_student }) }
+  if ui.is_pressed(:char('c')) { app.add_question() }
+  if ui.is_pressed(:char('e')) { app.correct() }
+  if ui.is_pressed(:char('q')) { app.mode = :quitting }
+  help_row([
+    ("enter", if app.office.is_helping() { "answered" } else { "call next" }),
+    ("a", "add student"),
+    ("c", "add question"),
+    ("e", "edit"),
+    ("q", "quit"),
+  ])
 
-  if ui.is_pressed(:char('a'), help: "add student") { app.mode = :filling(Form {}) }
-  if ui.is_pressed(:char(' '), help: "pick up") { app.pick_up() }
-  if ui.is_pressed(:char('x'), help: "unhuddle") { app.separate() }
-  if ui.is_pressed(:char('['), help: "earlier") { app.shift(:earlier) }
-  if ui.is_pressed(:char(']'), help: "later") { app.shift(:later) }
-  if ui.is_pressed(:char('p'), help: "private") { app.toggle_private() }
-  if ui.is_pressed(:char('w'), help: "withdraw") { app.set_aside(:withdrawn) }
-  if ui.is_pressed(:char('f'), help: "follow up") { app.set_aside(:follow_up) }
-  if ui.is_pressed(:char('l'), help: "left") { app.student_left() }
-  if ui.is_pressed(:char('q'), help: "quit") { app.mode = :quitting }
+  if ui.is_pressed(:char(' ')) { app.pick_up() }
+  if ui.is_pressed(:char('x')) { app.separate() }
+  if ui.is_pressed(:char('[')) { app.shift(:earlier) }
+  if ui.is_pressed(:char(']')) { app.shift(:later) }
+  if ui.is_pressed(:char('p')) { app.toggle_private() }
+  if ui.is_pressed(:char('w')) { app.set_aside(:withdrawn) }
+  if ui.is_pressed(:char('f')) { app.set_aside(:follow_up) }
+  if ui.is_pressed(:char('l')) { app.student_left() }
+  help_row([
+    ("space", "huddle"),
+    ("x", "split"),
+    ("[ ]", "move"),
+    ("p", "private"),
+    ("w", "withdraw"),
+    ("f", "follow up"),
+    ("l", "left"),
+  ])
+}
+
+// There are too many keys for `ui.key_help`, which would wrap between a key and its meaning.
+fn help_row(keys: [(Str, Str)]) {
+  runs = keys.flat_map(((key, meaning)) => [
+    Run { text: " {key} ", style: Style { bold: true } },
+    Run { text: "{meaning} ", style: Style { dim: true } },
+  ])
+  ui.styled_text(runs)
 }
 
 fn carrying_keys(edit app: App, carried: Turn) {
-  if ui.is_pressed(:char(' '), help: "huddle with this turn") { app.nest(carried) }
-  if ui.is_pressed(:char('b'), help: "put before it") { app.put_before(carried) }
-  if ui.is_pressed(:escape, help: "put down") { app.mode = :browsing }
+  if ui.is_pressed(:char(' ')) { app.nest(carried) }
+  if ui.is_pressed(:char('b')) { app.put_before(carried) }
+  if ui.is_pressed(:escape) { app.mode = :browsing }
+  help_row([("↑ ↓", "select a turn"), ("esc", "put down")])
+  help_row([("space", "huddle with that turn"), ("b", "put before that turn")])
 }
 
 fn follow_up_screen(app: App) {

@@ -118,3 +118,30 @@ test "a move that would make someone miss their turn asks first" {
   expect desk.app.office.line() == [[0], [1]]
   expect desk.press("y").contains("2 Ann heaps 5 5m !2:07pm 1/3")
 }
+
+test "a student's second question joins the back, and can be private from the start" {
+  var desk = Desk.new(three)
+  expect desk.press("c").contains("Another question from Ann")
+  expect desk.press("my grade\t9\t \r").contains("4 Ann [private] my grade 9 15m")
+  expect desk.app.office.students.size == 3
+}
+
+test "two students in line can't share a name, but one can come back" {
+  var desk = Desk.new(three)
+  expect desk.press("aann\r\rsets\r").contains("ann is already in line")
+  expect desk.press("{escape}wa Ann \r\rsets\r").contains("3 Ann sets")
+}
+
+test "editing keeps a question's place, and whatever wasn't retyped" {
+  var desk = Desk.new()
+  _ = desk.press("aAnn\r3pm\rheaps\raBo\r\rtries\r{up}")
+  desk.now = two_pm + 20h
+  expect desk.press("ee\r\r again\r").contains("1 Anne heaps again 5 0m !3:00pm")
+  expect desk.press("e\r\x15+30\r\r").contains("1 Anne heaps again 5 0m 10:30am")
+}
+
+test "an edit that would make a huddled question private changes nothing" {
+  var desk = Desk.new(three)
+  expect desk.press(" {down} ee\t\t\t\t \r").contains("A question in a huddle can't be private")
+  expect desk.app.office.students[0].name == "Ann" and not desk.app.office.questions[0].is_private
+}
