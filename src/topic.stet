@@ -1,0 +1,35 @@
+// Guesses from their words whether two questions are the same.
+import unicode
+
+const filler = Set.of(
+  """
+    a about an and are assignment at be can do does doesn don exercise for from get help homework how
+    i in is isn it me my not of on or part problem question s should t the this to use what when why
+    with won work
+    """.words()
+    .map(word => "{word}")
+)
+
+pub type Topic { keywords: Set<Text> }
+
+pub fn Topic.of(question: Str) -> Topic {
+  folded = unicode.fold_full(question)
+  words =
+    unicode.split_where(folded, char => char.is_space() or unicode.is_punctuation_or_symbol(char))
+  Topic {
+    keywords: Set.of(words.filter(word => not word.is_empty() and not filler.has(word)).map(stem)),
+  }
+}
+
+// "lists" is "list", and "q3" is the "3" in "question 3".
+fn stem(word: Str) -> Text {
+  if word.strip_prefix("q") is some(number) and number.to_u64() is not none { return number }
+  if word.size > 3 { word.trim_suffix("s") } else { word }
+}
+
+// Whether more than half of the shorter question's keywords are in the other. Just half would
+// match "merge sort" with "merge conflict".
+pub fn Topic.is_like(self, other: Topic) -> Bool {
+  shared = @keywords.count(word => other.keywords.has(word))
+  2 * shared > min(@keywords.size, other.keywords.size)
+}
