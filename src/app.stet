@@ -4,6 +4,7 @@ part arranging
 import ./clock { WallClock }
 import ./forecast { Forecast }
 import ./form { Form }
+import ./merges { Merge }
 import ./office { Office, QuestionId, Turn, Unanswered }
 import ./plans
 import ./rows { Row }
@@ -21,18 +22,26 @@ pub type App {
   // These follow from the office and the clock. They're kept because the view runs very often.
   pub readonly rows: List<Row>,
   pub readonly forecast: Forecast,
+  pub readonly merges: List<Merge>,
   pub selected: Size = 0,
   pub mode: Mode = :browsing,
   pub notice: Notice? = none,
 }
 
 pub fn App.new(take office: Office, take clock: WallClock) -> App {
-  App { rows: rows.of(office), forecast: forecast.of(office, clock.now), office, clock }
+  App {
+    rows: rows.of(office),
+    forecast: forecast.of(office, clock.now),
+    merges: merges.propose(office, clock.now),
+    office,
+    clock,
+  }
 }
 
 fn App.refresh(edit self) {
   @rows = rows.of(@office)
   @forecast = forecast.of(@office, @clock.now)
+  @merges = merges.propose(@office, @clock.now)
   @selected = min(@selected, max(@rows.size - 1, 0))
 }
 

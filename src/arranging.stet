@@ -53,6 +53,12 @@ pub fn App.put_before(edit self, carried: Turn) {
   @attempt(plans.put_before(@office.line(), carried, position), carried, "Moved {@names(carried)}.")
 }
 
+pub fn App.accept_merge(edit self, rank: Size) {
+  merge = copy @merges[rank]
+  message = "Huddled {@names(merge.huddle)}."
+  @attempt(merge.plan, merge.huddle, message)
+}
+
 pub type Direction = earlier | later
 
 // Moves the selected row's whole turn by one.

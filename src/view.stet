@@ -1,4 +1,5 @@
 // What the screen shows, and what each key does.
+import unicode
 import extra/term_ui as ui
 import extra/tui { Run, Style }
 import ./app { App }
@@ -24,6 +25,7 @@ pub fn show(edit app: App, now: Moment) {
   if app.office.is_over { return follow_up_screen(app) }
   summary_line(app)
   ui.panel("Line · {report.tally(app.office)}", height: :fill, () => board.show(edit app))
+  merges_panel(edit app)
   notice_line(app)
   if copy app.mode is :carrying(carried) {
     carrying_keys(edit app, carried)
@@ -48,6 +50,35 @@ fn summary_line(app: App) {
       ui.label("{short} short of time (!)", style: Style { color: :red })
     }
   })
+}
+
+const merge_keys = ['1', '2', '3']
+
+fn merges_panel(edit app: App) {
+  if app.merges.is_empty() { return }
+  keys = merge_keys.first_items(app.merges.size)
+  ui.panel("Merges that save time · press a number", padding: (1, 0), () => {
+    for rank, key in keys {
+      merge = app.merges[rank]
+      text = app.office.questions[merge.huddle[0]].text
+      ui.styled_text(
+        [
+          Run { text: "{key} ", style: Style { bold: true } },
+          Run {
+            text: "saves {clock.format_span(merge.saved).pad_end(4)} ",
+            style: Style { color: :green },
+          },
+          Run { text: unicode.fit(text, 26), style: Style { color: :cyan } },
+          Run { text: " {app.names(merge.huddle)}" },
+        ],
+        wraps: false,
+      )
+    }
+  })
+
+  for rank, key in keys {
+    if app.mode is :browsing and ui.is_pressed(:char(key)) { return app.accept_merge(rank) }
+  }
 }
 
 fn notice_line(app: App) {

@@ -145,3 +145,18 @@ test "an edit that would make a huddled question private changes nothing" {
   expect desk.press(" {down} ee\t\t\t\t \r").contains("A question in a huddle can't be private")
   expect desk.app.office.students[0].name == "Ann" and not desk.app.office.questions[0].is_private
 }
+
+test "a proposed merge is accepted by its number" {
+  var desk = Desk.new(["Ann: heaps", "Bo: tries", "Cy: heap sort", "Di: tries"])
+  screen = desk.press("3")
+  expect screen.contains("1 saves 4m heaps Ann, Cy") and screen.contains("2 saves 4m tries Bo, Di")
+  expect desk.press("2").contains("Huddled Bo, Di.")
+  expect not desk.press("1").contains("saves") and desk.app.office.line() == [[0, 2], [1, 3]]
+}
+
+test "a merge is taken off the screen once the clock makes it harmful" {
+  var desk = Desk.new()
+  expect desk.press("aAnn\r+6\rheaps\raBo\r\rheaps\r").contains("saves 4m")
+  desk.now = two_pm + 1m
+  expect not desk.press("").contains("saves")
+}

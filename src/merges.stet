@@ -1,0 +1,67 @@
+// Finds huddles that would save time and hurt nobody.
+import ./forecast
+import ./office { Office, QuestionId, Turn }
+import ./plans
+import ./topic { Topic }
+import ./trial
+
+pub data Merge {
+  huddle: Turn,
+  // The whole line, with the huddle in it.
+  plan: List<Turn>,
+  // How much sooner the line would clear.
+  saved: Duration,
+}
+
+// Returns the merges with the best first. Each is for the line as it stands, and no two share a
+// question.
+pub fn propose(office: Office, now: Moment) -> List<Merge> {
+  line = office.line()
+  topics = office.questions.map(question => Topic.of(question.text))
+  var unclaimed = line.filter(turn => turn.all(id => not office.questions[id].is_private))
+  var found = List<Merge>()
+  while not unclaimed.is_empty() {
+    seed = unclaimed.remove(0)
+    var merge = Merge { huddle: copy seed, plan: copy line, saved: 0s }
+    for turn in unclaimed {
+      if are_alike(topics, seed, turn) and grown(office, merge, turn, now) is some(larger) {
+        merge = larger
+      }
+    }
+
+    unclaimed.retain(turn => not merge.huddle.has(turn[0]))
+    if merge.saved > 0s { found.push(merge) }
+  }
+
+  found.sorted_by(merge => -merge.saved.ms())
+}
+
+fn are_alike(topics: [Topic], a: [QuestionId], b: [QuestionId]) -> Bool {
+  a.any(one => b.any(other => topics[one].is_like(topics[other])))
+}
+
+// Adds a turn from further back to the merge's huddle, if that saves time. The huddle stays where
+// it is if it can, and otherwise drops back behind those whom it would hurt.
+fn grown(office: Office, merge: Merge, turn: Turn, now: Moment) -> Merge? {
+  huddle = (merge.huddle + turn).sorted()
+  apart = forecast.length(office, merge.huddle) + forecast.length(office, turn)
+  gain = apart - forecast.length(office, huddle)
+  if gain <= 0s { return none }
+
+  first = merge.plan.find(merge.huddle) else panic("a merge's plan holds its huddle")
+  last = merge.plan.find(turn) else panic("an unclaimed turn is still in the plan")
+  for position in first + 1..=last {
+    plan = plans.put_before(merge.plan, huddle, position)
+    tried = trial.of(office, plan, now) catch _ { panic("private questions were left out") }
+    if tried.hurts_nobody() { return Merge { huddle, plan, saved: merge.saved + gain } }
+
+    // Further back would only be worse for those who are in the huddle already.
+    is_too_far = merge.huddle.any(
+      id => tried.stranded.has(id)
+        or tried.overruns.any(overrun => overrun.student == office.questions[id].student)
+    )
+    if is_too_far { break }
+  }
+
+  none
+}
