@@ -16,6 +16,9 @@ pub type Mode = browsing | filling(Form) | carrying(Turn) | confirming(Pending) 
 // What the last key did, or why it did nothing.
 pub type Notice = done(Text) | refused(Text)
 
+// The office as it was before a change, and what the screen said about that change.
+type Step { before: Office, selected: Size, message: Text }
+
 pub type App {
   pub readonly office: Office,
   pub readonly clock: WallClock,
@@ -23,6 +26,7 @@ pub type App {
   pub readonly rows: List<Row>,
   pub readonly forecast: Forecast,
   pub readonly merges: List<Merge>,
+  history: List<Frozen<Step>> = [],
   pub selected: Size = 0,
   pub mode: Mode = :browsing,
   pub notice: Notice? = none,
@@ -62,10 +66,19 @@ fn App.select(edit self, questions: Turn) {
 
 // Every change to the office ends here.
 fn App.commit(edit self, take next: Office, message: Str) {
-  @office = next
+  before = replace(edit @office, next)
+  @history.push(Frozen.of(Step { before, selected: @selected, message }))
   @refresh()
   @mode = :browsing
   @notice = :done(message)
+}
+
+pub fn App.undo(edit self) {
+  step = @history.pop() else return @refuse("There's nothing to undo.")
+  @office = step.before
+  @selected = step.selected
+  @refresh()
+  @notice = :done("Undone: {step.message}")
 }
 
 fn App.refuse(edit self, reason: Str) { @notice = :refused(reason) }
@@ -144,5 +157,5 @@ pub fn App.student_left(edit self) {
 pub fn App.end(edit self) {
   var next = copy @office
   next.end()
-  @commit(next, "Office hours are over.")
+  @commit(next, "Ended office hours.")
 }

@@ -22,7 +22,7 @@ pub fn show(edit app: App, now: Moment) {
     false
   })
 
-  if app.office.is_over { return follow_up_screen(app) }
+  if app.office.is_over { return follow_up_screen(edit app) }
   summary_line(app)
   ui.panel("Line · {report.tally(app.office)}", height: :fill, () => board.show(edit app))
   merges_panel(edit app)
@@ -96,12 +96,14 @@ fn browsing_keys(edit app: App) {
   if ui.is_pressed(:char('a')) { app.mode = :filling(Form { purpose: :new_student }) }
   if ui.is_pressed(:char('c')) { app.add_question() }
   if ui.is_pressed(:char('e')) { app.correct() }
+  if ui.is_pressed(:char('u')) { app.undo() }
   if ui.is_pressed(:char('q')) { app.mode = :quitting }
   help_row([
     ("enter", if app.office.is_helping() { "answered" } else { "call next" }),
     ("a", "add student"),
     ("c", "add question"),
     ("e", "edit"),
+    ("u", "undo"),
     ("q", "quit"),
   ])
 
@@ -141,7 +143,7 @@ fn carrying_keys(edit app: App, carried: Turn) {
   help_row([("space", "huddle with that turn"), ("b", "put before that turn")])
 }
 
-fn follow_up_screen(app: App) {
+fn follow_up_screen(edit app: App) {
   lines = report.follow_up_lines(app.office)
   ui.label(" Office hours are over: {report.tally(app.office)}.", style: Style { bold: true })
   ui.panel("Follow up", height: :fill, padding: (1, 0), () => {
@@ -149,6 +151,8 @@ fn follow_up_screen(app: App) {
     ui.scroll_list("follow-ups", lines.size, at => ui.text(lines[at]))
   })
 
-  if ui.is_pressed(:char('q'), help: "quit and print this list") { ui.quit() }
-  ui.key_help()
+  if ui.is_pressed(:char('u')) { app.undo() }
+  if ui.is_pressed(:char('q')) { ui.quit() }
+  notice_line(app)
+  help_row([("q", "quit and print this list"), ("u", "undo")])
 }

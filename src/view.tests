@@ -160,3 +160,12 @@ test "a merge is taken off the screen once the clock makes it harmful" {
   desk.now = two_pm + 1m
   expect not desk.press("").contains("saves")
 }
+
+test "u takes back one change at a time, even the end" {
+  var desk = Desk.new(three)
+  start = copy desk.app.office
+  expect desk.press("]\rwqeu").contains("Undone: Ended office hours.")
+  expect desk.press("u").contains("now Bo tries")
+  _ = desk.press("uu")
+  expect desk.app.office == start and desk.press("u").contains("nothing to undo")
+}
