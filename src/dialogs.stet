@@ -101,6 +101,7 @@ fn quit_dialog(edit app: App) {
       "Ending puts {open.with_noun("open question", "open questions")} on the follow-up list."
     )
     if ui.is_pressed(:char('e'), help: "end") { app.end() }
+    if ui.is_pressed(:char('q'), help: "quit, and carry on later") { ui.quit() }
     if ui.is_pressed(:escape, help: "go back") { app.mode = :browsing }
     ui.key_help()
   })

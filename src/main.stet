@@ -1,6 +1,7 @@
-// huddles [--limit N]
+// huddles FOLDER [--limit N] [--list]
 //
-// A waiting line for office hours, which fills the terminal.
+// A waiting line for office hours, which fills the terminal. It's saved in FOLDER at each change,
+// and carries on from there if it's started again.
 import cli
 import io
 import printf
@@ -13,44 +14,124 @@ import ./app { App }
 import ./clock { WallClock }
 import ./office { Office }
 import ./report
+import ./storage { Storage }
 import ./view
 
-// Runs the waiting line for office hours.
+// Runs the waiting line for one session of office hours, and keeps it in FOLDER.
 data Options {
-  limit: Size = 3,  // how often later arrivals may pass a student
+  folder: cli.File,
+  limit: Size?,  // how often later arrivals may pass a student, 3 by default
+  list: Bool,    // print the unanswered questions, and stop
 }
 
-Options is cli.Cli { limit as "--limit N" }
+Options is cli.Cli { folder as "FOLDER", limit as "--limit N" }
+
+const usual_limit = 3
+const time_between_retries = 2s
 
 // How long the program has to finish after a signal such as SIGTERM.
 const time_to_stop = 5s
 
+type Failure { message: LogLine }
+
+Failure is Shown {
+  fn text(self) -> LogLine { @message }
+}
+
+type State { app: App, storage: Storage }
+
+fn load(folder: Path) -> Office? {
+  storage.load(folder) catch e { fail Failure { message: "can't read the saved line: {e}" } }
+}
+
+fn resume_or_begin(folder: Path, limit: Size?) -> Office {
+  saved = load(folder) else return Office.new(limit else usual_limit)
+  if limit is some(asked) and asked != saved.pass_limit {
+    fail Failure {
+      message: "these office hours began with a limit of {saved.pass_limit}, which can't change",
+    }
+  }
+
+  saved
+}
+
+// Each change is saved before it's drawn. Students won't wait for a full disk, so the line goes on
+// after a failure, and the save is tried again.
+fn autosave(edit state: State) {
+  if state.storage.problem is none or ui.every("retry", time_between_retries) {
+    state.storage.save(state.app.office)
+  }
+
+  if state.storage.problem is some(problem) { view.unsaved_warning(problem) }
+}
+
 // Takes over the terminal, runs the view until it ends, and then puts the terminal back.
-fn run_on_screen(edit app: App) -> ui.Ending {
+fn run_on_screen(edit state: State) -> ui.Ending {
+  // Esc and a quick second key are two keys, since nothing here uses Alt.
+  options = ui.Options { uses_alt: false }
   (ending, received) = terminal.full_screen(time_to_stop, screen => with ScreenIo = screen.io() {
-    ui.run(edit app, (edit draft, edit provider) => with ui.View = edit provider {
-      view.show(edit draft, Clock.now())
+    ui.run(edit state, options, (edit draft, edit provider) => with ui.View = edit provider {
+      view.show(edit draft.app, Clock.now())
+      autosave(edit draft)
     })
-  })
+  }) catch e {
+    fail Failure { message: "can't use the terminal: {e}" }
+  }
 
   // If a signal stopped the program, it exits by that signal once main has returned.
   if received is some(signal) { Signals.exit_with_signal(signal) }
   ending
 }
 
-fn main() -> u8 {
-  options = cli.read<Options>("huddles") catch e { return cli.report(e) }
-  local = zone.local(system.time_zone()) catch e { return io.report(2, "huddles: {e}") }
-  var app = App.new(Office.new(options.limit), WallClock.new(local, Clock.now()))
-  ending = run_on_screen(edit app) catch e {
-    return io.report(1, "huddles: can't use the terminal: {e}")
+fn print_report(office: Office) {
+  for line in report.lines(office) { Console.print(printf.replace_control_chars(line)) }
+}
+
+fn hold_office_hours(folder: Path, limit: Size?) -> ui.Ending {
+  local = zone.local(system.time_zone())
+  io.make_folders(folder)
+  _lock = io.lock("{folder}/", 0s) catch io.Error { reason: :busy, .. } {
+    fail Failure { message: "this line is already open in another window" }
   }
 
-  // However the screen closed, no question is left out of the report.
-  app.end()
-  for line in report.lines(app.office) { Console.print(printf.replace_control_chars(line)) }
-  match ending {
+  office = resume_or_begin(folder, limit)
+  var state = State {
+    app: App.new(office, WallClock.new(local, Clock.now())),
+    storage: Storage.new(folder, office),
+  }
+
+  ending = run_on_screen(edit state)
+  state.storage.save(state.app.office)
+  if state.storage.problem is some(problem) {
+    print_report(state.app.office)
+    fail Failure {
+      message: "can't save the line, so it's printed above: {system.unquoted_line(problem)}",
+    }
+  }
+
+  if state.app.office.is_over {
+    print_report(state.app.office)
+  } else {
+    Console.print("Office hours aren't over. Run the same command to carry on.")
+  }
+
+  ending
+}
+
+fn run(options: Options) -> u8 {
+  folder = options.folder.path()
+  if options.list {
+    print_report(load(folder) else fail Failure { message: "that folder has no saved line" })
+    return 0
+  }
+
+  match hold_office_hours(folder, options.limit) {
     :quit => 0
     :interrupted => 130  // as a shell reports Ctrl-C
   }
+}
+
+fn main() -> u8 {
+  options = cli.read<Options>("huddles") catch e { return cli.report(e) }
+  run(options) catch e { io.report(1, "huddles: {e}") }
 }

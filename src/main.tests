@@ -1,39 +1,159 @@
-// These tests run the real main on a fake terminal. Time is simulated, so waiting takes no time.
-import sockets { FakeSignals }
-import system { FakeDisk, FakeEnv, FakeLog, FakeStdin, FakeStdout }
-import unix { FakeTerminal }
-
-with Env = FakeEnv.new(),
-  Fs, Disk = FakeDisk.new(),
-  Log = FakeLog.new(),
-  Signals = FakeSignals.new(),
-  Stdin = FakeStdin { input: [], stays_open: true },
-  Stdout, Console = FakeStdout.new(),
-  Terminal = FakeTerminal.new()
-
-test "the follow-up list is printed, and the terminal is put back" {
-  // If the q were lost, the program would rightly keep running.
-  run_as_written()
-  Stdin.after(1s, "aAnn\r\rrecursion\r")
-  Stdin.after(2s, "qeq")
-  expect main() == 0 and Terminal.mode is :normal
-  expect Stdout.out.contains("1 to follow up.\n- Ann: recursion\n")
+// These tests run the real main on a simulated machine, so waiting takes no time.
+import extra/tui
+import server/scenarios {
+  HostProcess, becomes_true, main_host, read_file, run_command, start_command, write_file,
 }
 
-test "Ctrl-C isn't a success" {
-  run_as_written()
-  Stdin.after(1s, "\x03")
-  expect main() == 130
+const ann_and_bo = "aAnn\r\rheaps\raBo\r+30\rtries\r"
+
+fn screen(program: HostProcess) -> Text {
+  var pane = tui.Pane.new(80, 24, 0)
+  _ = pane.push(program.terminal_output().bytes)
+  pane.frame(0).text()
 }
 
-test "the terminal is put back after SIGTERM" {
-  run_as_written()  // If the signal were lost, the program would rightly keep running.
-  Signals.after(1s, :term)
-  _ = main()
-  expect Terminal.mode is :normal and Signals.exit_signal == :term
+fn shows(program: HostProcess, text: Str) -> Bool {
+  becomes_true(5s, () => screen(program).contains(text))
 }
 
-test "it says so if there's no terminal" {
-  Terminal.attached = false
-  expect main() == 1 and Log.lines.any(line => line.contains("can't use the terminal"))
+fn press(program: HostProcess, keys: Str, expected: Str) {
+  program.type_text(keys)
+  expect shows(program, expected)
+}
+
+fn open(arguments: Str = "thursday") -> HostProcess {
+  program = start_command(arguments, has_terminal: true)
+  expect shows(program, "quit")
+  program
+}
+
+fn listed() -> Text { run_command("thursday --list").stdout }
+
+test "the follow-up list is printed at the end, and can be listed later" with scenarios {
+  scenarios.run(main, autostart: false, () => {
+    program = open()
+    program.type_text("{ann_and_bo}p\r\rqeq")
+    expect program.wait_for_exit(5s) == 0
+    expect screen(program).contains("- Bo: [private] tries")
+    expect listed()
+      == "Office hours: 1 answered, 0 withdrawn, 1 to follow up.\n- Bo: [private] tries\n"
+  })
+}
+
+test "however it's stopped, the line carries on with its passes and its limit" with scenarios {
+  scenarios.run(main, autostart: false, () => {
+    first = open("thursday --limit 1")
+    press(first, "{ann_and_bo}[\r", "Calling Bo.")
+    match each("quit", "Ctrl-C", "term", "kill") {
+      "quit" => {
+        first.type_text("qq")
+        expect first.wait_for_exit(5s) == 0
+      }
+      "Ctrl-C" => {
+        first.type_text("\x03")
+        expect first.wait_for_exit(5s) == 130
+      }
+      "term" => first.signal(:term)
+      else => first.signal(:kill)
+    }
+
+    expect first.wait_for_exit(10s) is not none
+    expect listed().ends_with("Still open:\n- Ann: heaps\n- Bo: tries\n")
+    second = open()
+    expect shows(second, "now Bo") and shows(second, "1/1")
+    press(second, "aCy\r\rsets\r[", "limit of 1: Ann (2)")
+  })
+}
+
+test "the terminal is put back after a quit or SIGTERM" with scenarios {
+  scenarios.run(main, autostart: false, () => {
+    program = open()
+    is_signaled = each(false, true)
+    if is_signaled { program.signal(:term) } else { program.type_text("qq") }
+    expect program.wait_for_exit(10s) == if is_signaled { 143 } else { 0 }
+    expect not screen(program).contains("Nobody is waiting")
+  })
+}
+
+test "the agreed limit can't be changed by starting again" with scenarios {
+  scenarios.run(main, autostart: false, () => {
+    program = open()
+    program.type_text("{ann_and_bo}qq")
+    expect program.wait_for_exit(5s) == 0
+    refused = run_command("thursday --limit 9")
+    expect refused.exit_code == 1 and refused.stderr.contains("began with a limit of 3")
+  })
+}
+
+test "of two windows that open one line at once, only one gets it" with scenarios {
+  scenarios.run(main, autostart: false, () => {
+    windows = List.filled_by(2, _ => start_command("thursday", has_terminal: true))
+    expect windows.count(window => shows(window, "already open in another window")) == 1
+    expect windows.count(window => shows(window, "Nobody is waiting")) == 1
+  })
+}
+
+test "a file that's damaged, or that breaks a rule, is refused and left alone" with scenarios {
+  scenarios.run(main, autostart: false, () => {
+    program = open()
+    program.type_text("{ann_and_bo}pqq")
+    expect program.wait_for_exit(5s) == 0
+    saved = read_file("thursday/office.json") else panic("it wasn't saved")
+    damaged = each(
+      "shopping list",
+      saved.replace(`"waiting":1`, `"waiting":0`),
+      saved.replace(`"student":1`, `"student":2`),
+      saved.replace(`"is_over":false`, `"is_over":true`),
+    )
+
+    write_file("thursday/office.json", damaged)
+    refused = run_command("thursday")
+    expect refused.exit_code == 1 and refused.stderr.contains("can't read the saved line")
+    expect read_file("thursday/office.json") == damaged
+  })
+}
+
+test "with a full disk the line goes on, and is saved once there's room" with scenarios {
+  scenarios.run(main, autostart: false, () => {
+    program = open()
+    main_host().edit_disk(disk => disk.free_bytes = 0)
+    press(program, ann_and_bo, "Not saved")
+    main_host().edit_disk(disk => disk.free_bytes = 1 << 20)
+    expect becomes_true(5s, () => not screen(program).contains("Not saved"))
+    expect listed().contains("- Bo: tries")
+  })
+}
+
+test "a line that can't be saved at the end is printed" with scenarios {
+  scenarios.run(main, autostart: false, () => {
+    program = open()
+    main_host().edit_disk(disk => disk.free_bytes = 0)
+    program.type_text("{ann_and_bo}qq")
+    expect program.wait_for_exit(5s) == 1
+    expect screen(program).contains("- Ann: heaps") and screen(program).contains("can't save")
+  })
+}
+
+test "whatever fails, a question that was shown as saved is still there" with scenarios {
+  scenarios.run(main, autostart: false, () => {
+    program = open()
+    press(program, "aAnn\r\rheaps\r", "from Ann")
+    was_saved = simulate(() => {
+      program.type_text("aBo\r\rtries\r")
+      becomes_true(5s, () => screen(program).contains("from Bo"))
+        and not screen(program).contains("Not saved")
+    })
+
+    expect listed().contains("- Ann: heaps")
+    if was_saved { expect listed().contains("- Bo: tries") }
+  })
+}
+
+test "it says so if there's no terminal, or nothing to list" with scenarios {
+  scenarios.run(main, autostart: false, () => {
+    unattended = run_command("thursday")
+    expect unattended.exit_code == 1 and unattended.stderr.contains("can't use the terminal")
+    empty = run_command("thursday --list")
+    expect empty.exit_code == 1 and empty.stderr.contains("no saved line")
+  })
 }

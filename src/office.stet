@@ -2,6 +2,8 @@
 // module knows nothing about the screen, and every change to the line goes through it.
 part passing
 
+import json { Json }
+
 // Students and questions are numbered in the order that they were entered, and are never removed.
 pub type StudentId = Size
 pub type QuestionId = Size
@@ -58,6 +60,7 @@ pub type Office {
   }
 
   // **Private questions stay private,** both in the line and once they're called in.
+  // allow(slow-guard): the only file that's read is the professor's own, of one afternoon.
   claim keeps_privacy(@questions)
   claim every method except [set_private] {
     (old @questions).size <= @questions.size and every id in 0..(old @questions).size {
@@ -85,6 +88,8 @@ pub type Office {
         @students[student].times_passed >= (old @students)[student].times_passed
       }
   }
+
+pub Office is Json { is_saved = true }
 
 spec fn keeps_limit(
   limit: Int,

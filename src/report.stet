@@ -14,10 +14,17 @@ pub fn follow_up_lines(office: Office) -> List<Text> {
 }
 
 fn describe(office: Office, id: QuestionId) -> Text {
-  "- {office.asker(id).name}: {office.questions[id].text}"
+  question = office.questions[id]
+  "- {office.asker(id).name}: {if question.is_private { "[private] " } else { "" }}{question.text}"
 }
 
-// The report that's printed when the screen closes.
+// Every question that hasn't been answered or withdrawn.
 pub fn lines(office: Office) -> List<Text> {
-  ["Office hours: {tally(office)}."] + follow_up_lines(office)
+  var still_open = List<Text>()
+  for id, question in office.questions {
+    if question.status.is_open() { still_open.push(describe(office, id)) }
+  }
+
+  if not still_open.is_empty() { still_open.insert(0, "Still open:") }
+  ["Office hours: {tally(office)}."] + follow_up_lines(office) + still_open
 }

@@ -156,3 +156,7 @@ fn follow_up_screen(edit app: App) {
   notice_line(app)
   help_row([("q", "quit and print this list"), ("u", "undo")])
 }
+
+pub fn unsaved_warning(problem: Str) {
+  ui.label(" Not saved: {problem}", style: Style { color: :red, bold: true })
+}
