@@ -11,7 +11,7 @@ pub fn WallClock.new(take zone: Zone, now: Moment) -> WallClock {
 
 pub fn WallClock.set(edit self, now: Moment) { @now = whole_minute(now) }
 
-fn whole_minute(moment: Moment) -> Moment { moment - 1ms * moment.ms().floor_mod(60_000) }
+fn whole_minute(moment: Moment) -> Moment { Moment.from_ms(moment.ms().floor_div(60_000) * 60_000) }
 
 // Writes a time such as "3:05pm".
 pub fn WallClock.format(self, moment: Moment) -> Text {

@@ -38,6 +38,12 @@ test "times are in the room's zone, even over midnight" {
   expect tokyo.format(tokyo.now) == "11:00pm" and tokyo.parse("12:30") == two_pm + 90m
 }
 
+test "the clock stands still within a minute, to the microsecond" {
+  var clock = afternoon()
+  clock.set(two_pm + each(511us, 59s + 999_999us))
+  expect clock.now == two_pm
+}
+
 test "each time that's shown reads back" {
   clock = afternoon()
   for minutes in -360..1080 {

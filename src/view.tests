@@ -169,3 +169,21 @@ test "u takes back one change at a time, even the end" {
   _ = desk.press("uu")
   expect desk.app.office == start and desk.press("u").contains("nothing to undo")
 }
+
+type Choices = List<u8> where it.size <= 100
+
+test "any keys and clicks can be used, on a screen of any size" (
+  columns: u8,
+  rows: u8,
+  choices: Choices,
+) {
+  var desk = Desk.new(["Ann: heaps", "Bo: tries", "Cy: heaps", "Ann: tries"], 1)
+  desk.session.resize((Int(columns), Int(rows) / 4))
+  _ = desk.press("")
+  for choice in choices {
+    events = desk.session.active_events()
+    desk.session.send_event(events[choice % events.size])
+    _ = desk.press("")
+    expect desk.app.selected < max(desk.app.rows.size, 1)
+  }
+}
