@@ -89,6 +89,15 @@ pub type Office {
       }
   }
 
+  // Nor by calling someone in without recording whom that passes.
+  claim every method except [call_next] {
+    every id, question in @questions {
+      if question.status is :being_helped {
+        id < (old @questions).size and (old @questions)[id].status is :being_helped
+      }
+    }
+  }
+
 pub Office is Json { is_saved = true }
 
 spec fn keeps_limit(
@@ -167,6 +176,9 @@ pub fn Office.arrive(edit self, name: Str, leaves_at: Moment?) -> StudentId {
 // Adds a question at the back of the line.
 pub fn Office.ask(edit self, student: StudentId, text: Str, minutes: Minutes) -> QuestionId {
   require student < @students.size, not @is_over
+  claim result == (old @questions).size
+  claim @questions
+    == old @questions + [Question { student, text, minutes, status: :waiting(result) }]
 
   id = @questions.size
   @questions.push(Question { student, text, minutes, status: :waiting(id) })
