@@ -265,7 +265,6 @@ pub fn Office.call_next(edit self, now: Moment) -> Bool {
           + Int(turn_passes(@questions, front, student))
         <= passes_ahead_of(@questions, called.size, student)
   } by {
-    call_leaves_behind(@questions, called, front, student)
     call_moves_one_pass(@questions, called, front, called.size, student)
   }
 

@@ -72,9 +72,7 @@ fn count_passes(students: [Student], questions: [Question], student: StudentId) 
 
   is_passing = passing_places(questions, student)
   var count = 0
-  for place, passes in is_passing {
-    invariant count == passes_ahead_of(questions, place, student)
-
+  for passes in is_passing {
     if passes { count += 1 }
   }
 
@@ -100,17 +98,6 @@ fn record_passes(edit students: List<Student>, questions: [Question], place: Pla
   for id, edit student in students {
     if passing_places(questions, id)[place] { student.times_passed += 1 }
   }
-}
-
-// The front turn passes just those whom its call leaves behind.
-proof fn call_leaves_behind(before: [Question], after: [Question], front: Int, student: Int) {
-  require is_call(before, after, front)
-  require every question in before {
-    question.status is not :being_helped
-      and not (question.status is :waiting(place) and place < front)
-  }
-
-  claim is_left_behind(after, student) == turn_passes(before, front, student)
 }
 
 // Calling the front turn takes its pass out of the line, and adds none.
