@@ -18,3 +18,27 @@
 5. A merge that the screen proposes saves time, needs no override, and doesn't make me miss a turn
    that I would have had before I must leave.
 6. If the program stops, I still have my place when it starts again.
+
+## Other rules
+- A question takes 5 minutes unless the professor says otherwise. A huddle takes as long as its longest
+  question, and a minute more for each of the others. Huddles don't nest inside huddles: they merge.
+- Estimates suppose that everyone stays, and that a turn which has run over is about to end.
+- Nobody is removed when their time to leave goes by. They're flagged until the professor presses `l`.
+- A typed time means its next occurrence, unless it went by in the last 3 hours, or the last 6 if it
+  can't be both am and pm.
+- A turn passes people when it's called in, however it ends. From then on it can't be moved or joined.
+- A student's passes add up over all their questions. One who comes back after those are all settled
+  is a new arrival, and starts from none.
+- Two students in the line can't have the same name.
+- The limit can't change once anything has been saved.
+- A question has to leave its huddle before it can be made private. No override changes that.
+- A question that leaves a huddle goes back to where its arrival puts it, and the rest of the huddle
+  stays put. That's a move like any other, so it may need an override.
+- Private questions are shown on the screen and in the follow-up list, marked as private. Only the
+  professor's account can read the saved file.
+- Merges are proposed between questions where more than half of the shorter one's keywords are in the
+  other. The filler words that are ignored are English. The professor can huddle any others by hand.
+- Undo goes back as far as the program's start. Ending can't be undone after quitting.
+- Only one window can have a line open. A saved file that's damaged is refused and left alone.
+- If saving fails, the line goes on under a warning. If it still fails on quitting, the unanswered
+  questions are printed and the exit code is 1.
