@@ -75,6 +75,14 @@ pub type Office {
 
   claim every method { loses_no_question(old @questions, @questions) }
 
+  // Each of these would take a question off the follow-up list, so only one method may do it.
+  claim every method except [finish_turn] { adds_none(:answered, old @questions, @questions) }
+  claim every method except [set_aside] { adds_none(:withdrawn, old @questions, @questions) }
+
+  // Nor is a question lost by changing what was asked, or who asked it.
+  claim every method except [correct_question] { keeps_words(old @questions, @questions) }
+  claim every method except [correct_student] { keeps_students(old @students, @students) }
+
   // **The limit holds.** Only an override takes a student over it, or further over it.
   claim every method except [override_limit] {
     keeps_limit(@pass_limit, old @students, old @questions, @students, @questions)
@@ -90,13 +98,7 @@ pub type Office {
   }
 
   // Nor by calling someone in without recording whom that passes.
-  claim every method except [call_next] {
-    every id, question in @questions {
-      if question.status is :being_helped {
-        id < (old @questions).size and (old @questions)[id].status is :being_helped
-      }
-    }
-  }
+  claim every method except [call_next] { adds_none(:being_helped, old @questions, @questions) }
 
 pub Office is Json { is_saved = true }
 
@@ -138,6 +140,25 @@ spec fn loses_no_question(before: [Question], after: [Question]) -> Bool {
   }
 }
 
+// Every question that has this status had it already.
+spec fn adds_none(status: Status, before: [Question], after: [Question]) -> Bool {
+  every id in 0..after.size {
+    if after[id].status == status { id < before.size and before[id].status == status }
+  }
+}
+
+spec fn keeps_words(before: [Question], after: [Question]) -> Bool {
+  before.size <= after.size and every id in 0..before.size {
+    after[id].text == before[id].text and after[id].minutes == before[id].minutes
+  }
+}
+
+spec fn keeps_students(before: [Student], after: [Student]) -> Bool {
+  before.size <= after.size and every id in 0..before.size {
+    after[id].name == before[id].name and after[id].leaves_at == before[id].leaves_at
+  }
+}
+
 pub fn Office.new(pass_limit: Size) -> Office { Office { pass_limit } }
 
 pub fn Office.asker(self, id: QuestionId) -> read Student { @students[@questions[id].student] }
@@ -167,7 +188,8 @@ pub fn Office.is_helping(self) -> Bool {
 }
 
 pub fn Office.arrive(edit self, name: Str, leaves_at: Moment?) -> StudentId {
-  claim result < @students.size
+  claim result == (old @students).size
+  claim @students == old @students + [Student { name, leaves_at }] and @questions == old @questions
 
   @students.push(Student { name, leaves_at })
   @students.size - 1
@@ -187,12 +209,17 @@ pub fn Office.ask(edit self, student: StudentId, text: Str, minutes: Minutes) ->
 
 pub fn Office.correct_student(edit self, id: StudentId, name: Str, leaves_at: Moment?) {
   require id < @students.size
+  claim @questions == old @questions
+  claim @students
+    == (old @students).with_item_at(id, Student { ..(old @students)[id], name, leaves_at })
 
   @students[id] = Student { ..@students[id], name, leaves_at }
 }
 
 pub fn Office.correct_question(edit self, id: QuestionId, text: Str, minutes: Minutes) {
   require id < @questions.size
+  claim @questions
+    == (old @questions).with_item_at(id, Question { ..(old @questions)[id], text, minutes })
 
   @questions[id] = Question { ..@questions[id], text, minutes }
 }
@@ -275,6 +302,10 @@ pub fn Office.call_next(edit self, now: Moment) -> Bool {
 
 // Marks the questions that were called in as answered.
 pub fn Office.finish_turn(edit self) {
+  claim @questions.size == (old @questions).size and every id, was in old @questions {
+    @questions[id].status == if was.status is :being_helped { :answered } else { was.status }
+  }
+
   for edit question in @questions {
     if question.status is :being_helped { question.status = :answered }
   }
@@ -285,6 +316,9 @@ pub type Unanswered = withdrawn | follow_up
 
 pub fn Office.set_aside(edit self, id: QuestionId, outcome: Unanswered) {
   require id < @questions.size, @questions[id].status.is_open()
+  claim @questions[id].status == if outcome is :withdrawn { :withdrawn } else { :follow_up }
+  claim @questions.size == (old @questions).size
+    and every other, was in old @questions { other == id or @questions[other] == was }
 
   @questions[id].status = match outcome {
     :withdrawn => :withdrawn
@@ -294,6 +328,14 @@ pub fn Office.set_aside(edit self, id: QuestionId, outcome: Unanswered) {
 
 // Puts a student's open questions on the follow-up list.
 pub fn Office.leave(edit self, student: StudentId) {
+  claim @questions.size == (old @questions).size and every id, was in old @questions {
+    if was.student == student and was.status is :waiting(_) | :being_helped {
+      @questions[id].status is :follow_up
+    } else {
+      @questions[id] == was
+    }
+  }
+
   for edit question in @questions {
     if question.student == student and question.status.is_open() { question.status = :follow_up }
   }
@@ -332,7 +374,12 @@ fn has_company(questions: [Question], id: QuestionId) -> Bool {
 pub fn Office.set_private(edit self, id: QuestionId, is_private: Bool) {
   require id < @questions.size
   claim fails == (is_private and is_in_huddle(old @questions, id))
-  claim if succeeds { @questions[id].is_private == is_private }
+  claim if fails { identical(self, old self) }
+
+  // No other question is marked or unmarked.
+  claim if succeeds {
+    @questions == (old @questions).with_item_at(id, Question { ..(old @questions)[id], is_private })
+  }
 
   if is_private and has_company(@questions, id) { fail PrivateInHuddle { question: id } }
   @questions[id].is_private = is_private
