@@ -164,6 +164,8 @@ pub fn Office.new(pass_limit: Size) -> Office { Office { pass_limit } }
 pub fn Office.asker(self, id: QuestionId) -> read Student { @students[@questions[id].student] }
 
 pub fn Office.questions_that_are(self, status: Status) -> List<QuestionId> {
+  claim is_listing(result, @questions, status)
+
   var found = List<QuestionId>()
   for id, question in @questions {
     if question.status == status { found.push(id) }
@@ -172,11 +174,57 @@ pub fn Office.questions_that_are(self, status: Status) -> List<QuestionId> {
   found
 }
 
+// Whether these are all the questions that have this status, each once, and no others.
+pub spec fn is_listing(ids: [QuestionId], questions: [Question], status: Status) -> Bool {
+  (every id in ids { id < questions.size and questions[id].status == status })
+    and (every id in 0..questions.size {
+      if questions[id].status == status { ids.has(id) }
+    })
+    and every a in 0..ids.size {
+      every b in a + 1..ids.size { ids[a] < ids[b] }
+    }
+}
+
+// The place of a turn's first question, or -1 if it has no question that's waiting.
+spec fn place_of(turn: [QuestionId], questions: [Question]) -> Int {
+  if turn.size > 0 and questions.get(turn[0])?.status is some(:waiting(place)) { place } else { -1 }
+}
+
 // The turns that are still to be called, from the front.
 pub fn Office.line(self) -> List<Turn> {
+  // Each turn is all that waits at one place, the places are in order, and nobody is left out.
+  claim every turn in result {
+    turn.size > 0
+      and turn[0] < @questions.size
+      and @questions[turn[0]].status is :waiting(_)
+      and is_listing(turn, @questions, @questions[turn[0]].status)
+  }
+
+  claim every a in 0..result.size {
+    every b in a + 1..result.size {
+      place_of(result[a], @questions) < place_of(result[b], @questions)
+    }
+  }
+
+  claim every id, question in @questions {
+    if question.status is :waiting(_) {
+      any turn in result { turn.has(id) }
+    }
+  }
+
   var turns = List.filled(@questions.size, List<QuestionId>())
   for id, question in @questions {
+    invariant turns.size == @questions.size
+    invariant every place in 0..turns.size {
+      is_listing(turns[place], @questions[..id], :waiting(place))
+    }
+
     if question.status is :waiting(place) { turns[place].push(id) }
+  }
+
+  prove every place in 0..turns.size { is_listing(turns[place], @questions, :waiting(place)) }
+  prove every place in 0..turns.size {
+    turns[place].is_empty() or place_of(turns[place], @questions) == place
   }
 
   turns.retain(turn => not turn.is_empty())
@@ -262,6 +310,12 @@ spec fn is_call(before: [Question], after: [Question], front: Int) -> Bool {
   }
 }
 
+spec fn is_at_front(questions: [Question], id: Int) -> Bool {
+  questions.get(id)?.status is some(:waiting(place)) and every other in questions {
+    if other.status is :waiting(other_place) { place <= other_place }
+  }
+}
+
 spec fn is_left_behind(questions: [Question], student: Int) -> Bool {
   any own in 0..questions.size {
     any later in own + 1..questions.size {
@@ -276,6 +330,17 @@ spec fn is_left_behind(questions: [Question], student: Int) -> Bool {
 // Calls in the turn at the front of the line. Returns false if nobody is waiting.
 pub fn Office.call_next(edit self, now: Moment) -> Bool {
   require not @is_helping()
+  claim result == any question in old @questions { question.status is :waiting(_) }
+  claim if result { @called_at == now } else { identical(self, old self) }
+
+  // The whole of the front turn is called in, and the rest keep their places.
+  claim @questions.size == (old @questions).size and every id, was in old @questions {
+    if is_at_front(old @questions, id) {
+      @questions[id].status is :being_helped
+    } else {
+      @questions[id] == was
+    }
+  }
 
   // A pass is recorded for just those who are left waiting while a later question is called in.
   claim every student in 0..@students.size {
@@ -387,6 +452,18 @@ pub fn Office.set_private(edit self, id: QuestionId, is_private: Bool) {
 
 // Returns the questions as they would stand in this line, which has to hold all that are waiting.
 fn arranged(questions: [Question], line: [Turn]) -> List<Question> {
+  // Each waiting question takes the place of the turn that it was put in, and nothing else changes.
+  claim result.size == questions.size and every id, was in questions {
+    if was.status is :waiting(_) {
+      result[id].status is :waiting(place)
+        and place < line.size
+        and line[place].has(id)
+        and result[id] == Question { ..was, status: :waiting(place) }
+    } else {
+      result[id] == was
+    }
+  }
+
   var moved = copy questions
   for id, edit question in moved {
     if question.status is :waiting(_) {
@@ -406,10 +483,19 @@ fn check_privacy(questions: [Question]) {
   }
 }
 
+// Whether the line has been replaced with this one, and nothing else has changed.
+pub spec fn is_rearranged(before: Office, line: [Turn], after: Office) -> Bool {
+  after.questions == arranged(before.questions, line)
+    and after.students == before.students
+    and after.pass_limit == before.pass_limit
+    and after.called_at == before.called_at
+    and after.is_over == before.is_over
+}
+
 // Replaces the line. This is how huddles are made and broken up, and how turns are moved.
 pub fn Office.rearrange(edit self, line: [Turn]) {
   require line.size <= @questions.size
-  claim if fails { identical(self, old self) } else { @questions == arranged(old @questions, line) }
+  claim if fails { identical(self, old self) } else { is_rearranged(old self, line, self) }
 
   // A change that breaks neither rule is never refused.
   claim succeeds
@@ -422,6 +508,12 @@ pub fn Office.rearrange(edit self, line: [Turn]) {
         arranged(old @questions, line),
       ))
 
+  // A refusal names just the students whom an override would take over the limit.
+  claim if fails OverLimit(refusal) {
+    not refusal.overruns.is_empty()
+      and are_overruns(refusal.overruns, self, arranged(@questions, line))
+  }
+
   moved = arranged(@questions, line)
   check_privacy(moved)
   overruns = @overruns(moved)
@@ -433,16 +525,35 @@ pub fn Office.rearrange(edit self, line: [Turn]) {
 // overrides privacy.
 pub fn Office.override_limit(edit self, line: [Turn]) {
   require line.size <= @questions.size
-  claim if fails { identical(self, old self) }
+  claim if fails { identical(self, old self) } else { is_rearranged(old self, line, self) }
+  claim succeeds == keeps_privacy(arranged(old @questions, line))
 
   moved = arranged(@questions, line)
   check_privacy(moved)
   @questions = moved
 }
 
+spec fn is_overrun(office: Office, moved: [Question], student: Int) -> Bool {
+  total_passes(office.students, moved, student)
+    > max(office.pass_limit, total_passes(office.students, office.questions, student))
+}
+
+spec fn are_overruns(overruns: [Overrun], office: Office, moved: [Question]) -> Bool {
+  (every overrun in overruns {
+    is_overrun(office, moved, overrun.student)
+      and overrun.passes == total_passes(office.students, moved, overrun.student)
+  })
+    and every student in 0..office.students.size {
+      if is_overrun(office, moved, student) {
+        any overrun in overruns { overrun.student == student }
+      }
+    }
+}
+
 // A student who is over the limit from an earlier override only counts if this makes it worse.
 fn Office.overruns(self, moved: [Question]) -> List<Overrun> {
   claim result.is_empty() == keeps_limit(@pass_limit, @students, @questions, @students, moved)
+  claim are_overruns(result, self, moved)
 
   var found = List<Overrun>()
   for student in 0..@students.size {
