@@ -31,6 +31,32 @@ pub type App {
   pub mode: Mode = :browsing,
   pub notice: Notice? = none,
 }
+  // Office's rules are about its own methods, which also run on copies. These are about the real
+  // line, and view.stet says which key each exception takes.
+  claim every pub method except [override_limit, undo] {
+    office.keeps_limit(
+      @office.pass_limit,
+      (old @office).students,
+      (old @office).questions,
+      @office.students,
+      @office.questions,
+    )
+  }
+
+  claim every pub method except [undo] {
+    @office.pass_limit == (old @office).pass_limit
+      and office.forgets_no_pass((old @office).students, @office.students)
+  }
+
+  // So that undo isn't a way around the rules, each change is kept, and undo takes back just that.
+  claim every pub method except [undo] {
+    (@history == old @history and @office == old @office)
+      or is_pushed(old @history, old @office, @history)
+  }
+
+spec fn is_pushed(before: [Frozen<Step>], kept: Office, after: [Frozen<Step>]) -> Bool {
+  after.size == before.size + 1 and before.is_prefix_of(after) and after[before.size].before == kept
+}
 
 pub fn App.new(take office: Office, take clock: WallClock) -> App {
   App {
@@ -66,6 +92,8 @@ fn App.select(edit self, questions: Turn) {
 
 // Every change to the office ends here.
 fn App.commit(edit self, take next: Office, message: Str) {
+  claim @office == next and @mode is :browsing and is_pushed(old @history, old @office, @history)
+
   before = replace(edit @office, next)
   @history.push(Frozen.of(Step { before, selected: @selected, message }))
   @refresh()
@@ -74,6 +102,12 @@ fn App.commit(edit self, take next: Office, message: Str) {
 }
 
 pub fn App.undo(edit self) {
+  claim if (old @history).is_empty() {
+    @history.is_empty() and @office == old @office
+  } else {
+    is_pushed(@history, @office, old @history)
+  }
+
   step = @history.pop() else return @refuse("There's nothing to undo.")
   @office = step.before
   @selected = step.selected

@@ -160,7 +160,7 @@ test "the rules hold all afternoon" (limit: SmallLimit, steps: Steps) {
     app.play(action)
     if is_confirmed and app.mode is :confirming(pending) {
       for overrun in pending.trial.overruns { observer.overridden.add(overrun.student) }
-      app.confirm()
+      if pending.trial.overruns.is_empty() { app.go_ahead() } else { app.override_limit() }
     }
 
     observer.watch(app.office)

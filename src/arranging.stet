@@ -2,7 +2,7 @@
 part of app
 
 // A change that's waiting for the professor's word.
-pub data Pending { trial: Trial, moved: Turn, message: Text }
+pub data Pending { plan: List<Turn>, trial: Trial, moved: Turn, message: Text }
 
 fn App.attempt(edit self, plan: [Turn], moved: Turn, message: Str) {
   if plan == @office.line() { return @refuse("That wouldn't change the line.") }
@@ -12,18 +12,36 @@ fn App.attempt(edit self, plan: [Turn], moved: Turn, message: Str) {
     )
   }
 
-  pending = Pending { trial: tried, moved, message }
+  pending = Pending { plan, trial: tried, moved, message }
   if pending.trial.hurts_nobody() { @apply(pending) } else { @mode = :confirming(pending) }
 }
 
 fn App.apply(edit self, take pending: Pending) {
-  remark = if pending.trial.overruns.is_empty() { "" } else { " The limit was overridden." }
-  @commit(pending.trial.outcome, pending.message + remark)
+  var next = copy @office
+  next.rearrange(pending.plan) catch _ { panic("the plan was tried on this line") }
+  @commit(next, pending.message)
   @select(pending.moved)
 }
 
-pub fn App.confirm(edit self) {
-  if copy @mode is :confirming(pending) { @apply(pending) }
+// Makes the pending change, unless it takes an override.
+pub fn App.go_ahead(edit self) {
+  if copy @mode is :confirming(pending) and pending.trial.overruns.is_empty() { @apply(pending) }
+}
+
+// Makes the pending change, whomever it takes over the limit.
+pub fn App.override_limit(edit self) {
+  // An override covers the change that was asked about, and then the question is closed.
+  claim if old @mode is :confirming(pending) {
+    office.is_rearranged(old @office, pending.plan, @office) and @mode is :browsing
+  } else {
+    @office == old @office
+  }
+
+  :confirming(pending) = copy @mode else return
+  var next = copy @office
+  next.override_limit(pending.plan) catch _ { panic("the plan was tried on this line") }
+  @commit(next, "{pending.message} The limit was overridden.")
+  @select(pending.moved)
 }
 
 // Returns the selected row and its turn's position, unless that has been called in.

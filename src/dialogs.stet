@@ -82,13 +82,12 @@ fn confirm_dialog(edit app: App, trial: Trial) {
       ui.text("No longer reached before they must leave: {app.names(trial.stranded)}.")
     }
 
-    (key, help) = if trial.overruns.is_empty() {
-      ('y', "go ahead")
-    } else {
-      ('o', "override the limit")
+    if trial.overruns.is_empty() {
+      if ui.is_pressed(:char('y'), help: "go ahead") { app.go_ahead() }
+    } else if ui.is_pressed(:char('o'), help: "override the limit") {
+      app.override_limit()
     }
 
-    if ui.is_pressed(:char(key), help: help) { app.confirm() }
     if ui.is_pressed(:escape, help: "leave the line as it is") { app.mode = :browsing }
     ui.key_help()
   })

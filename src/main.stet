@@ -26,6 +26,11 @@ data Options {
 
 Options is cli.Cli { folder as "FOLDER", limit as "--limit N" }
 
+// The line is never swapped for a new one, and only the view's keys can override or undo a change.
+claim before App.new(_, _) { not App.new called }
+claim never uses App.override_limit except [view.show]
+claim never uses App.undo except [view.show]
+
 const usual_limit = 3
 const time_between_retries = 2s
 

@@ -90,11 +90,7 @@ pub type Office {
 
   // Nothing gets around that by raising the limit, or by forgetting a pass.
   claim every method {
-    @pass_limit == old @pass_limit
-      and (old @students).size <= @students.size
-      and every student in 0..(old @students).size {
-        @students[student].times_passed >= (old @students)[student].times_passed
-      }
+    @pass_limit == old @pass_limit and forgets_no_pass(old @students, @students)
   }
 
   // Nor by calling someone in without recording whom that passes.
@@ -102,7 +98,7 @@ pub type Office {
 
 pub Office is Json { is_saved = true }
 
-spec fn keeps_limit(
+pub spec fn keeps_limit(
   limit: Int,
   old_students: [Student],
   before: [Question],
@@ -113,6 +109,11 @@ spec fn keeps_limit(
     total_passes(students, after, student)
       <= max(limit, total_passes(old_students, before, student))
   }
+}
+
+pub spec fn forgets_no_pass(before: [Student], after: [Student]) -> Bool {
+  before.size <= after.size
+    and every id in 0..before.size { after[id].times_passed >= before[id].times_passed }
 }
 
 spec fn is_in_huddle(questions: [Question], id: Int) -> Bool {

@@ -3,8 +3,7 @@ import ./forecast
 import ./office { Office, OverLimit, Overrun, QuestionId, Turn }
 
 pub data Trial {
-  // The office as the plan would leave it. If there are overruns, this took an override.
-  outcome: Office,
+  // If there are any, the plan takes an override.
   overruns: List<Overrun>,
   // The questions that would no longer be reached before their students must leave.
   stranded: List<QuestionId>,
@@ -12,7 +11,8 @@ pub data Trial {
 
 pub fn Trial.hurts_nobody(self) -> Bool { @overruns.is_empty() and @stranded.is_empty() }
 
-// Fails if the plan puts a private question in a huddle.
+// Fails if the plan puts a private question in a huddle. The copy may have been overridden without
+// the professor's word, so it never leaves this function.
 pub fn of(office: Office, plan: [Turn], now: Moment) -> Trial {
   var outcome = copy office, overruns = List<Overrun>()
   outcome.rearrange(plan) catch OverLimit(refusal) {
@@ -24,5 +24,5 @@ pub fn of(office: Office, plan: [Turn], now: Moment) -> Trial {
   after = forecast.of(outcome, now)
   stranded = after.slots.keys()
     .filter(id => after.is_too_late(outcome, id) and not before.is_too_late(office, id))
-  Trial { outcome, overruns, stranded }
+  Trial { overruns, stranded }
 }

@@ -12,6 +12,11 @@ import ./report
 
 // This runs again after every key or timer, so it changes the state only inside a handler.
 pub fn show(edit app: App, now: Moment) {
+  // Each run of the view sees one key. The limit is overridden only if that's `o`, and just once.
+  claim before App.override_limit(_) { ui.is_pressed(:char('o')) returned true }
+  claim App.override_limit.calls.size <= 1
+  claim before App.undo(_) { ui.is_pressed(:char('u')) returned true }
+
   // The timer's only job is to make the view run again.
   _ = ui.every("clock", 1s)
   app.set_time(now)
