@@ -48,6 +48,28 @@ pub type App {
       and office.forgets_no_pass((old @office).students, @office.students)
   }
 
+  claim every pub method except [undo] {
+    office.loses_no_question((old @office).questions, @office.questions)
+  }
+
+  claim every pub method except [advance, undo] {
+    office.adds_none(:being_helped, (old @office).questions, @office.questions)
+      and office.adds_none(:answered, (old @office).questions, @office.questions)
+  }
+
+  claim every pub method except [set_aside, undo] {
+    office.adds_none(:withdrawn, (old @office).questions, @office.questions)
+  }
+
+  claim every pub method except [submit_form, undo] {
+    office.keeps_words((old @office).questions, @office.questions)
+      and office.keeps_students((old @office).students, @office.students)
+  }
+
+  claim every pub method except [submit_form, toggle_private, undo] {
+    office.keeps_marks((old @office).questions, @office.questions)
+  }
+
   // So that undo isn't a way around the rules, each change is kept, and undo takes back just that.
   claim every pub method except [undo] {
     (@history == old @history and @office == old @office)
@@ -82,6 +104,10 @@ pub fn App.set_time(edit self, now: Moment) {
 }
 
 pub fn App.selected_row(self) -> Row? { @rows.get(@selected) }
+
+spec fn App.is_selected(self, id: Int) -> Bool {
+  @rows.get(@selected) is some(row) and any selected in row.questions { selected == id }
+}
 
 // Selects the row for just these questions, or else the row for the first of them.
 fn App.select(edit self, questions: Turn) {
@@ -124,6 +150,12 @@ pub fn App.names(self, questions: [QuestionId]) -> Text {
 }
 
 pub fn App.submit_form(edit self) {
+  // Only the question that's being corrected can change.
+  claim every id, was in (old @office).questions {
+    @office.questions[id] == was
+      or (old @mode is :filling(form) and form.purpose == :correction(id))
+  }
+
   :filling(form) = copy @mode else return
   var next = copy @office
   id = form.submit(edit next, @clock) catch mistake {
@@ -152,6 +184,16 @@ pub fn App.advance(edit self) {
 }
 
 pub fn App.set_aside(edit self, outcome: Unanswered) {
+  // The selected questions go where they were sent, and no others change.
+  claim @office.questions.size == (old @office).questions.size
+    and every id, was in (old @office).questions {
+      if (old self).is_selected(id) {
+        @office.questions[id].status == if outcome is :withdrawn { :withdrawn } else { :follow_up }
+      } else {
+        @office.questions[id] == was
+      }
+    }
+
   row = @selected_row() else return
   var next = copy @office
   for id in row.questions { next.set_aside(id, outcome) }
@@ -189,6 +231,8 @@ pub fn App.student_left(edit self) {
 }
 
 pub fn App.end(edit self) {
+  claim @office.is_over
+
   var next = copy @office
   next.end()
   @commit(next, "Ended office hours.")

@@ -99,6 +99,10 @@ pub fn App.separate(edit self) {
 }
 
 pub fn App.toggle_private(edit self) {
+  claim every id, was in (old @office).questions {
+    @office.questions[id] == was or (old self).is_selected(id)
+  }
+
   id = @one_question() else return
   var next = copy @office
   is_private = not @office.questions[id].is_private

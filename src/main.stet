@@ -26,10 +26,13 @@ data Options {
 
 Options is cli.Cli { folder as "FOLDER", limit as "--limit N" }
 
-// The line is never swapped for a new one, and only the view's keys can override or undo a change.
+// The line is never swapped for a new one, and the view's claims about keys cover every caller.
 claim before App.new(_, _) { not App.new called }
 claim never uses App.override_limit except [view.show]
 claim never uses App.undo except [view.show]
+claim never uses App.advance except [view.show]
+claim never uses App.set_aside except [view.show]
+claim never uses App.toggle_private except [view.show]
 
 const usual_limit = 3
 const time_between_retries = 2s

@@ -62,11 +62,7 @@ pub type Office {
   // **Private questions stay private,** both in the line and once they're called in.
   // allow(slow-guard): the only file that's read is the professor's own, of one afternoon.
   claim keeps_privacy(@questions)
-  claim every method except [set_private] {
-    (old @questions).size <= @questions.size and every id in 0..(old @questions).size {
-      @questions[id].is_private == (old @questions)[id].is_private
-    }
-  }
+  claim every method except [set_private] { keeps_marks(old @questions, @questions) }
 
   // **Nothing is left hanging.**
   claim if @is_over {
@@ -130,8 +126,13 @@ spec fn keeps_privacy(questions: [Question]) -> Bool {
   }
 }
 
+pub spec fn keeps_marks(before: [Question], after: [Question]) -> Bool {
+  before.size <= after.size
+    and every id in 0..before.size { after[id].is_private == before[id].is_private }
+}
+
 // Each question stays with its student, stays as it was settled, and is answered only after a call.
-spec fn loses_no_question(before: [Question], after: [Question]) -> Bool {
+pub spec fn loses_no_question(before: [Question], after: [Question]) -> Bool {
   before.size <= after.size and every id in 0..before.size {
     after[id].student == before[id].student and match before[id].status {
       :waiting(_) => after[id].status is not :answered
@@ -142,19 +143,19 @@ spec fn loses_no_question(before: [Question], after: [Question]) -> Bool {
 }
 
 // Every question that has this status had it already.
-spec fn adds_none(status: Status, before: [Question], after: [Question]) -> Bool {
+pub spec fn adds_none(status: Status, before: [Question], after: [Question]) -> Bool {
   every id in 0..after.size {
     if after[id].status == status { id < before.size and before[id].status == status }
   }
 }
 
-spec fn keeps_words(before: [Question], after: [Question]) -> Bool {
+pub spec fn keeps_words(before: [Question], after: [Question]) -> Bool {
   before.size <= after.size and every id in 0..before.size {
     after[id].text == before[id].text and after[id].minutes == before[id].minutes
   }
 }
 
-spec fn keeps_students(before: [Student], after: [Student]) -> Bool {
+pub spec fn keeps_students(before: [Student], after: [Student]) -> Bool {
   before.size <= after.size and every id in 0..before.size {
     after[id].name == before[id].name and after[id].leaves_at == before[id].leaves_at
   }

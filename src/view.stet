@@ -17,6 +17,14 @@ pub fn show(edit app: App, now: Moment) {
   claim App.override_limit.calls.size <= 1
   claim before App.undo(_) { ui.is_pressed(:char('u')) returned true }
 
+  // Only these keys keep a question off the follow-up list, or unmark it outside a form.
+  claim before App.advance(_) { ui.is_pressed(:enter) returned true }
+  claim before App.set_aside(_, outcome) {
+    outcome is :follow_up or ui.is_pressed(:char('w')) returned true
+  }
+
+  claim before App.toggle_private(_) { ui.is_pressed(:char('p')) returned true }
+
   // The timer's only job is to make the view run again.
   _ = ui.every("clock", 1s)
   app.set_time(now)
