@@ -92,6 +92,11 @@ fn run_on_screen(edit state: State) -> ui.Ending {
 }
 
 fn print_report(office: Office) {
+  claim Console.print.calls.size == report.lines(office).size
+    and every at, line in report.lines(office) {
+      Console.print.calls[at].args.t == printf.replace_control_chars(line)
+    }
+
   for line in report.lines(office) { Console.print(printf.replace_control_chars(line)) }
 }
 

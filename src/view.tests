@@ -50,6 +50,24 @@ test "the last screen lists what wasn't answered or withdrawn" {
   expect screen.contains("│ - Bo: sets │\n│ - Cy: stacks │\n│ - Di: queues │")
 }
 
+test "the last screen says so if there's nothing to follow up" {
+  var desk = Desk.new(["Ann: heaps"])
+  expect desk.press("\r\rqe").contains("There's nothing to follow up.")
+}
+
+test "all of a follow-up list that's longer than the screen can be scrolled to" {
+  // The longest question fills more than a screen by itself.
+  filler = " and so on".repeat(each(0, 12, 250))
+  entries =
+    List.filled_by(if filler.size > 1000 { 2 } else { 30 }, n => "S{n}: begin{n}{filler} end{n}")
+  var desk = Desk.new(entries.map(entry => entry[..]))
+  var seen = desk.press("qe")
+  for _ in 0..80 { seen.add(desk.press(down)) }
+  for n in 0..entries.size {
+    expect seen.contains("- S{n}: begin{n} ") and seen.contains(" end{n} ")
+  }
+}
+
 test "the screen shows each wait, and flags whoever will have to leave first" {
   var desk = Desk.new(["Ann: heaps"])
   screen = desk.press("aBo\r2:15\rtries\t8\r")
