@@ -1,10 +1,20 @@
 // When each question will be reached, if everyone stays and each turn takes its estimate.
-import ./office { Office, QuestionId, StudentId }
+import ./office { Office, QuestionId, StudentId, Turn }
 
 // A huddle takes as long as its longest question, and this much more for each of the others.
 const extra_minutes = 1
 
 pub fn length(office: Office, turn: [QuestionId]) -> Duration {
+  claim if turn.is_empty() {
+    result == 0s
+  } else {
+    any longest in turn {
+      result == 1m * (office.questions[longest].minutes + turn.size - 1) and every id in turn {
+        office.questions[id].minutes <= office.questions[longest].minutes
+      }
+    }
+  }
+
   longest = turn.map(id => office.questions[id].minutes).max() else return 0s
   1m * (longest + extra_minutes * (turn.size - 1))
 }
@@ -18,7 +28,29 @@ pub data Forecast {
   clears: Moment,
 }
 
+// When the professor is free, once the turn that has been called in and `count` more are over.
+spec fn free_at(office: Office, line: [Turn], now: Moment, count: Int) -> Moment {
+  if 0 < count <= line.size {
+    return free_at(office, line, now, count - 1) + length(office, line[count - 1])
+  }
+
+  if not office.is_helping() { return now }
+  called_at = office.called_at else return now
+  max(now, called_at + length(office, office.questions_that_are(:being_helped)))
+}
+
 pub fn of(office: Office, now: Moment) -> Forecast {
+  spec line = office.line()
+  claim result.clears == free_at(office, line, now, line.size)
+  claim every position, turn in line {
+    every id in turn {
+      result.slots.get(id) == Slot {
+        starts: free_at(office, line, now, position),
+        ends: free_at(office, line, now, position + 1),
+      }
+    }
+  }
+
   var forecast = Forecast { slots: Map(), clears: now }
   if office.is_helping() and office.called_at is some(called_at) {
     turn = office.questions_that_are(:being_helped)
@@ -27,11 +59,34 @@ pub fn of(office: Office, now: Moment) -> Forecast {
     forecast.book(turn, max(called_at + length(office, turn) - now, 0s))
   }
 
-  for turn in office.line() { forecast.book(turn, length(office, turn)) }
+  for done, turn in office.line() {
+    invariant forecast.clears == free_at(office, line, now, done)
+    invariant every position in 0..done {
+      every id in line[position] {
+        forecast.slots.get(id) == Slot {
+          starts: free_at(office, line, now, position),
+          ends: free_at(office, line, now, position + 1),
+        }
+      }
+    }
+
+    forecast.book(turn, length(office, turn))
+  }
+
   forecast
 }
 
 fn Forecast.book(edit self, turn: [QuestionId], span: Duration) {
+  claim @clears == old @clears + span
+  claim every id: QuestionId {
+    @slots.get(id)
+      == if turn.has(id) {
+        some(Slot { starts: old @clears, ends: @clears })
+      } else {
+        (old @slots).get(id)
+      }
+  }
+
   slot = Slot { starts: @clears, ends: @clears + span }
   for id in turn { @slots[id] = slot }
   @clears = slot.ends
