@@ -31,6 +31,11 @@ pub type App {
   pub mode: Mode = :browsing,
   pub notice: Notice? = none,
 }
+  // What's on the screen is never left over from an earlier line, or an earlier minute.
+  claim every merge in @merges { merges.is_fair(@office, merge, @clock.now) }
+  claim @rows == rows.of(@office)
+  claim identical(@forecast, forecast.of(@office, @clock.now))
+
   // Office's rules are about its own methods, which also run on copies. These are about the real
   // line, and view.stet says which key each exception takes.
   claim every pub method except [override_limit, undo] {
@@ -90,7 +95,11 @@ pub fn App.new(take office: Office, take clock: WallClock) -> App {
   }
 }
 
-fn App.refresh(edit self) {
+// The office and the clock only change here, together with all that follows from them.
+fn App.refresh(edit self, take current: Office, take time: WallClock) {
+  claim @office == current and @history == old @history and @mode == old @mode
+
+  (@office, @clock) = (current, time)
   @rows = rows.of(@office)
   @forecast = forecast.of(@office, @clock.now)
   @merges = merges.propose(@office, @clock.now)
@@ -98,9 +107,9 @@ fn App.refresh(edit self) {
 }
 
 pub fn App.set_time(edit self, now: Moment) {
-  before = @clock.now
-  @clock.set(now)
-  if @clock.now != before { @refresh() }
+  var time = copy @clock
+  time.set(now)
+  if time.now != @clock.now { @refresh(@office, time) }
 }
 
 pub fn App.selected_row(self) -> Row? { @rows.get(@selected) }
@@ -120,9 +129,8 @@ fn App.select(edit self, questions: Turn) {
 fn App.commit(edit self, take next: Office, message: Str) {
   claim @office == next and @mode is :browsing and is_pushed(old @history, old @office, @history)
 
-  before = replace(edit @office, next)
-  @history.push(Frozen.of(Step { before, selected: @selected, message }))
-  @refresh()
+  @history.push(Frozen.of(Step { before: @office, selected: @selected, message }))
+  @refresh(next, @clock)
   @mode = :browsing
   @notice = :done(message)
 }
@@ -135,9 +143,8 @@ pub fn App.undo(edit self) {
   }
 
   step = @history.pop() else return @refuse("There's nothing to undo.")
-  @office = step.before
   @selected = step.selected
-  @refresh()
+  @refresh(step.before, @clock)
   @notice = :done("Undone: {step.message}")
 }
 

@@ -5,6 +5,13 @@ part of app
 pub data Pending { plan: List<Turn>, trial: Trial, moved: Turn, message: Text }
 
 fn App.attempt(edit self, plan: [Turn], moved: Turn, message: Str) {
+  // A plan that hurts nobody is carried out at once, and no other is.
+  claim if plan != (old @office).line() and trial.is_harmless(old @office, plan, old @clock.now) {
+    office.is_rearranged(old @office, plan, @office) and @mode is :browsing
+  } else {
+    @office == old @office
+  }
+
   if plan == @office.line() { return @refuse("That wouldn't change the line.") }
   tried = trial.of(@office, plan, @clock.now) catch refusal {
     return @refuse(
@@ -17,6 +24,8 @@ fn App.attempt(edit self, plan: [Turn], moved: Turn, message: Str) {
 }
 
 fn App.apply(edit self, take pending: Pending) {
+  claim office.is_rearranged(old @office, pending.plan, @office) and @mode is :browsing
+
   var next = copy @office
   next.rearrange(pending.plan) catch _ { panic("the plan was tried on this line") }
   @commit(next, pending.message)
@@ -72,7 +81,18 @@ pub fn App.put_before(edit self, carried: Turn) {
 }
 
 pub fn App.accept_merge(edit self, rank: Size) {
+  require rank < @merges.size
+
+  // The line becomes the one that was proposed, with no question to answer.
+  claim if (old @merges)[rank].plan != (old @office).line() {
+    office.is_rearranged(old @office, (old @merges)[rank].plan, @office) and @mode is :browsing
+  }
+
   merge = copy @merges[rank]
+  prove trial.is_harmless(@office, merge.plan, @clock.now) by {
+    unfold merges.is_fair(@office, merge, @clock.now)
+  }
+
   message = "Huddled {@names(merge.huddle)}."
   @attempt(merge.plan, merge.huddle, message)
 }

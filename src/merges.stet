@@ -13,17 +13,31 @@ pub data Merge {
   saved: Duration,
 }
 
+// **A proposal saves the time that it says, needs no override, and makes nobody miss their turn.**
+pub spec fn is_fair(office: Office, merge: Merge, now: Moment) -> Bool {
+  opaque
+  merge.saved > 0s
+    and trial.saves(office, merge.plan, now, merge.saved)
+    and trial.is_harmless(office, merge.plan, now)
+}
+
 // Returns the merges with the best first. Each is for the line as it stands, and no two share a
 // question.
 pub fn propose(office: Office, now: Moment) -> List<Merge> {
+  claim every merge in result { is_fair(office, merge, now) }
+
   line = office.line()
   topics = office.questions.map(question => Topic.of(question.text))
   var unclaimed = line.filter(turn => turn.all(id => not office.questions[id].is_private))
   var found = List<Merge>()
   while not unclaimed.is_empty() {
+    invariant every merge in found { is_fair(office, merge, now) }
+
     seed = unclaimed.remove(0)
     var merge = Merge { huddle: copy seed, plan: copy line, saved: 0s }
     for turn in unclaimed {
+      invariant if merge.saved > 0s { is_fair(office, merge, now) }
+
       if are_alike(topics, seed, turn) and grown(office, merge, turn, now) is some(larger) {
         merge = larger
       }
@@ -43,17 +57,18 @@ fn are_alike(topics: [Topic], a: [QuestionId], b: [QuestionId]) -> Bool {
 // Adds a turn from further back to the merge's huddle, if that saves time. The huddle stays where
 // it is if it can, and otherwise drops back behind those whom it would hurt.
 fn grown(office: Office, merge: Merge, turn: Turn, now: Moment) -> Merge? {
+  claim if result is some(larger) and larger.saved > 0s { is_fair(office, larger, now) }
+
   huddle = (merge.huddle + turn).sorted()
   apart = forecast.length(office, merge.huddle) + forecast.length(office, turn)
-  gain = apart - forecast.length(office, huddle)
-  if gain <= 0s { return none }
+  if forecast.length(office, huddle) >= apart { return none }
 
   first = merge.plan.find(merge.huddle) else panic("a merge's plan holds its huddle")
   last = merge.plan.find(turn) else panic("an unclaimed turn is still in the plan")
   for position in first + 1..=last {
     plan = plans.put_before(merge.plan, huddle, position)
     tried = trial.of(office, plan, now) catch _ { panic("private questions were left out") }
-    if tried.hurts_nobody() { return Merge { huddle, plan, saved: merge.saved + gain } }
+    if tried.hurts_nobody() { return Merge { huddle, plan, saved: tried.saved } }
 
     // Further back would only be worse for those who are in the huddle already.
     is_too_far = merge.huddle.any(

@@ -494,21 +494,20 @@ pub spec fn is_rearranged(before: Office, line: [Turn], after: Office) -> Bool {
     and after.is_over == before.is_over
 }
 
+// Whether this line can replace the office's with no override.
+pub spec fn is_allowed(office: Office, line: [Turn]) -> Bool {
+  moved = arranged(office.questions, line)
+  keeps_privacy(moved)
+    and keeps_limit(office.pass_limit, office.students, office.questions, office.students, moved)
+}
+
 // Replaces the line. This is how huddles are made and broken up, and how turns are moved.
 pub fn Office.rearrange(edit self, line: [Turn]) {
   require line.size <= @questions.size
   claim if fails { identical(self, old self) } else { is_rearranged(old self, line, self) }
 
   // A change that breaks neither rule is never refused.
-  claim succeeds
-    == (keeps_privacy(arranged(old @questions, line))
-      and keeps_limit(
-        @pass_limit,
-        @students,
-        old @questions,
-        @students,
-        arranged(old @questions, line),
-      ))
+  claim succeeds == is_allowed(old self, line)
 
   // A refusal names just the students whom an override would take over the limit.
   claim if fails OverLimit(refusal) {

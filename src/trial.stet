@@ -1,19 +1,47 @@
 // Tries a plan on a copy of the office, to see whom it would hurt.
 import ./forecast
-import ./office { Office, OverLimit, Overrun, QuestionId, Turn }
+import ./office { Office, OverLimit, Overrun, QuestionId, Turn, is_allowed, is_rearranged }
 
 pub data Trial {
   // If there are any, the plan takes an override.
   overruns: List<Overrun>,
   // The questions that would no longer be reached before their students must leave.
   stranded: List<QuestionId>,
+  // How much sooner the line would clear.
+  saved: Duration,
 }
 
 pub fn Trial.hurts_nobody(self) -> Bool { @overruns.is_empty() and @stranded.is_empty() }
 
+// Whether the plan needs no override, and everyone who's reached in time now still would be.
+pub spec fn is_harmless(office: Office, plan: [Turn], now: Moment) -> Bool {
+  is_allowed(office, plan) and every after: Office {
+    if is_rearranged(office, plan, after) {
+      every id in 0..office.questions.size {
+        if forecast.of(after, now).is_too_late(after, id) {
+          forecast.of(office, now).is_too_late(office, id)
+        }
+      }
+    }
+  }
+}
+
+pub spec fn saves(office: Office, plan: [Turn], now: Moment, saved: Duration) -> Bool {
+  every after: Office {
+    if is_rearranged(office, plan, after) {
+      forecast.of(office, now).clears - forecast.of(after, now).clears == saved
+    }
+  }
+}
+
 // Fails if the plan puts a private question in a huddle. The copy may have been overridden without
 // the professor's word, so it never leaves this function.
 pub fn of(office: Office, plan: [Turn], now: Moment) -> Trial {
+  claim if is_allowed(office, plan) { succeeds }
+  claim if succeeds { result.overruns.is_empty() == is_allowed(office, plan) }
+  claim if succeeds { result.hurts_nobody() == is_harmless(office, plan, now) }
+  claim if succeeds { saves(office, plan, now, result.saved) }
+
   var outcome = copy office, overruns = List<Overrun>()
   outcome.rearrange(plan) catch OverLimit(refusal) {
     overruns = refusal.overruns
@@ -24,5 +52,5 @@ pub fn of(office: Office, plan: [Turn], now: Moment) -> Trial {
   after = forecast.of(outcome, now)
   stranded = after.slots.keys()
     .filter(id => after.is_too_late(outcome, id) and not before.is_too_late(office, id))
-  Trial { overruns, stranded }
+  Trial { overruns, stranded, saved: before.clears - after.clears }
 }
