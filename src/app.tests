@@ -1,185 +1,247 @@
-// Plays generated afternoons, and judges them as a student in the room would. The observer is
-// written from NOTES.md, and uses none of the code's counting or estimating.
+// Plays generated afternoons in front of an observer, who notes what each action ought to do.
+import io
+import system { FakeDisk }
+import ./observer { Fate, Note, Observer, Visitor }
 import ./report
 import ./samples { afternoon, office_of }
+import ./storage { Storage }
 
 type Subject = heaps | tries | git
 type Few = Int where 0 <= it <= 11
 
+// What's typed in a form. Patience is how long the student can stay, in steps of six minutes.
+data Entry { subject: Subject, minutes: Few, patience: Few?, is_private: Bool }
+
 type Action =
-  | arrive(Subject, minutes: Few, patience: Few?)
-  | ask_again(row: Few, Subject)
-  | nest(row: Few, target: Few)
-  | put_before(row: Few, target: Few)
-  | shift(row: Few, Direction)
-  | separate(row: Few)
-  | toggle_private(row: Few)
-  | set_aside(row: Few, Unanswered)
-  | leave(row: Few)
-  | accept_merge
+  | arrive(Entry)
+  | ask_again(Entry)
+  | correct(Entry)
+  | toggle_private
+  | set_aside(Unanswered)
+  | leave
   | advance
   | wait(minutes: Few)
+  | undo
+  | restart
+  | nest(target: Few)
+  | put_before(target: Few)
+  | shift(Direction)
+  | separate
+  | accept_merge
+
+// The row is selected first. The professor may insist if the action asks for their word.
+data Play { row: Few, action: Action, insists: Bool }
+
+type Room {
+  app: App,
+  observer: Observer,
+  // The observer's notes from before each change that can be undone.
+  earlier: List<Observer> = [],
+}
 
 fn App.go_to(edit self, row: Few) { @selected = row % max(@rows.size, 1) }
 
-fn App.fill_in(edit self, subject: Subject) {
-  if edit @mode is :filling(form) { form.question = subject.name }
+fn App.fill_in(edit self, name: Str, entry: Entry) {
+  :filling(form) = copy @mode else return
+  @mode = :filling(Form {
+    purpose: form.purpose,
+    name,
+    leaves_at: if entry.patience is some(steps) { "+{steps * 6}" } else { "" },
+    question: entry.subject.name,
+    minutes: "{entry.minutes + 1}",
+    is_private: entry.is_private,
+  })
+
   @submit_form()
 }
 
-fn App.play(edit self, action: Action) {
-  @mode = :browsing
-  match action {
-    :arrive(subject, minutes, patience) => {
-      @mode = :filling(Form {
-        purpose: :new_student,
-        name: "Student {@office.students.size}",
-        leaves_at: if patience is some(steps) { "+{steps * 6}" } else { "" },
-        minutes: "{minutes + 1}",
-      })
+fn Entry.note(self, student: Size) -> Note {
+  Note { student, text: @subject.name, minutes: @minutes + 1, is_private: @is_private }
+}
 
-      @fill_in(subject)
+fn Entry.leaves_at(self, now: Moment) -> Moment? { now + 6m * try @patience }
+
+fn Room.play(edit self, step: Play) {
+  @app.mode = :browsing
+  @app.notice = none
+  @app.go_to(step.row)
+  before = copy @observer
+  match step.action {
+    :undo => {
+      @app.undo()
+      @observer = @earlier.pop() else before
     }
-    :ask_again(row, subject) => {
-      @go_to(row)
-      @add_question()
-      @fill_in(subject)
+    :restart => @restart()
+    :wait(minutes) => @app.set_time(@app.clock.now + 1m * minutes)
+    :arrive(entry) => @arrive(entry)
+    :advance => @advance()
+    :ask_again(_) | :correct(_) | :toggle_private | :set_aside(_) | :leave =>
+      @act_on_selection(step.action)
+    else => @move(step.action, step.insists)
+  }
+
+  if step.action is not :undo and @app.notice is some(:done(_)) { @earlier.push(before) }
+  @observer.judge(@app.office)
+}
+
+fn Room.restart(edit self) {
+  var file = Storage.new("thursday", Office.new(99))
+  file.save(@app.office)
+  loaded = storage.load("thursday") catch e { panic("it can't be read back: {e}") }
+  @app = App.new(loaded else panic("it wasn't saved"), @app.clock)
+  @earlier.clear()
+}
+
+fn Room.arrive(edit self, entry: Entry) {
+  student = @observer.visitors.size
+  name = "Student {student}"
+  @app.mode = :filling(Form { purpose: :new_student })
+  @app.fill_in(name, entry)
+  leaves_at = entry.leaves_at(@app.clock.now)
+  @observer.visitors.push(Visitor { name, leaves_at, allowed: @observer.limit })
+  @observer.ask(entry.note(student))
+}
+
+fn Room.advance(edit self) {
+  @app.advance()
+  called = @observer.whose_fate_is(:called)
+  if not called.is_empty() {
+    @observer.settle(called, :answered)
+  } else if not @observer.line.is_empty() {
+    @observer.call_next()
+    @observer.called_at = @app.clock.now
+  }
+}
+
+fn Room.act_on_selection(edit self, action: Action) {
+  selected = (@app.selected_row() else return).questions
+  id = selected[0]
+  was = @observer.notes[id]
+  new_name = "Renamed {was.student}"
+  match action {
+    :ask_again(entry) => {
+      @app.add_question()
+      @app.fill_in("", entry)
     }
-    :nest(row, target) | :put_before(row, target) => {
-      @go_to(row)
+    :correct(entry) => {
+      @app.correct()
+      @app.fill_in(new_name, entry)
+    }
+    :toggle_private => @app.toggle_private()
+    :set_aside(outcome) => @app.set_aside(outcome)
+    else => @app.student_left()
+  }
+
+  can_be_private = not @observer.has_company(id)
+  match action {
+    :set_aside(:withdrawn) => @observer.settle(selected, :withdrawn)
+    :set_aside(:follow_up) => @observer.settle(selected, :follow_up)
+    _ if selected.size > 1 => expect @app.notice is some(:refused(_))
+    :ask_again(entry) => @observer.ask(entry.note(was.student))
+    :correct(entry) => if can_be_private or not entry.is_private {
+      @observer.notes[id] = Note { ..entry.note(was.student), fate: was.fate }
+      @observer.visitors[was.student].name = new_name
+      @observer.visitors[was.student].leaves_at = entry.leaves_at(@app.clock.now)
+    }
+    :toggle_private => if can_be_private { @observer.notes[id].is_private = not was.is_private }
+    else => for other, note in copy @observer.notes {
+      if note.student == was.student { @observer.settle([other], :follow_up) }
+    }
+  }
+}
+
+fn App.make(edit self, move: Action) {
+  match move {
+    :nest(target) | :put_before(target) => {
       @pick_up()
       :carrying(carried) = copy @mode else return
       @go_to(target)
-      if action is :nest(_, _) { @nest(carried) } else { @put_before(carried) }
+      if move is :nest(_) { @nest(carried) } else { @put_before(carried) }
     }
-    :shift(row, direction) => {
-      @go_to(row)
-      @shift(direction)
-    }
-    :separate(row) => {
-      @go_to(row)
-      @separate()
-    }
-    :toggle_private(row) => {
-      @go_to(row)
-      @toggle_private()
-    }
-    :set_aside(row, outcome) => {
-      @go_to(row)
-      @set_aside(outcome)
-    }
-    :leave(row) => {
-      @go_to(row)
-      @student_left()
-    }
-    :accept_merge => if not @merges.is_empty() { @accept_merge(0) }
-    :advance => @advance()
-    :wait(minutes) => @set_time(@clock.now + 1m * minutes)
+    :shift(direction) => @shift(direction)
+    :separate => @separate()
+    else => if not @merges.is_empty() { @accept_merge(0) }
   }
 }
 
-type Observer {
-  passes: Map<Int, Int> = Map(),
-  overridden: Set<Int> = Set(),
-  called: Set<Int> = Set(),
-}
-
-fn Observer.watch(edit self, office: Office) {
-  turn = office.questions_that_are(:being_helped).filter(id => not @called.has(id))
-  @called.extend(turn)
-  expect turn.size <= 1 or turn.all(id => not office.questions[id].is_private)
-
-  var passed = Set<Int>()
-  for id, question in office.questions {
-    if question.status is :answered { expect @called.has(id) }
-    is_jumped =
-      turn.any(other => other > id and office.questions[other].student != question.student)
-    if question.status is :waiting(_) and is_jumped { passed.add(question.student) }
+// The observer takes the new order from the screen. src/plans.tests checks that it's the right one.
+fn Room.move(edit self, move: Action, insists: Bool) {
+  @app.make(move)
+  :confirming(pending) = copy @app.mode else {
+    expect @stranded_by(@app.office.line()).is_empty()
+    @observer.line = @app.office.line()
+    return
   }
 
-  for student in passed { @passes.increment(student) }
-  for student, count in @passes {
-    expect count <= office.pass_limit or @overridden.has(student)
-  }
-}
+  // The question names just those who would be hurt, and nothing changes until it's answered.
+  overruns = @observer.overruns_in(pending.plan)
+  expect pending.trial.overruns == overruns and not pending.trial.hurts_nobody()
+  expect Set.of(pending.trial.stranded) == @stranded_by(pending.plan)
+  if not insists { return }
 
-// Returns how long the line takes, and which questions are finished before their students leave.
-fn walk_through(app: App, line: [Turn]) -> (Int, Set<Int>) {
-  office = app.office
-  var minutes = 0, in_time = Set<Int>()
-  current = office.questions_that_are(:being_helped)
-  if not current.is_empty() and office.called_at is some(called_at) {
-    minutes = max(minutes_for(office, current) - (app.clock.now - called_at).seconds() / 60, 0)
+  @app.go_ahead()
+  if not overruns.is_empty() {
+    @observer.judge(@app.office)
+    @app.override_limit()
+    for overrun in overruns { @observer.visitors[overrun.student].allowed = overrun.passes }
   }
 
-  for turn in line {
-    minutes += minutes_for(office, turn)
-    for id in turn {
-      if office.asker(id).leaves_at is some(leaves_at)
-          and app.clock.now + 1m * minutes > leaves_at {
-        continue
-      }
+  @observer.line = pending.plan
+}
 
-      in_time.add(id)
-    }
+fn Room.stranded_by(self, line: [Turn]) -> Set<Size> {
+  (_, late_now) = @observer.walk_through(@observer.line, @app.clock.now)
+  (_, late_then) = @observer.walk_through(line, @app.clock.now)
+  late_then.difference(late_now)
+}
+
+fn Room.check_estimates_and_merges(self) {
+  now = @app.clock.now
+  (minutes, too_late) = @observer.walk_through(@observer.line, now)
+  expect @app.forecast.clears == now + 1m * minutes
+  for id in @observer.whose_fate_is(:waiting) {
+    expect @app.forecast.is_too_late(@app.office, id) == too_late.has(id)
   }
 
-  (minutes, in_time)
-}
-
-fn minutes_for(office: Office, turn: Turn) -> Int {
-  var longest = 0
-  for id in turn { longest = max(longest, office.questions[id].minutes) }
-  longest + turn.size - 1
-}
-
-fn check_estimates_and_merges(app: App) {
-  (minutes, in_time) = walk_through(app, app.office.line())
-  expect app.forecast.clears == app.clock.now + 1m * minutes
-  for rank, merge in app.merges {
-    var merged = copy app
+  for rank, merge in @app.merges {
+    var merged = copy @app
     merged.accept_merge(rank)
-    expect merged.mode is not :confirming(_) and merged.office.line().has(merge.huddle)
-    (fewer_minutes, still_in_time) = walk_through(merged, merged.office.line())
+    line = merged.office.line()
+    expect merged.mode is not :confirming(_) and line.has(merge.huddle)
+    (fewer_minutes, _) = @observer.walk_through(line, now)
     expect fewer_minutes < minutes and merge.saved == 1m * (minutes - fewer_minutes)
-    expect still_in_time.has_all(in_time)
+    expect @stranded_by(line).is_empty() and @observer.overruns_in(line).is_empty()
   }
 }
 
 type SmallLimit = Int where 0 <= it <= 2
 
-// Each step is an action, and whether the professor insists on it. Every proposal is tried after
-// every step, so a longer list is too slow. test/crowd.py has a large line.
-type Steps = List<(Action, Bool)> where it.size <= 60
+// Every proposal is tried after every step, so a longer list is too slow. test/crowd.py has a large
+// line.
+type Plays = List<Play> where it.size <= 60
 
-test "the rules hold all afternoon" (limit: SmallLimit, steps: Steps) {
+with Fs, Disk, FileInfo, FileControl = FakeDisk.new()
+
+test "the rules hold all afternoon" (limit: SmallLimit, steps: Plays) {
+  io.make_folders("thursday")
   start =
     office_of(["Ann: heaps", "Ann: git", "Bo: tries", "Cy: git", "Di: heaps", "Ed: tries"], limit)
-  var app = App.new(start, afternoon()), observer = Observer {}
-  for (action, is_confirmed) in steps {
-    app.play(action)
-    if is_confirmed and app.mode is :confirming(pending) {
-      for overrun in pending.trial.overruns { observer.overridden.add(overrun.student) }
-      if pending.trial.overruns.is_empty() { app.go_ahead() } else { app.override_limit() }
-    }
-
-    observer.watch(app.office)
-    check_estimates_and_merges(app)
+  var room = Room { app: App.new(start, afternoon()), observer: Observer(start) }
+  for step in steps {
+    room.play(step)
+    room.check_estimates_and_merges()
   }
 
-  // Serving the rest gives each student just the passes that the screen showed.
-  var served = copy app
-  while not served.rows.is_empty() {
-    served.advance()
-    observer.watch(served.office)
+  // Ending now would list just the questions that weren't answered or withdrawn.
+  var ended = copy room.app
+  ended.end()
+  expect report.follow_up_lines(ended.office) == room.observer.follow_up_list()
+
+  // Serving the rest instead gives each student just the passes that the screen showed.
+  shown = List.filled_by(room.observer.visitors.size, student => room.app.office.passes(student))
+  while not room.app.rows.is_empty() {
+    room.play(Play { row: 0, action: :advance, insists: false })
   }
 
-  for student in 0..app.office.students.size {
-    expect app.office.passes(student) == (observer.passes.get(student) else 0)
-  }
-
-  // Ending now instead lists every question that wasn't answered or withdrawn.
-  settled = app.office.questions.count(question => question.status is :answered | :withdrawn)
-  app.end()
-  expect report.follow_up_lines(app.office).size == app.office.questions.size - settled
+  expect room.observer.visitors.map(visitor => visitor.passes) == shown
 }

@@ -1,0 +1,162 @@
+// Takes notes on an afternoon, and judges it as a student in the room would. This is written from
+// NOTES.md, and uses none of the code's counting, estimating or listing.
+import ./office { Office, Overrun, Status, Turn }
+
+pub type Fate = waiting | called | answered | withdrawn | follow_up
+
+pub data Note { student: Size, text: Text, minutes: Int, is_private: Bool, fate: Fate = :waiting }
+
+pub data Visitor {
+  name: Text,
+  leaves_at: Moment?,
+  passes: Int = 0,
+  // The limit, or more for as long as an override needs it.
+  allowed: Int,
+}
+
+pub data Observer {
+  limit: Int,
+  visitors: List<Visitor>,
+  notes: List<Note>,
+  line: List<Turn>,
+  called_at: Moment? = none,
+}
+
+// The office has to be one where nothing has been moved or called.
+pub fn Observer.new(office: Office) -> Observer {
+  Observer {
+    limit: office.pass_limit,
+    visitors: office.students.map(student => Visitor {
+      name: student.name,
+      leaves_at: student.leaves_at,
+      allowed: office.pass_limit,
+    }),
+    notes: office.questions.map(question => Note {
+      student: question.student,
+      text: question.text,
+      minutes: question.minutes,
+      is_private: question.is_private,
+    }),
+    line: List.filled_by(office.questions.size, id => [id]),
+  }
+}
+
+pub fn Observer.whose_fate_is(self, fate: Fate) -> Turn {
+  var ids = List<Size>()
+  for id, note in @notes {
+    if note.fate == fate { ids.push(id) }
+  }
+
+  ids
+}
+
+pub fn Observer.ask(edit self, note: Note) {
+  @line.push([@notes.size])
+  @notes.push(note)
+}
+
+pub fn Observer.settle(edit self, ids: Turn, fate: Fate) {
+  for id in ids {
+    if @notes[id].fate is :waiting | :called { @notes[id].fate = fate }
+  }
+
+  @line = @line.map(turn => turn.filter(id => not ids.has(id))).filter(turn => not turn.is_empty())
+}
+
+pub fn Observer.has_company(self, id: Size) -> Bool {
+  (@line + [@whose_fate_is(:called)]).any(turn => turn.has(id) and turn.size > 1)
+}
+
+pub fn Observer.call_next(edit self) {
+  turn = @line.remove(0)
+  var passed = Set<Size>()
+  for id in @line.flat_map(behind => behind) {
+    student = @notes[id].student
+    if turn.any(other => other > id and @notes[other].student != student) { passed.add(student) }
+  }
+
+  for student in passed { @visitors[student].passes += 1 }
+  for id in turn { @notes[id].fate = :called }
+}
+
+// How often each student will have been passed once the whole line has been served.
+fn Observer.final_passes(self) -> List<Int> {
+  var served = copy self
+  while not served.line.is_empty() { served.call_next() }
+  served.visitors.map(visitor => visitor.passes)
+}
+
+// Whom this line would take beyond what they're allowed.
+pub fn Observer.overruns_in(self, line: [Turn]) -> List<Overrun> {
+  passes = Observer { ..self, line }.final_passes()
+  List
+    .filled_by(passes.size, student => Overrun { student, passes: passes[student] })
+    .filter(overrun => overrun.passes > @visitors[overrun.student].allowed)
+}
+
+// Returns how many minutes the line takes, and the questions that end after their students leave.
+pub fn Observer.walk_through(self, line: [Turn], now: Moment) -> (Int, Set<Size>) {
+  var minutes = 0, too_late = Set<Size>()
+  current = @whose_fate_is(:called)
+  if not current.is_empty() and @called_at is some(called_at) {
+    minutes = max(@minutes_for(current) - (now - called_at).seconds() / 60, 0)
+  }
+
+  for turn in line {
+    minutes += @minutes_for(turn)
+    for id in turn {
+      leaves_at = @visitors[@notes[id].student].leaves_at else continue
+      if now + 1m * minutes > leaves_at { too_late.add(id) }
+    }
+  }
+
+  (minutes, too_late)
+}
+
+fn Observer.minutes_for(self, turn: Turn) -> Int {
+  var longest = 0
+  for id in turn { longest = max(longest, @notes[id].minutes) }
+  longest + turn.size - 1
+}
+
+pub fn Observer.follow_up_list(self) -> List<Text> {
+  var list = List<Text>()
+  for student, visitor in @visitors {
+    for note in @notes {
+      if note.student != student or note.fate is :answered | :withdrawn { continue }
+      list.push("- {visitor.name}: {if note.is_private { "[private] " } else { "" }}{note.text}")
+    }
+  }
+
+  list
+}
+
+table fate_of(status: Status) -> Fate {
+  :waiting(_)   => :waiting
+  :being_helped => :called
+  :answered     => :answered
+  :withdrawn    => :withdrawn
+  :follow_up    => :follow_up
+}
+
+// Expects the office to match the notes, and the notes to show that nobody was wronged.
+pub fn Observer.judge(edit self, office: Office) {
+  expect office.line() == @line and office.pass_limit == @limit
+  expect @notes == office.questions.map(question => Note {
+    student: question.student,
+    text: question.text,
+    minutes: question.minutes,
+    is_private: question.is_private,
+    fate: fate_of(question.status),
+  })
+
+  expect office.students.map(student => (student.name, student.leaves_at))
+    == @visitors.map(visitor => (visitor.name, visitor.leaves_at))
+  for id, note in @notes { expect not (note.is_private and @has_company(id)) }
+  for student, passes in @final_passes() {
+    expect passes <= @visitors[student].allowed and passes == office.passes(student)
+
+    // What an override allowed and the line no longer needs can't be spent later.
+    @visitors[student].allowed = max(@limit, passes)
+  }
+}
