@@ -137,6 +137,29 @@ test "a move that would make someone miss their turn asks first" {
   expect desk.press("y").contains("2 Ann heaps 5 5m !2:07pm 1/3")
 }
 
+test "while a change waits for the professor's word, no other key changes the line" {
+  // Bo's move would strand Ann, and with a limit of 0 it would also take an override.
+  (limit, word) = each((0, "o"), (1, "y"))
+  var desk = Desk.new([], limit)
+  _ = desk.press("aAnn\r+7\rheaps\raBo\r\rtries\raCy\r\rtries\r{up}[")
+  desk.session.resize(each((80, 24), (1, 1)))
+  asked = copy desk.app.office
+  for key in List.filled_by(95, at => "{Char(u8(32 + at))}") + ["\r", "\t", up, down] {
+    if key != word { _ = desk.press(key) }
+    expect desk.app.office == asked and desk.app.mode is :confirming(_)
+  }
+
+  _ = desk.press(word + word)
+  expect desk.app.office.line() == [[1], [0], [2]]
+}
+
+test "undo takes back an override, and the move then needs a new one" {
+  var desk = Desk.new(three, 0)
+  expect desk.press("]ou").contains("1 Ann heaps 5 0m 0/0")
+  expect desk.press("o]").contains("limit of 0: Ann (1).")
+  expect desk.app.office.line() == [[0], [1], [2]]
+}
+
 test "a student's second question joins the back, and can be private from the start" {
   var desk = Desk.new(three)
   expect desk.press("c").contains("Another question from Ann")
