@@ -34,6 +34,9 @@ claim never uses App.advance except [view.show]
 claim never uses App.set_aside except [view.show]
 claim never uses App.toggle_private except [view.show]
 
+// The saved line has private questions in it, and this is the only way that any file is written.
+claim never uses files except [files.read, io.make_folders, io.lock, io.save_private]
+
 const usual_limit = 3
 const time_between_retries = 2s
 
@@ -66,6 +69,8 @@ fn resume_or_begin(folder: Path, limit: Size?) -> Office {
 // Each change is saved before it's drawn. Students won't wait for a full disk, so the line goes on
 // after a failure, and the save is tried again.
 fn autosave(edit state: State) {
+  claim state.storage.holds(state.app.office) or view.unsaved_warning called
+
   if state.storage.problem is none or ui.every("retry", time_between_retries) {
     state.storage.save(state.app.office)
   }

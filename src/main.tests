@@ -12,6 +12,11 @@ fn screen(program: HostProcess) -> Text {
   pane.frame(0).text()
 }
 
+// The line and the merges, without the clock above them or the notice below.
+fn boxes(program: HostProcess) -> Text {
+  screen(program).lines().filter(line => line.starts_with("│") or line.starts_with("╭")).join("\n")
+}
+
 fn shows(program: HostProcess, text: Str) -> Bool {
   becomes_true(5s, () => screen(program).contains(text))
 }
@@ -62,6 +67,34 @@ test "however it's stopped, the line carries on with its passes and its limit" w
     second = open()
     expect shows(second, "now Bo") and shows(second, "1/1")
     press(second, "aCy\r\rsets\r[", "limit of 1: Ann (2)")
+  })
+}
+
+test "each kind of change outlasts a kill" with scenarios {
+  scenarios.run(main, autostart: false, () => {
+    first = open("thursday --limit 0")
+    press(first, "{ann_and_bo}aCy\r\rtries\r", "from Cy")
+    (keys, notice) = each(
+      ("cgit\t9\t \r", "[private] git"),
+      ("ed\r4pm\r again\t7\r", "Corrected"),
+      ("1", "Huddled"),
+      ("1x", "out of the huddle"),
+      ("[o", "overridden"),
+      ("[o[o\r", "Calling Cy"),
+      ("\r\r", "Answered"),
+      ("p", "now private"),
+      ("w", "Withdrawn"),
+      ("f", "To follow up with"),
+      ("l", "Cy left"),
+      ("u", "Undone"),
+      ("qe", "Ended"),
+    )
+
+    press(first, keys, notice)
+    shown = boxes(first)
+    first.signal(:kill)
+    expect first.wait_for_exit(10s) is not none
+    expect shown.contains("Bo") and boxes(open()) == shown
   })
 }
 
