@@ -51,6 +51,15 @@ pub fn of(office: Office, now: Moment) -> Forecast {
     }
   }
 
+  // The rule for merges is worded with `is_too_late`, so this says what that means.
+  claim every position, turn in line {
+    every id in turn {
+      result.is_too_late(office, id)
+        == (office.students[office.questions[id].student].leaves_at is some(leaves_at)
+          and leaves_at < free_at(office, line, now, position + 1))
+    }
+  }
+
   var forecast = Forecast { slots: Map(), clears: now }
   if office.is_helping() and office.called_at is some(called_at) {
     turn = office.questions_that_are(:being_helped)

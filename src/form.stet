@@ -85,6 +85,11 @@ fn Form.estimate(self) -> Minutes {
 // Enters the form's contents, and returns the question that it was about. A mistake may leave
 // the office half changed, so pass a copy.
 pub fn Form.submit(self, edit office: Office, clock: WallClock) -> QuestionId {
+  // A question is private if its box was ticked.
+  claim if succeeds {
+    result < office.questions.size and office.questions[result].is_private == @is_private
+  }
+
   id = match @purpose {
     :new_student => {
       student = office.arrive(@free_name(office, none), @leave_time(clock))
