@@ -37,8 +37,9 @@ pub type App {
   claim identical(@forecast, forecast.of(@office, @clock.now))
 
   // Office's rules are about its own methods, which also run on copies. These are about the real
-  // line, and view.stet says which key each exception takes.
-  claim every pub method except [override_limit, undo] {
+  // line. `commit` and `refresh` are private, so their callers answer for them, and view.stet says
+  // which keys the other exceptions take.
+  claim every method except [commit, refresh, override_limit, undo] {
     office.keeps_limit(
       @office.pass_limit,
       (old @office).students,
@@ -48,35 +49,35 @@ pub type App {
     )
   }
 
-  claim every pub method except [undo] {
+  claim every method except [commit, refresh, undo] {
     @office.pass_limit == (old @office).pass_limit
       and office.forgets_no_pass((old @office).students, @office.students)
   }
 
-  claim every pub method except [undo] {
+  claim every method except [commit, refresh, undo] {
     office.loses_no_question((old @office).questions, @office.questions)
   }
 
-  claim every pub method except [advance, undo] {
+  claim every method except [commit, refresh, advance, undo] {
     office.adds_none(:being_helped, (old @office).questions, @office.questions)
       and office.adds_none(:answered, (old @office).questions, @office.questions)
   }
 
-  claim every pub method except [set_aside, undo] {
+  claim every method except [commit, refresh, set_aside, undo] {
     office.adds_none(:withdrawn, (old @office).questions, @office.questions)
   }
 
-  claim every pub method except [submit_form, undo] {
+  claim every method except [commit, refresh, submit_form, undo] {
     office.keeps_words((old @office).questions, @office.questions)
       and office.keeps_students((old @office).students, @office.students)
   }
 
-  claim every pub method except [submit_form, toggle_private, undo] {
+  claim every method except [commit, refresh, submit_form, toggle_private, undo] {
     office.keeps_marks((old @office).questions, @office.questions)
   }
 
   // So that undo isn't a way around the rules, each change is kept, and undo takes back just that.
-  claim every pub method except [undo] {
+  claim every method except [commit, refresh, undo] {
     (@history == old @history and @office == old @office)
       or is_pushed(old @history, old @office, @history)
   }
