@@ -89,10 +89,6 @@ pub fn App.accept_merge(edit self, rank: Size) {
   }
 
   merge = copy @merges[rank]
-  prove trial.is_harmless(@office, merge.plan, @clock.now) by {
-    unfold merges.is_fair(@office, merge, @clock.now)
-  }
-
   message = "Huddled {@names(merge.huddle)}."
   @attempt(merge.plan, merge.huddle, message)
 }

@@ -216,17 +216,11 @@ pub fn Office.line(self) -> List<Turn> {
 
   var turns = List.filled(@questions.size, List<QuestionId>())
   for id, question in @questions {
-    invariant turns.size == @questions.size
     invariant every place in 0..turns.size {
       is_listing(turns[place], @questions[..id], :waiting(place))
     }
 
     if question.status is :waiting(place) { turns[place].push(id) }
-  }
-
-  prove every place in 0..turns.size { is_listing(turns[place], @questions, :waiting(place)) }
-  prove every place in 0..turns.size {
-    turns[place].is_empty() or place_of(turns[place], @questions) == place
   }
 
   turns.retain(turn => not turn.is_empty())

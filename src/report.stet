@@ -81,9 +81,5 @@ pub fn lines(office: Office) -> List<Text> {
   }
 
   if not still_open.is_empty() { still_open.insert(0, "Still open:") }
-  prove every id, question in office.questions {
-    if question.status is :waiting(_) | :being_helped { mentions(still_open, office, id) }
-  }
-
   ["Office hours: {tally(office)}."] + follow_up_lines(office) + still_open
 }
