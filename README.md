@@ -50,22 +50,47 @@ A change that breaks the limit waits for `o`, to override. One that only makes s
 turn waits for `y`. NOTES.md says just what counts as a pass, and has the smaller rules.
 
 ## What's proved
-These are proved of every change in src/office.stet, which the whole program has to go through.
-Undo only goes back to an earlier state.
+The rules are claimed of every change to an office (src/office.stet), of the real line
+(src/app.stet), and of the keys (src/view.stet). Undo is the one exception. It takes `u`, and is
+proved to bring back just the state before the last change, even if that was an overridden one.
 
-- A private question is never in a huddle, whether it's waiting or has been called in.
-- No change but an override takes a student over the limit, or further over it. That counts the
-  passes they've had and those that the line has in store, and each call records just whom it passes.
-- For both of those, each new order of the line is checked at run time. It's proved that the check
-  refuses exactly the orders that break a rule, and that a refusal changes nothing.
-- No question is dropped, none is marked answered without being called in, and one that's settled
-  stays so. Ending puts every open question on the follow-up list.
+- **Privacy.** A private question is never in a huddle, whether it's waiting or has been called in.
+  Its mark changes only by `p` while it's selected, or by its own form.
+- **The limit.** The real line takes a student over the limit, or further over it, only when `o` is
+  pressed, and one press makes one change. That counts the passes they've had and those that the
+  line has in store, and each call records just whom it passes.
+- **No question is lost.** None is dropped, and one that's settled stays so. Only `w` while it's
+  selected withdraws it, only Enter after a call answers it, and only its own form rewords it.
+  Ending puts every open question on the follow-up list.
+- **The follow-up list** has each of its questions once, with the student's name, the words and any
+  private mark, and has no others. The report has that whole list and any question that's still
+  open, and printing it leaves out no line.
+- **The order.** A new order puts each question in the turn that it was given, with or without an
+  override. A call brings in the whole front turn, and nobody else.
+- **The estimates.** A waiting question starts when the turns ahead of it end, and is too late just
+  if its student leaves before its own turn ends. No estimate is left over from an earlier line.
+- **Merges.** By those estimates, each proposal saves the time that it says, needs no override, and
+  makes nobody miss a turn. That's for the line as it stands, in the minute that it's shown.
+- **Saving.** After each autosave, the latest change has been written or the screen is given the
+  warning. What was written reads back as the same line.
+
+Each new order is checked at run time against privacy and the limit, and so is each proposal against
+the rule for merges. It's proved that those checks refuse just what breaks a rule, and that a refused
+order changes nothing. A saved file is checked as it's read, for privacy and for questions left
+hanging. It can't be checked against the limit, since it doesn't record overrides.
+
+The proofs are about calls that finish. They don't rule out a panic, which undoes that key.
 
 ## What's only tested
-The screen and its keys, including that only `o` overrides and that a move gives the order you asked
-for; showing and printing the follow-up list; the estimates; the proposed merges; reading times;
-undo; and saving, through kills, power cuts and a full disk. src/app.tests plays generated afternoons
-in front of an observer that counts passes and minutes for itself.
+- Drawing the screen, including the follow-up list and the dialog's list of who would be hurt, and
+  that a key acts on the row that's shown as selected.
+- Working out the new order from a move's keys. That's tried for every line of four questions.
+- That any merges are found, that their questions are alike, and that the huddle shown is the one made.
+- That what's typed in a form is what's entered, and reading times.
+- When the program saves and prints, and that the file outlasts kills, power cuts and a full disk.
+
+src/app.tests plays generated afternoons, with edits, overrides, undos and restarts, in front of an
+observer that keeps its own notes of every question, pass and minute (src/observer.tests).
 
 A change takes about 2 ms with 20 students and two questions each, 0.1 s with 100 students, and 2 s
 with 200. Nearly all of that is the search for merges.
