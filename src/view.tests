@@ -97,6 +97,13 @@ test "Space picks a question up and nests it, and x takes it out again" {
     and desk.app.office.line() == [[0], [1], [2]]
 }
 
+test "leaving a huddle doesn't jump the line when an urgent student is at the front" {
+  var desk = Desk.new(["Ann: heaps", "Bo: tries", "Cy: tries", "Di: git"])
+  expect desk.press("{down}{down}{down}[[[1").contains("Huddled Bo, Cy.")
+  expect desk.press("{down}{down}x").contains("Took Cy out of the huddle.")
+  expect desk.app.office.line() == [[3], [0], [1], [2]]
+}
+
 test "a turn moves a step at a time, or straight to a place" {
   var desk = Desk.new(three)
   expect desk.press("[").contains("can't go any earlier")
