@@ -40,10 +40,25 @@ fn position_of(id: QuestionId, line: [Turn]) -> Size {
   line.find_where(turn => turn.has(id)) else panic("{id} was dropped from {line}")
 }
 
+fn check_separated(line: [Turn], id: QuestionId, plan: [Turn]) {
+  position = position_of(id, plan)
+  expect plan[position] == [id]
+
+  // It overtakes nobody who came earlier, and stops just ahead of those who came later.
+  for earlier in 0..id {
+    if position_of(earlier, line) <= position_of(id, line) {
+      expect position_of(earlier, plan) < position
+    }
+  }
+
+  if plan.get(position + 1) is some(behind) { expect behind.all(other => other > id) }
+  if position > 0 { expect plan[position - 1].any(other => other < id) }
+}
+
 fn check_moves(line: [Turn], moved: Turn) {
   rest = others(line, moved).flat_map(turn => turn)
   var plans: List<List<Turn>> = [separate(line, moved)]
-  expect moved.all(id => plans[0].has([id]))
+  for id in moved { check_separated(line, id, plans[0]) }
   for target, turn in line {
     nested = nest(line, moved, target)
     expect nested.has(Set.of(turn + moved).keys().sorted())
