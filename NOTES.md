@@ -32,8 +32,9 @@
 - Two students in the line can't have the same name.
 - The limit can't change once anything has been saved.
 - A question has to leave its huddle before it can be made private. No override changes that.
-- A question that leaves a huddle goes back to where its arrival puts it, and the rest of the huddle
-  stays put. That's a move like any other, so it may need an override.
+- A question that leaves a huddle goes back to where its arrival puts it, but never overtakes an
+  earlier one. The rest of the huddle stays put. That's a move like any other, so it may need an
+  override.
 - Private questions are shown on the screen and in the follow-up list, marked as private. Only the
   professor's account can read the saved file.
 - Merges are proposed between questions where more than half of the shorter one's keywords are in the

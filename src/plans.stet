@@ -28,11 +28,16 @@ pub fn put_before(line: [Turn], questions: [QuestionId], position: Size) -> List
 }
 
 // Gives each question a turn of its own, where its arrival puts it: ahead of the first turn whose
-// questions all came later.
+// questions all came later. That turn may have been moved forward, so the search begins at the last
+// earlier question that was ahead of this one, or with it.
 pub fn separate(line: [Turn], questions: [QuestionId]) -> List<Turn> {
   var plan = closed_up(without(line, questions))
   for id in questions {
-    position = plan.find_where(turn => turn.all(other => other > id)) else plan.size
+    huddle = line.find_where(turn => turn.has(id)) else panic("the question is in the line")
+    earlier = line[..huddle + 1].flat_map(turn => turn).filter(other => other < id)
+    start = plan.find_last_where(turn => turn.any(other => earlier.has(other))) else 0
+    rest = plan[start..]
+    position = start + (rest.find_where(turn => turn.all(other => other > id)) else rest.size)
     plan.insert(position, [id])
   }
 
