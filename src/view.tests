@@ -218,6 +218,13 @@ test "u takes back one change at a time, even the end" {
   expect desk.app.office == start and desk.press("u").contains("nothing to undo")
 }
 
+test "a name that's typed with no form open doesn't erase the last question" {
+  var desk = Desk.new(["Ann: heaps"])
+  _ = desk.press("aBo\r\rtries\r")
+  _ = desk.press("Stuart{escape}")
+  expect desk.press("qe").contains("│ - Ann: heaps │\n│ - Bo: tries │")
+}
+
 type Choices = List<u8> where it.size <= 100
 
 test "any keys and clicks can be used, on a screen of any size" (
