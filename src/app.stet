@@ -58,6 +58,11 @@ pub type App {
     office.loses_no_question((old @office).questions, @office.questions)
   }
 
+  // Not even undo removes a question, since it would then be on no list and nothing could restore it.
+  claim every method except [commit, refresh] {
+    @office.questions.size >= (old @office).questions.size
+  }
+
   claim every method except [commit, refresh, advance, undo] {
     office.adds_none(:being_helped, (old @office).questions, @office.questions)
       and office.adds_none(:answered, (old @office).questions, @office.questions)
