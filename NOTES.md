@@ -39,8 +39,8 @@
   professor's account can read the saved file.
 - Merges are proposed between questions where more than half of the shorter one's keywords are in the
   other. The filler words that are ignored are English. The professor can huddle any others by hand.
-- Undo goes back as far as the program's start. It needs no `o` to bring back an order that was
-  overridden before. Ending can't be undone after quitting.
+- Undo goes back as far as the latest question that was entered, or else the program's start. It needs
+  no `o` to bring back an order that was overridden before. Ending can't be undone after quitting.
 - Only one window can have a line open. A saved file that's damaged is refused and left alone.
 - If saving fails, the line goes on under a warning. If it still fails on quitting, the unanswered
   questions are printed and the exit code is 1.

@@ -43,7 +43,7 @@ Each change is saved in the folder `thursday`. Use a new folder for each session
 | `p` | Mark a question private, or unmark it |
 | `w`, `f` | Withdraw the selection, or put it on the follow-up list |
 | `l` | The student has left, so follow up all their open questions |
-| `u` | Undo |
+| `u` | Undo, back to the latest question that was entered. Edit or withdraw one that was a mistake |
 | `q` | Then `e` ends office hours and shows the follow-up list, or `q` quits for now |
 
 A change that breaks the limit waits for `o`, to override. One that only makes someone miss their
@@ -52,7 +52,8 @@ turn waits for `y`. NOTES.md says just what counts as a pass, and has the smalle
 ## What's proved
 The rules are claimed of every change to an office (src/office.stet), of the real line
 (src/app.stet), and of the keys (src/view.stet). Undo is the one exception. It takes `u`, and is
-proved to bring back just the state before the last change, even if that was an overridden one.
+proved to bring back just the state before the last change, even if that was an overridden one, and
+never to remove a question.
 
 - **Privacy.** A private question is never in a huddle, whether it's waiting or has been called in.
   Its mark changes only by `p` while it's selected, or by its own form.

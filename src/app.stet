@@ -58,7 +58,7 @@ pub type App {
     office.loses_no_question((old @office).questions, @office.questions)
   }
 
-  // Not even undo removes a question, since it would then be on no list and nothing could restore it.
+  // Not even undo removes a question, since it would be on no list and couldn't be brought back.
   claim every method except [commit, refresh] {
     @office.questions.size >= (old @office).questions.size
   }
@@ -142,13 +142,19 @@ fn App.commit(edit self, take next: Office, message: Str) {
 }
 
 pub fn App.undo(edit self) {
-  claim if (old @history).is_empty() {
-    @history.is_empty() and @office == old @office
-  } else {
+  claim if (old @history).last() is some(latest)
+      and latest.before.questions.size == (old @office).questions.size {
     is_pushed(@history, @office, old @history)
+  } else {
+    @history == old @history and @office == old @office
   }
 
-  step = @history.pop() else return @refuse("There's nothing to undo.")
+  step = copy (@history.last() else return @refuse("There's nothing to undo."))
+  if step.before.questions.size != @office.questions.size {
+    return @refuse("Entering a question can't be undone. Edit it with e, or withdraw it with w.")
+  }
+
+  _ = @history.pop()
   @selected = step.selected
   @refresh(step.before, @clock)
   @notice = :done("Undone: {step.message}")

@@ -81,6 +81,7 @@ fn Room.play(edit self, step: Play) {
   }
 
   if step.action is not :undo and @app.notice is some(:done(_)) { @earlier.push(before) }
+  if @observer.notes.size > before.notes.size { @earlier.clear() }
   @observer.judge(@app.office)
 }
 

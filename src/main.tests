@@ -86,7 +86,7 @@ test "each kind of change outlasts a kill" with scenarios {
       ("w", "Withdrawn"),
       ("f", "To follow up with"),
       ("l", "Cy left"),
-      ("u", "Undone"),
+      ("wwu", "Undone"),
       ("qe", "Ended"),
     )
 

@@ -218,6 +218,15 @@ test "u takes back one change at a time, even the end" {
   expect desk.app.office == start and desk.press("u").contains("nothing to undo")
 }
 
+test "undo stops at the latest question that was entered, and says what to do instead" {
+  var desk = Desk.new(three)
+  _ = desk.press("]{each("aDi\r\rsets\r", "csets\r")}")
+  entered = copy desk.app.office
+  expect desk.press("wu").contains("Undone: Withdrawn")
+  expect desk.press("uu").contains("can't be undone. Edit it with e, or withdraw it with w.")
+  expect desk.app.office == entered
+}
+
 test "a name that's typed with no form open doesn't erase the last question" {
   var desk = Desk.new(["Ann: heaps"])
   _ = desk.press("aBo\r\rtries\r")
