@@ -18,6 +18,13 @@ fn Desk.press(edit self, keys: Str) -> Text {
   frame.text().lines().map(line => line.words().list().join(" ")).join("\n")
 }
 
+// Lets time go by with no key pressed, and returns the screen.
+fn Desk.wait(edit self, span: Duration) -> Text {
+  @now += span
+  @session.advance(span)
+  @press("")
+}
+
 test "students join the line in the order that they're entered" {
   var desk = Desk.new()
   expect desk.press("").contains("Nobody is waiting")
@@ -142,6 +149,13 @@ test "a move that would make someone miss their turn asks first" {
   expect screen.contains("No longer reached before they must leave: Ann.")
   expect desk.app.office.line() == [[0], [1]]
   expect desk.press("y").contains("2 Ann heaps 5 5m !2:07pm 1/3")
+}
+
+test "an open dialog names whoever the change would strand by now" {
+  var desk = Desk.new()
+  _ = desk.press("aAnn\r+7\rheaps\raBo\r+16\rtries\raCy\r\rgit\r")
+  expect desk.press(" {up}{up}b").contains("before they must leave: Ann.")
+  expect desk.wait(2m).contains("before they must leave: Ann, Bo.")
 }
 
 test "while a change waits for the professor's word, no other key changes the line" {
