@@ -29,8 +29,9 @@ type Action =
   | separate
   | accept_merge
 
-// The row is selected first. The professor may insist if the action asks for their word.
-data Play { row: Few, action: Action, insists: Bool }
+// The row is selected first. If the action asks for their word, the professor thinks for some
+// minutes, and then may insist.
+data Play { row: Few, action: Action, thinks: Few, insists: Bool }
 
 type Room {
   app: App,
@@ -77,7 +78,7 @@ fn Room.play(edit self, step: Play) {
     :advance => @advance()
     :ask_again(_) | :correct(_) | :toggle_private | :set_aside(_) | :leave =>
       @act_on_selection(step.action)
-    else => @move(step.action, step.insists)
+    else => @move(step)
   }
 
   if step.action is not :undo and @app.notice is some(:done(_)) { @earlier.push(before) }
@@ -166,8 +167,8 @@ fn App.make(edit self, move: Action) {
 }
 
 // The observer takes the new order from the screen. src/plans.tests checks that it's the right one.
-fn Room.move(edit self, move: Action, insists: Bool) {
-  @app.make(move)
+fn Room.move(edit self, step: Play) {
+  @app.make(step.action)
   :confirming(pending) = copy @app.mode else {
     expect @stranded_by(@app.office.line()).is_empty()
     @observer.line = @app.office.line()
@@ -176,9 +177,15 @@ fn Room.move(edit self, move: Action, insists: Bool) {
 
   // The question names just those who would be hurt, and nothing changes until it's answered.
   overruns = @observer.overruns_in(pending.plan)
-  expect pending.trial.overruns == overruns and not pending.trial.hurts_nobody()
-  expect Set.of(pending.trial.stranded) == @stranded_by(pending.plan)
-  if not insists { return }
+  expect not overruns.is_empty() or not @stranded_by(pending.plan).is_empty()
+  for _ in 0..=step.thinks {
+    :confirming(shown) = copy @app.mode else panic("the question is still open")
+    expect shown.trial.overruns == overruns
+    expect Set.of(shown.trial.stranded) == @stranded_by(pending.plan)
+    @app.set_time(@app.clock.now + 1m)
+  }
+
+  if not step.insists { return }
 
   @app.go_ahead()
   if not overruns.is_empty() {
@@ -241,7 +248,7 @@ test "the rules hold all afternoon" (limit: SmallLimit, steps: Plays) {
   // Serving the rest instead gives each student just the passes that the screen showed.
   shown = List.filled_by(room.observer.visitors.size, student => room.app.office.passes(student))
   while not room.app.rows.is_empty() {
-    room.play(Play { row: 0, action: :advance, insists: false })
+    room.play(Play { row: 0, action: :advance, thinks: 0, insists: false })
   }
 
   expect room.observer.visitors.map(visitor => visitor.passes) == shown
