@@ -179,9 +179,8 @@ fn Room.move(edit self, step: Play) {
   overruns = @observer.overruns_in(pending.plan)
   expect not overruns.is_empty() or not @stranded_by(pending.plan).is_empty()
   for _ in 0..=step.thinks {
-    :confirming(shown) = copy @app.mode else panic("the question is still open")
-    expect shown.trial.overruns == overruns
-    expect Set.of(shown.trial.stranded) == @stranded_by(pending.plan)
+    shown = @app.trial_of(pending)
+    expect shown.overruns == overruns and Set.of(shown.stranded) == @stranded_by(pending.plan)
     @app.set_time(@app.clock.now + 1m)
   }
 

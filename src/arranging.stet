@@ -2,7 +2,12 @@
 part of app
 
 // A change that's waiting for the professor's word.
-pub data Pending { plan: List<Turn>, trial: Trial, moved: Turn, message: Text }
+pub data Pending { plan: List<Turn>, moved: Turn, message: Text }
+
+// Whom the change would hurt if it were made now. This isn't kept, since it changes with the clock.
+pub fn App.trial_of(self, pending: Pending) -> Trial {
+  trial.of(@office, pending.plan, @clock.now) catch _ { panic("the plan was tried on this line") }
+}
 
 fn App.attempt(edit self, plan: [Turn], moved: Turn, message: Str) {
   // A plan that hurts nobody is carried out at once, and no other is.
@@ -19,8 +24,8 @@ fn App.attempt(edit self, plan: [Turn], moved: Turn, message: Str) {
     )
   }
 
-  pending = Pending { plan, trial: tried, moved, message }
-  if pending.trial.hurts_nobody() { @apply(pending) } else { @mode = :confirming(pending) }
+  pending = Pending { plan, moved, message }
+  if tried.hurts_nobody() { @apply(pending) } else { @mode = :confirming(pending) }
 }
 
 fn App.apply(edit self, take pending: Pending) {
@@ -34,7 +39,9 @@ fn App.apply(edit self, take pending: Pending) {
 
 // Makes the pending change, unless it takes an override.
 pub fn App.go_ahead(edit self) {
-  if copy @mode is :confirming(pending) and pending.trial.overruns.is_empty() { @apply(pending) }
+  if copy @mode is :confirming(pending) and @trial_of(pending).overruns.is_empty() {
+    @apply(pending)
+  }
 }
 
 // Makes the pending change, whomever it takes over the limit.

@@ -10,7 +10,7 @@ const width: ui.Length = :fixed(70)
 pub fn show(edit app: App) {
   match copy app.mode {
     :browsing | :carrying(_) => {}
-    :confirming(pending) => confirm_dialog(edit app, pending.trial)
+    :confirming(pending) => confirm_dialog(edit app, app.trial_of(pending))
     :filling(form) => form_dialog(edit app, form.purpose)
     :quitting => quit_dialog(edit app)
   }
@@ -80,6 +80,11 @@ fn confirm_dialog(edit app: App, trial: Trial) {
 
     if not trial.stranded.is_empty() {
       ui.text("No longer reached before they must leave: {app.names(trial.stranded)}.")
+    }
+
+    // The clock can bring this about while the dialog is open.
+    if trial.hurts_nobody() {
+      ui.text("By now, it makes no difference to who is reached in time.")
     }
 
     if trial.overruns.is_empty() {

@@ -156,6 +156,10 @@ test "an open dialog names whoever the change would strand by now" {
   _ = desk.press("aAnn\r+7\rheaps\raBo\r+16\rtries\raCy\r\rgit\r")
   expect desk.press(" {up}{up}b").contains("before they must leave: Ann.")
   expect desk.wait(2m).contains("before they must leave: Ann, Bo.")
+
+  // In the end, they would both miss their turns anyway.
+  expect desk.wait(5m).contains("no difference to who is reached in time")
+  expect desk.press("y").contains("1 Cy git")
 }
 
 test "while a change waits for the professor's word, no other key changes the line" {
