@@ -227,6 +227,17 @@ test "a merge is taken off the screen once the clock makes it harmful" {
   expect not desk.press("").contains("saves")
 }
 
+test "a number accepts the merge that was drawn, even as the minute turns" {
+  var desk = Desk.new()
+  screen = desk.press("aAnn\r+6\rheaps\raBo\r\rheaps\raCy\r\rgit\raDi\r\rgit\r")
+  expect screen.contains("1 saves 4m heaps Ann, Bo")
+
+  // The key comes before the timer that would redraw the screen.
+  desk.now += 1m
+  _ = desk.press("1")
+  expect desk.app.office.line() == [[0, 1], [2], [3]]
+}
+
 test "u takes back one change at a time, even the end" {
   var desk = Desk.new(three)
   start = copy desk.app.office
