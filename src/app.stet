@@ -81,6 +81,8 @@ pub type App {
     office.keeps_marks((old @office).questions, @office.questions)
   }
 
+  claim every method except [refresh, set_time] { @clock.now == (old @clock).now }
+
   // So that undo isn't a way around the rules, each change is kept, and undo takes back just that.
   claim every method except [commit, refresh, undo] {
     (@history == old @history and @office == old @office)
@@ -103,7 +105,8 @@ pub fn App.new(take office: Office, take clock: WallClock) -> App {
 
 // The office and the clock only change here, together with all that follows from them.
 fn App.refresh(edit self, take current: Office, take time: WallClock) {
-  claim @office == current and @history == old @history and @mode == old @mode
+  claim @office == current and @clock.now == time.now
+  claim @history == old @history and @mode == old @mode
 
   (@office, @clock) = (current, time)
   @rows = rows.of(@office)

@@ -33,6 +33,7 @@ claim never uses App.undo except [view.show]
 claim never uses App.advance except [view.show]
 claim never uses App.set_aside except [view.show]
 claim never uses App.toggle_private except [view.show]
+claim never uses App.set_time except [view.show]
 
 // The saved line has private questions in it, and this is the only way that any file is written.
 claim never uses files except [files.read, io.make_folders, io.lock, io.save_private]
