@@ -98,6 +98,15 @@ test "each kind of change outlasts a kill" with scenarios {
   })
 }
 
+test "the clock goes on with no key pressed" with scenarios {
+  scenarios.run(main, autostart: false, () => {
+    program = open()
+    press(program, "aAnn\r+6\rheaps\r", "from Ann")
+    expect not screen(program).contains("short of time")
+    expect becomes_true(3m, () => screen(program).contains("1 short of time"))
+  })
+}
+
 test "the terminal is put back after a quit or SIGTERM" with scenarios {
   scenarios.run(main, autostart: false, () => {
     program = open()

@@ -28,9 +28,7 @@ pub fn show(edit app: App, now: Moment) {
   // Only the timer moves the clock, so a key acts on the estimates and merges that were drawn.
   claim before App.set_time(_, _) { ui.every("clock", _) returned true }
 
-  // The timer's only job is to make the view run again.
-  _ = ui.every("clock", 1s)
-  app.set_time(now)
+  if ui.every("clock", 1s) { app.set_time(now) }
 
   // A notice lasts until the next key.
   ui.intercept_keys(_ => {

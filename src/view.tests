@@ -80,8 +80,7 @@ test "the screen shows each wait, and flags whoever will have to leave first" {
   screen = desk.press("aBo\r2:15\rtries\t8\r")
   expect screen.contains("2 Bo tries 8 5m 2:15pm") and screen.contains("clears at 2:13pm (13m)")
 
-  desk.now = two_pm + 3m
-  later = desk.press("")
+  later = desk.wait(3m)
   expect later.contains("2 Bo tries 8 5m !2:15pm") and later.contains("1 short of time")
 }
 
@@ -201,7 +200,7 @@ test "two students in line can't share a name, but one can come back" {
 test "editing keeps a question's place, and whatever wasn't retyped" {
   var desk = Desk.new()
   _ = desk.press("aAnn\r3pm\rheaps\raBo\r\rtries\r{up}")
-  desk.now = two_pm + 20h
+  _ = desk.wait(20h)
   expect desk.press("ee\r\r again\r").contains("1 Anne heaps again 5 0m !3:00pm")
   expect desk.press("e\r\x15+30\r\r").contains("1 Anne heaps again 5 0m 10:30am")
 }
@@ -223,8 +222,7 @@ test "a proposed merge is accepted by its number" {
 test "a merge is taken off the screen once the clock makes it harmful" {
   var desk = Desk.new()
   expect desk.press("aAnn\r+6\rheaps\raBo\r\rheaps\r").contains("saves 4m")
-  desk.now = two_pm + 1m
-  expect not desk.press("").contains("saves")
+  expect not desk.wait(1m).contains("saves")
 }
 
 test "a number accepts the merge that was drawn, even as the minute turns" {
