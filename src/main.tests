@@ -166,6 +166,16 @@ test "with a full disk the line goes on, and is saved once there's room" with sc
   })
 }
 
+test "a short window with merges to show still warns that the line isn't saved" with scenarios {
+  scenarios.run(main, autostart: false, () => {
+    program = open()
+    program.resize(80, 10)
+    press(program, "{ann_and_bo}aCy\r\rheaps\raDi\r\rtries\r", "from Di")
+    main_host().edit_disk(disk => disk.free_bytes = 0)
+    press(program, "aEd\r\rgit\r", "Not saved")
+  })
+}
+
 test "a line that can't be saved at the end is printed" with scenarios {
   scenarios.run(main, autostart: false, () => {
     program = open()
