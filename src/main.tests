@@ -1,4 +1,5 @@
 // These tests run the real main on a simulated machine, so waiting takes no time.
+import tasks
 import extra/tui
 import server/scenarios {
   HostProcess, becomes_true, main_host, read_file, run_command, start_command, write_file,
@@ -173,6 +174,20 @@ test "a short window with merges to show still warns that the line isn't saved" 
     press(program, "{ann_and_bo}aCy\r\rheaps\raDi\r\rtries\r", "from Di")
     main_host().edit_disk(disk => disk.free_bytes = 0)
     press(program, "aEd\r\rgit\r", "Not saved")
+  })
+}
+
+test "the warning of a failed save is on every screen, in a window of any height" with scenarios {
+  scenarios.run(main, autostart: false, () => {
+    program = open()
+    main_host().edit_disk(disk => disk.free_bytes = 0)
+    press(program, "{ann_and_bo}aCy\r\rheaps\r{each("", " ", "qe")}", "Not saved")
+    columns = each(30, 80)
+    for rows in reverse 1..=24 {
+      program.resize(columns, rows)
+      _ = tasks.sleep(1s)
+      expect screen(program).contains("Not saved")
+    }
   })
 }
 
