@@ -67,8 +67,8 @@ fn resume_or_begin(folder: Path, limit: Size?) -> Office {
   saved
 }
 
-// Each change is saved before it's drawn. Students won't wait for a full disk, so the line goes on
-// after a failure, and the save is tried again.
+// Students won't wait for a full disk, so the line goes on after a failure, and the save is tried
+// again.
 fn autosave(edit state: State) {
   claim state.storage.holds(state.app.office) or view.unsaved_warning called
 
@@ -85,8 +85,10 @@ fn run_on_screen(edit state: State) -> ui.Ending {
   options = ui.Options { uses_alt: false }
   (ending, received) = terminal.full_screen(time_to_stop, screen => with ScreenIo = screen.io() {
     ui.run(edit state, options, (edit draft, edit provider) => with ui.View = edit provider {
-      view.show(edit draft.app, Clock.now())
+      // The warning goes on the top row, which is the last to be cut off. The view runs again after
+      // any change, so that's still saved before it's drawn.
       autosave(edit draft)
+      view.show(edit draft.app, Clock.now())
     })
   }) catch e {
     fail Failure { message: "can't use the terminal: {e}" }
