@@ -39,6 +39,11 @@ test "a form with a blank stays open at that field" {
   expect desk.press("\x1b").contains("Nobody is waiting")
 }
 
+test "the form says that Enter at the question saves it" {
+  var desk = Desk.new()
+  expect desk.press("aAnn\r\rmy grade").contains("Enter saves")
+}
+
 test "Enter calls the next turn, and then marks it answered" {
   var desk = Desk.new(["Ann: heaps", "Bo: tries"])
   screen = desk.press("\r")
