@@ -44,6 +44,19 @@ test "the form says that Enter at the question saves it" {
   expect desk.press("aAnn\r\rmy grade").contains("Enter saves")
 }
 
+test "at each field of each form, Enter does what the hint says" {
+  var desk = Desk.new(["Ann: heaps"])
+  filled_in = each("aBo\t\ttries", "ctries", "e")
+  screen = desk.press(filled_in + "\t".repeat(each(0..5)))
+  field = desk.session.focused_name()
+  _ = desk.press("\r")
+  if desk.app.mode is :browsing {
+    expect screen.contains("Enter saves") and desk.app.notice is some(:done(_))
+  } else {
+    expect screen.contains("Enter goes on") and desk.session.focused_name() != field
+  }
+}
+
 test "Enter calls the next turn, and then marks it answered" {
   var desk = Desk.new(["Ann: heaps", "Bo: tries"])
   screen = desk.press("\r")
