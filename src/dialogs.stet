@@ -34,7 +34,9 @@ fn form_dialog(edit app: App, purpose: Purpose) {
     }
 
     if ui.is_pressed(:escape) { app.mode = :browsing }
-    ui.label("Enter goes on · Tab next field · Space ticks the box · Esc cancel", style: Style {
+    goes_on = ui.has_focus(Field.name.name) or ui.has_focus(Field.leaves_at.name)
+    enter = if goes_on { "Enter goes on" } else { "Enter saves" }
+    ui.label("{enter} · Tab next field · Space ticks the box · Esc cancel", style: Style {
       dim: true,
     })
   })
