@@ -178,6 +178,12 @@ pub fn App.submit_form(edit self) {
       or (old @mode is :filling(form) and form.purpose == :correction(id))
   }
 
+  // A form closes only once its question is on record, and is private if its box was ticked.
+  claim if old @mode is :filling(form) {
+    form.is_entered(old @office, @office)
+      or (@office == old @office and @mode is :filling(kept) and kept.mistake is not none)
+  }
+
   :filling(form) = copy @mode else return
   var next = copy @office
   id = form.submit(edit next, @clock) catch mistake {
@@ -192,6 +198,17 @@ pub fn App.submit_form(edit self) {
 
 // Finishes the turn that has been called in, or else calls the next.
 pub fn App.advance(edit self) {
+  claim every id, was in (old @office).questions {
+    @office.questions[id].status
+      == if was.status is :being_helped {
+        :answered
+      } else if not (old @office).is_helping() and office.is_at_front((old @office).questions, id) {
+        :being_helped
+      } else {
+        was.status
+      }
+  }
+
   var next = copy @office
   if next.is_helping() {
     next.finish_turn()

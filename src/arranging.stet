@@ -126,6 +126,13 @@ pub fn App.toggle_private(edit self) {
     @office.questions[id] == was or (old self).is_selected(id)
   }
 
+  // The mark really changes, unless the question is in a huddle.
+  claim if (old self).selected_row() is some(row) and row.kind is not :heading {
+    office.is_in_huddle((old @office).questions, row.first())
+      or @office.questions[row.first()].is_private
+        != (old @office).questions[row.first()].is_private
+  }
+
   id = @one_question() else return
   var next = copy @office
   is_private = not @office.questions[id].is_private

@@ -82,6 +82,15 @@ fn Form.estimate(self) -> Minutes {
   fail Mistake { field: :minutes, message: "Enter a number of minutes from 1 to 1440." }
 }
 
+// Whether the form's question is there afterward with the mark that it was given. A new one is
+// waiting.
+pub spec fn Form.is_entered(self, before: Office, after: Office) -> Bool {
+  id = if @purpose is :correction(corrected) { corrected } else { before.questions.size }
+  after.questions.get(id) is some(question)
+    and question.is_private == @is_private
+    and (@purpose is :correction(_) or question.status is :waiting(_))
+}
+
 // Enters the form's contents, and returns the question that it was about. A mistake may leave
 // the office half changed, so pass a copy.
 pub fn Form.submit(self, edit office: Office, clock: WallClock) -> QuestionId {
@@ -89,6 +98,8 @@ pub fn Form.submit(self, edit office: Office, clock: WallClock) -> QuestionId {
   claim if succeeds {
     result < office.questions.size and office.questions[result].is_private == @is_private
   }
+
+  claim if succeeds { @is_entered(old office, office) }
 
   id = match @purpose {
     :new_student => {

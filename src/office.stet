@@ -112,7 +112,7 @@ pub spec fn forgets_no_pass(before: [Student], after: [Student]) -> Bool {
     and every id in 0..before.size { after[id].times_passed >= before[id].times_passed }
 }
 
-spec fn is_in_huddle(questions: [Question], id: Int) -> Bool {
+pub spec fn is_in_huddle(questions: [Question], id: Int) -> Bool {
   0 <= id < questions.size
     and questions[id].status is :waiting(_) | :being_helped
     and any other in 0..questions.size {
@@ -306,7 +306,7 @@ spec fn is_call(before: [Question], after: [Question], front: Int) -> Bool {
   }
 }
 
-spec fn is_at_front(questions: [Question], id: Int) -> Bool {
+pub spec fn is_at_front(questions: [Question], id: Int) -> Bool {
   questions.get(id)?.status is some(:waiting(place)) and every other in questions {
     if other.status is :waiting(other_place) { place <= other_place }
   }
