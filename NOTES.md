@@ -4,10 +4,21 @@
 - **What counts as being passed once?** Here it's one turn that goes ahead of one of a student's
   questions while holding someone else's later question. So a huddle is one pass however many sit in
   it, and it counts even if the student sits in it too, with another question. Counting heads would
-  use up a small limit with the first huddle.
+  use up a small limit with the first huddle. But it means that with a limit of 1, a proposed merge
+  can take eight later arrivals past one student.
 - **When does a second question arrive?** When it's entered. It joins the back of the line, and those
   who were entered before it aren't passing it.
 - **What's the agreed limit?** The spec gives no number. It's 3 unless `--limit` sets it at the start.
+- **Is a student who's already short of time protected?** Only by the limit. A turn counts as missed
+  if it would end after they leave, even by a minute. So someone who would have had four of their five
+  minutes can be pushed back to none, by a proposal or a move, with no question asked. The alternative
+  is to protect anyone whose turn would begin in time, which leaves fewer merges.
+- **Should undo ask first?** It doesn't. If an overridden move was reversed by hand, `u` brings it back
+  with no new `o`, flagged with `!`. Nor does it ask if the earlier order would by now make someone miss
+  their turn. The alternative is the dialog that a move gets.
+- **May undo remove a question?** It can't, since the spec has every question end up answered,
+  withdrawn or followed up. The price is that a slip from before the latest entry can't be undone.
+  The alternative is to remove the question after asking.
 
 ## Rules that must always hold
 1. My private question is never in a huddle.
@@ -32,6 +43,7 @@
 - Two students in the line can't have the same name.
 - The limit can't change once anything has been saved.
 - A question has to leave its huddle before it can be made private. No override changes that.
+- A dialog that asks about a move keeps up with the clock, and stays open until it's answered.
 - A question that leaves a huddle goes back to where its arrival puts it, but never overtakes an
   earlier one. The rest of the huddle stays put. That's a move like any other, so it may need an
   override.
@@ -39,8 +51,8 @@
   professor's account can read the saved file.
 - Merges are proposed between questions where more than half of the shorter one's keywords are in the
   other. The filler words that are ignored are English. The professor can huddle any others by hand.
-- Undo goes back as far as the latest question that was entered, or else the program's start. It needs
-  no `o` to bring back an order that was overridden before. Ending can't be undone after quitting.
-- Only one window can have a line open. A saved file that's damaged is refused and left alone.
+- Undo doesn't reach back past a restart, so ending can't be undone after quitting.
+- Only one window can have a line open. A saved file that's damaged is refused and left alone, unless
+  it only lacks a field that has a default.
 - If saving fails, the line goes on under a warning. If it still fails on quitting, the unanswered
   questions are printed and the exit code is 1.

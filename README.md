@@ -2,7 +2,7 @@
 
 A waiting line for office hours that fills the terminal. Enter each student's questions and the time
 they must leave, gather the same questions into huddles, and reorder the line. The screen estimates
-every wait, proposes merges that save time, asks before a change hurts anyone, and ends with the
+every wait, proposes merges that save time, asks before a move hurts anyone, and ends with the
 questions to follow up.
 
      2:21pm   clears at 2:42pm (21m)   pass limit 2   1 short of time (!)
@@ -28,7 +28,8 @@ marks a student who must leave before their turn ends, or who is over the limit 
     tmp/main thursday --limit 2    # begins office hours, or carries on with them
     tmp/main thursday --list       # prints the unanswered questions
 
-Each change is saved in the folder `thursday`. Use a new folder for each session.
+Each change is saved in the folder `thursday`. Use a new folder for each session. The screen is laid
+out for at least 80 columns and 24 rows.
 
 | Key | What it does |
 |-|-|
@@ -46,7 +47,7 @@ Each change is saved in the folder `thursday`. Use a new folder for each session
 | `u` | Undo, back to the latest question that was entered. Edit or withdraw one that was a mistake |
 | `q` | Then `e` ends office hours and shows the follow-up list, or `q` quits for now |
 
-A change that breaks the limit waits for `o`, to override. One that only makes someone miss their
+A move that breaks the limit waits for `o`, to override. One that only makes someone miss their
 turn waits for `y`. NOTES.md says just what counts as a pass, and has the smaller rules.
 
 ## What's proved
@@ -56,13 +57,15 @@ proved to bring back just the state before the last change, even if that was an 
 never to remove a question.
 
 - **Privacy.** A private question is never in a huddle, whether it's waiting or has been called in.
-  Its mark changes only by `p` while it's selected, or by its own form.
+  Its mark changes only by `p` while it's selected, or by its own form. Outside a huddle `p` does
+  change it, and a form that's saved gives its question the mark that was ticked.
 - **The limit.** The real line takes a student over the limit, or further over it, only when `o` is
   pressed, and one press makes one change. That counts the passes they've had and those that the
   line has in store, and each call records just whom it passes.
-- **No question is lost.** None is dropped, and one that's settled stays so. Only `w` while it's
-  selected withdraws it, only Enter after a call answers it, and only its own form rewords it.
-  Ending puts every open question on the follow-up list.
+- **No question is lost.** Saving a form for a new one puts it in the line, or says what's wrong.
+  None is dropped, and one that's settled stays so. Only `w` while it's selected withdraws it, only
+  Enter after a call answers it, and only its own form rewords it. Ending puts every open question
+  on the follow-up list.
 - **The follow-up list** has each of its questions once, with the student's name, the words and any
   private mark, and has no others. The report has that whole list and any question that's still
   open, and printing it leaves out no line.
@@ -71,9 +74,10 @@ never to remove a question.
 - **The estimates.** A waiting question starts when the turns ahead of it end, and is too late just
   if its student leaves before its own turn ends. No estimate is left over from an earlier line.
 - **Merges.** By those estimates, each proposal saves the time that it says, needs no override, and
-  makes nobody miss a turn. That's for the line as it stands, in the minute that it's shown.
+  makes nobody miss a turn. That's for the line as it stands, in the minute that it's shown. Only
+  the timer moves the clock, so a key doesn't change the proposals before it accepts one.
 - **Saving.** After each autosave, the latest change has been written or the screen is given the
-  warning. What was written reads back as the same line.
+  warning. Those bytes read back as the same line. Nothing is written before the first change.
 
 Each new order is checked at run time against privacy and the limit, and so is each proposal against
 the rule for merges. It's proved that those checks refuse just what breaks a rule, and that a refused
@@ -87,8 +91,10 @@ The proofs are about calls that finish. They don't rule out a panic, which undoe
   that a key acts on the row that's shown as selected.
 - Working out the new order from a move's keys. That's tried for every line of four questions.
 - That any merges are found, that their questions are alike, and that the huddle shown is the one made.
-- That what's typed in a form is what's entered, and reading times.
-- When the program saves and prints, and that the file outlasts kills, power cuts and a full disk.
+- That the words and numbers typed in a form are what's entered, and reading times.
+- That `l` follows up the selected student's questions.
+- When the program saves and prints, that it reads the file that it wrote, that the warning fits on
+  the screen, and that the file outlasts kills, power cuts and a full disk.
 
 src/app.tests plays generated afternoons, with edits, overrides, undos and restarts, in front of an
 observer that keeps its own notes of every question, pass and minute (src/observer.tests).
