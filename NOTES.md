@@ -1,24 +1,10 @@
 # Notes
 
 ## Open questions about the spec
-- **What counts as being passed once?** Here it's one turn that goes ahead of one of a student's
-  questions while holding someone else's later question. So a huddle is one pass however many sit in
-  it, and it counts even if the student sits in it too, with another question. Counting heads would
-  use up a small limit with the first huddle. But it means that with a limit of 1, a proposed merge
-  can take eight later arrivals past one student.
-- **When does a second question arrive?** When it's entered. It joins the back of the line, and those
-  who were entered before it aren't passing it.
-- **What's the agreed limit?** The spec gives no number. It's 3 unless `--limit` sets it at the start.
 - **Is a student who's already short of time protected?** Only by the limit. A turn counts as missed
   if it would end after they leave, even by a minute. So someone who would have had four of their five
   minutes can be pushed back to none, by a proposal or a move, with no question asked. The alternative
   is to protect anyone whose turn would begin in time, which leaves fewer merges.
-- **Should undo ask first?** It doesn't. If an overridden move was reversed by hand, `u` brings it back
-  with no new `o`, flagged with `!`. Nor does it ask if the earlier order would by now make someone miss
-  their turn. The alternative is the dialog that a move gets.
-- **May undo remove a question?** It can't, since the spec has every question end up answered,
-  withdrawn or followed up. The price is that a slip from before the latest entry can't be undone.
-  The alternative is to remove the question after asking.
 
 ## Rules that must always hold
 1. My private question is never in a huddle.
@@ -37,11 +23,16 @@
 - Nobody is removed when their time to leave goes by. They're flagged until the professor presses `l`.
 - A typed time means its next occurrence, unless it went by in the last 3 hours, or the last 6 if it
   can't be both am and pm.
+- A pass is one turn that goes ahead of one of a student's questions while holding someone else's
+  later question. So a huddle is one pass however many sit in it, even if the student sits in it too,
+  with another question.
+- A second question arrives when it's entered. It joins the back of the line, and those who were
+  entered before it aren't passing it.
 - A turn passes people when it's called in, however it ends. From then on it can't be moved or joined.
 - A student's passes add up over all their questions. One who comes back after those are all settled
   is a new arrival, and starts from none.
 - Two students in the line can't have the same name.
-- The limit can't change once anything has been saved.
+- The limit is 3 unless `--limit` sets it at the start. It can't change once anything has been saved.
 - A question has to leave its huddle before it can be made private. No override changes that.
 - A dialog that asks about a move keeps up with the clock, and stays open until it's answered.
 - A question that leaves a huddle goes back to where its arrival puts it, but never overtakes an
@@ -51,6 +42,9 @@
   professor's account can read the saved file.
 - Merges are proposed between questions where more than half of the shorter one's keywords are in the
   other. The filler words that are ignored are English. The professor can huddle any others by hand.
+- Undo doesn't ask first, even if the order that it brings back was overridden, or would by now hurt
+  someone.
+- Undo never removes a question, so a slip from before the latest entry can't be undone.
 - Undo doesn't reach back past a restart, so ending can't be undone after quitting.
 - Only one window can have a line open. A saved file that's damaged is refused and left alone, unless
   it only lacks a field that has a default.
