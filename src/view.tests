@@ -168,6 +168,30 @@ test "a move that would make someone miss their turn asks first" {
   expect desk.press("y").contains("2 Ann heaps 5 5m !2:07pm 1/3")
 }
 
+test "a move that would take the few minutes that someone has asks first" {
+  var desk = Desk.new()
+  screen = desk.press("aAnn\r+4\rheaps\raBo\r\rtries\r[")
+  expect screen.contains("less of their turn before they must leave: Ann.")
+  expect not screen.contains("No longer reached") and not screen.contains("no difference")
+  expect desk.press(escape).contains("1 short of time") and desk.app.office.line() == [[0], [1]]
+  expect desk.press("[y").contains("1 Bo tries") and desk.app.office.line() == [[1], [0]]
+}
+
+test "so does a move that would take only some of them, and over the limit it takes o" {
+  (limit, word, other) = each((3, "y", "o"), (0, "o", "y"))
+  var desk = Desk.new([], limit)
+  screen = desk.press("aAnn\r+8\rheaps\t10\raBo\r\rtries\t2\r[{other}")
+  expect screen.contains("less of their turn before they must leave: Ann.")
+  expect desk.app.office.line() == [[0], [1]]
+  expect desk.press(word).contains("2 Ann heaps 10 2m !2:08pm")
+}
+
+test "someone who would get no minutes anyway doesn't hold up a move" {
+  var desk = Desk.new()
+  screen = desk.press("aAnn\r\rheaps\t10\raBo\r+10\rtries\raCy\r\rgit\r[")
+  expect screen.contains("Moved Cy earlier.") and desk.app.office.line() == [[0], [2], [1]]
+}
+
 test "an open dialog names whoever the change would strand by now" {
   var desk = Desk.new()
   _ = desk.press("aAnn\r+7\rheaps\raBo\r+16\rtries\raCy\r\rgit\r")
@@ -235,6 +259,15 @@ test "a proposed merge is accepted by its number" {
   expect screen.contains("1 saves 4m heaps Ann, Cy") and screen.contains("2 saves 4m tries Bo, Di")
   expect desk.press("2").contains("Huddled Bo, Di.")
   expect not desk.press("1").contains("saves") and desk.app.office.line() == [[0, 2], [1, 3]]
+}
+
+test "a proposed huddle drops behind someone who is a minute short" {
+  var desk = Desk.new()
+  screen = desk.press("aAnn\r\rheaps\raBo\r+9\rtries\raCy\r\rheaps\t8\r")
+  expect screen.contains("1 saves 4m heaps Ann, Cy │") and desk.app.merges.size == 1
+  merged = desk.press("1")
+  expect merged.contains("1 Bo tries 5 0m 2:09pm") and not merged.contains("!")
+  expect merged.contains("2 Huddle of 2 9 5m") and merged.contains("· Ann heaps 5 1/3")
 }
 
 test "a merge is taken off the screen once the clock makes it harmful" {
