@@ -81,6 +81,25 @@ pub type App {
     office.keeps_marks((old @office).questions, @office.questions)
   }
 
+  // **No move or merge takes a student's minutes without the professor's word,** which is given by
+  // `go_ahead` or `override_limit`. The methods after `undo` don't reorder the line.
+  claim every method except [
+    commit,
+    refresh,
+    apply,
+    go_ahead,
+    override_limit,
+    undo,
+    submit_form,
+    advance,
+    set_aside,
+    student_left,
+    toggle_private,
+    end,
+  ] {
+    trial.takes_no_minutes(old @office, @office, (old @clock).now)
+  }
+
   claim every method except [refresh, set_time] { @clock.now == (old @clock).now }
 
   // So that undo isn't a way around the rules, each change is kept, and undo takes back just that.

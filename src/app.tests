@@ -170,14 +170,14 @@ fn App.make(edit self, move: Action) {
 fn Room.move(edit self, step: Play) {
   @app.make(step.action)
   :confirming(pending) = copy @app.mode else {
-    expect @stranded_by(@app.office.line()).is_empty()
+    expect @hurt_by(@app.office.line()).is_empty()
     @observer.line = @app.office.line()
     return
   }
 
   // The question names just those who would be hurt, and nothing changes until it's answered.
   overruns = @observer.overruns_in(pending.plan)
-  expect not overruns.is_empty() or not @stranded_by(pending.plan).is_empty()
+  expect not overruns.is_empty() or not @hurt_by(pending.plan).is_empty()
   for _ in 0..=step.thinks {
     shown = @app.trial_of(pending)
     expect shown.overruns == overruns and Set.of(shown.stranded) == @stranded_by(pending.plan)
@@ -199,8 +199,16 @@ fn Room.move(edit self, step: Play) {
 fn Room.stranded_by(self, line: [Turn]) -> Set<Size> {
   (_, late_now) = @observer.walk_through(@observer.line, @app.clock.now)
   (_, late_then) = @observer.walk_through(line, @app.clock.now)
-  late_then.difference(late_now)
+  Set.of(late_then.keys().filter(id => not late_now.has(id)))
 }
+
+fn Room.shortened_by(self, line: [Turn]) -> Set<Size> {
+  (_, late_now) = @observer.walk_through(@observer.line, @app.clock.now)
+  (_, late_then) = @observer.walk_through(line, @app.clock.now)
+  Set.of(late_then.keys().filter(id => late_now.get(id) is some(had) and late_then[id] < had))
+}
+
+fn Room.hurt_by(self, line: [Turn]) -> Set<Size> { @stranded_by(line).union(@shortened_by(line)) }
 
 fn Room.check_estimates_and_merges(self) {
   now = @app.clock.now
@@ -217,7 +225,7 @@ fn Room.check_estimates_and_merges(self) {
     expect merged.mode is not :confirming(_) and line.has(merge.huddle)
     (fewer_minutes, _) = @observer.walk_through(line, now)
     expect fewer_minutes < minutes and merge.saved == 1m * (minutes - fewer_minutes)
-    expect @stranded_by(line).is_empty() and @observer.overruns_in(line).is_empty()
+    expect @hurt_by(line).is_empty() and @observer.overruns_in(line).is_empty()
   }
 }
 
@@ -251,4 +259,25 @@ test "the rules hold all afternoon" (limit: SmallLimit, steps: Plays) {
   }
 
   expect room.observer.visitors.map(visitor => visitor.passes) == shown
+}
+
+// An afternoon seldom has someone leave in the middle of a turn, so this tries every minute.
+test "whenever a student leaves, no merge takes their minutes, and a move asks just if it would" {
+  student = each(0..4)
+  for patience in 0..=24 {
+    var start = office_of(["Ann: heaps", "Bo: tries", "Cy: heaps", "Di: tries"])
+    start.correct_question(2, "heaps", 8)
+    start.correct_student(student, "Hurried", afternoon().now + 1m * patience)
+    room = Room { app: App.new(start, afternoon()), observer: Observer(start) }
+    room.check_estimates_and_merges()
+    for row in 0..4 {
+      for target in 0..4 {
+        for action in [Action.nest(target), Action.put_before(target)] {
+          var moved = copy room
+          moved.play(Play { row, action, thinks: 2, insists: true })
+          moved.play(Play { row: target, action: :separate, thinks: 0, insists: true })
+        }
+      }
+    }
+  }
 }

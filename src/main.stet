@@ -29,6 +29,7 @@ Options is cli.Cli { folder as "FOLDER", limit as "--limit N" }
 // The line is never swapped for a new one, and the view's claims about keys cover every caller.
 claim before App.new(_, _) { not App.new called }
 claim never uses App.override_limit except [view.show]
+claim never uses App.go_ahead except [view.show]
 claim never uses App.undo except [view.show]
 claim never uses App.advance except [view.show]
 claim never uses App.set_aside except [view.show]

@@ -94,19 +94,22 @@ pub fn Observer.overruns_in(self, line: [Turn]) -> List<Overrun> {
     .filter(overrun => overrun.passes > @visitors[overrun.student].allowed)
 }
 
-// Returns how many minutes the line takes, and the questions that end after their students leave.
-pub fn Observer.walk_through(self, line: [Turn], now: Moment) -> (Int, Set<Size>) {
-  var minutes = 0, too_late = Set<Size>()
+// Returns how many minutes the line takes, and the questions that end after their students leave,
+// each with the minutes of its turn that its student is there for.
+pub fn Observer.walk_through(self, line: [Turn], now: Moment) -> (Int, Map<Size, Int>) {
+  var minutes = 0, too_late = Map<Size, Int>()
   current = @whose_fate_is(:called)
   if not current.is_empty() and @called_at is some(called_at) {
     minutes = max(@minutes_for(current) - (now - called_at).seconds() / 60, 0)
   }
 
   for turn in line {
-    minutes += @minutes_for(turn)
-    for id in turn {
-      leaves_at = @visitors[@notes[id].student].leaves_at else continue
-      if now + 1m * minutes > leaves_at { too_late.add(id) }
+    for sat in 0..@minutes_for(turn) {
+      minutes += 1
+      for id in turn {
+        leaves_at = @visitors[@notes[id].student].leaves_at else continue
+        if now + 1m * minutes > leaves_at and not too_late.has(id) { too_late[id] = sat }
+      }
     }
   }
 

@@ -26,6 +26,19 @@ pub spec fn is_harmless(office: Office, plan: [Turn], now: Moment) -> Bool {
   }
 }
 
+// The harm, from a student's side: if I must leave before my turn ends, and would have had some of
+// it, then it begins no later than it would have.
+pub spec fn takes_no_minutes(before: Office, after: Office, now: Moment) -> Bool {
+  every id in 0..before.questions.size {
+    if before.asker(id).leaves_at is some(leaves_at)
+        and forecast.of(before, now).slots.get(id) is some(was)
+        and forecast.of(after, now).slots.get(id) is some(slot)
+        and was.starts < leaves_at < slot.ends {
+      slot.starts <= was.starts
+    }
+  }
+}
+
 pub spec fn saves(office: Office, plan: [Turn], now: Moment, saved: Duration) -> Bool {
   every after: Office {
     if is_rearranged(office, plan, after) {

@@ -15,6 +15,7 @@ pub fn show(edit app: App, now: Moment) {
   // Each run of the view sees one key. The limit is overridden only if that's `o`, and just once.
   claim before App.override_limit(_) { ui.is_pressed(:char('o')) returned true }
   claim App.override_limit.calls.size <= 1
+  claim before App.go_ahead(_) { ui.is_pressed(:char('y')) returned true }
   claim before App.undo(_) { ui.is_pressed(:char('u')) returned true }
 
   // Only these keys keep a question off the follow-up list, or unmark it outside a form.
