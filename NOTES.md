@@ -1,10 +1,7 @@
 # Notes
 
 ## Open questions about the spec
-- **Is a student who's already short of time protected?** Only by the limit. A turn counts as missed
-  if it would end after they leave, even by a minute. So someone who would have had four of their five
-  minutes can be pushed back to none, by a proposal or a move, with no question asked. The alternative
-  is to protect anyone whose turn would begin in time, which leaves fewer merges.
+None.
 
 ## Rules that must always hold
 1. My private question is never in a huddle.
@@ -15,11 +12,14 @@
 5. A merge that the screen proposes saves time, needs no override, and doesn't make me miss a turn
    that I would have had before I must leave.
 6. If the program stops, I still have my place when it starts again.
+7. If I must leave before my turn would end, no proposal takes any of my minutes away, and no move
+   does until the professor has been shown my name and has agreed. Undo is the one exception.
 
 ## Other rules
 - A question takes 5 minutes unless the professor says otherwise. A huddle takes as long as its longest
   question, and a minute more for each of the others. Huddles don't nest inside huddles: they merge.
 - Estimates suppose that everyone stays, and that a turn which has run over is about to end.
+- Only moves and merges ask before they hurt someone. Editing an estimate or a time to leave doesn't.
 - Nobody is removed when their time to leave goes by. They're flagged until the professor presses `l`.
 - A typed time means its next occurrence, unless it went by in the last 3 hours, or the last 6 if it
   can't be both am and pm.

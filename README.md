@@ -47,8 +47,10 @@ out for at least 80 columns and 24 rows.
 | `u` | Undo, back to the latest question that was entered. Edit or withdraw one that was a mistake |
 | `q` | Then `e` ends office hours and shows the follow-up list, or `q` quits for now |
 
-A move that breaks the limit waits for `o`, to override. One that only makes someone miss their
-turn waits for `y`. NOTES.md says just what counts as a pass, and has the smaller rules.
+A change hurts a question if its turn would then end after its student leaves, and either it would
+have ended in time, or they would now get fewer of its minutes. No proposal does that. A move that
+does names the students and waits for `y`, and one that breaks the limit waits for `o`, to override.
+NOTES.md says just what counts as a pass, and has the smaller rules.
 
 ## What's proved
 The rules are claimed of every change to an office (src/office.stet), of the real line

@@ -181,6 +181,7 @@ fn Room.move(edit self, step: Play) {
   for _ in 0..=step.thinks {
     shown = @app.trial_of(pending)
     expect shown.overruns == overruns and Set.of(shown.stranded) == @stranded_by(pending.plan)
+    expect Set.of(shown.shortened) == @shortened_by(pending.plan)
     @app.set_time(@app.clock.now + 1m)
   }
 

@@ -73,15 +73,20 @@ fn input(field: Field, title: Str, edit value: Text, hint: Str = "") -> Bool {
 // An override has a key of its own, so that it isn't given out of habit.
 fn confirm_dialog(edit app: App, trial: Trial) {
   ui.dialog("confirm", "This pushes students back", width: width, gap: 1, () => {
+    // These come first, since a long list of overruns runs off the screen.
+    if not trial.stranded.is_empty() {
+      ui.text("No longer reached before they must leave: {app.names(trial.stranded)}.")
+    }
+
+    if not trial.shortened.is_empty() {
+      ui.text("Would have less of their turn before they must leave: {app.names(trial.shortened)}.")
+    }
+
     if not trial.overruns.is_empty() {
       counts = trial.overruns.map(
         overrun => "{app.office.students[overrun.student].name} ({overrun.passes})"
       )
       ui.text("Passed more often than the limit of {app.office.pass_limit}: {counts.join(", ")}.")
-    }
-
-    if not trial.stranded.is_empty() {
-      ui.text("No longer reached before they must leave: {app.names(trial.stranded)}.")
     }
 
     // The clock can bring this about while the dialog is open.

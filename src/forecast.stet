@@ -108,6 +108,13 @@ pub fn Forecast.is_too_late(self, office: Office, id: QuestionId) -> Bool {
     and slot.ends > leaves_at
 }
 
+// How much of this question's turn goes by before its student has to leave.
+pub fn Forecast.time_given(self, office: Office, id: QuestionId) -> Duration {
+  slot = @slots.get(id) else return 0s
+  leaves_at = office.asker(id).leaves_at else slot.ends
+  max(min(slot.ends, leaves_at) - slot.starts, 0s)
+}
+
 pub fn Forecast.short_of_time(self, office: Office) -> Set<StudentId> {
   late = @slots.keys().filter(id => @is_too_late(office, id))
   Set.of(late.map(id => office.questions[id].student))

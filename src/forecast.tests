@@ -24,6 +24,14 @@ test "a turn that ends just as its student must leave is in time" {
   expect of(office, two_pm + 1m).short_of_time(office).keys() == [1]
 }
 
+test "a student is given the part of their turn that comes before they leave" {
+  (stays, given) = each((-1m, 0m), (5m, 0m), (6m, 1m), (9m, 4m), (10m, 5m), (9000m, 5m))
+  var office = office_of(["Ann: heaps"])
+  _ = office.ask(office.arrive("Bo", two_pm + stays), "tries", 5)
+  expect of(office, two_pm).time_given(office, 1) == given
+  expect of(office, two_pm).time_given(office, 0) == 5m
+}
+
 test "a huddle takes its longest question's time, and a minute for each other" {
   var office = office_of(["Ann: heaps", "Bo: tries", "Cy: heaps"])
   _ = office.ask(office.arrive("Di", none), "heaps", 9)

@@ -7,19 +7,26 @@ pub data Trial {
   overruns: List<Overrun>,
   // The questions that would no longer be reached before their students must leave.
   stranded: List<QuestionId>,
+  // Those that were too late already, and would get less of their turn.
+  shortened: List<QuestionId>,
   // How much sooner the line would clear.
   saved: Duration,
 }
 
-pub fn Trial.hurts_nobody(self) -> Bool { @overruns.is_empty() and @stranded.is_empty() }
+pub fn Trial.hurts_nobody(self) -> Bool {
+  @overruns.is_empty() and @stranded.is_empty() and @shortened.is_empty()
+}
 
-// Whether the plan needs no override, and everyone who's reached in time now still would be.
+// Whether the plan needs no override, everyone who's reached in time now still would be, and the
+// rest would get no less of their turn.
 pub spec fn is_harmless(office: Office, plan: [Turn], now: Moment) -> Bool {
   is_allowed(office, plan) and every after: Office {
     if is_rearranged(office, plan, after) {
       every id in 0..office.questions.size {
         if forecast.of(after, now).is_too_late(after, id) {
           forecast.of(office, now).is_too_late(office, id)
+            and forecast.of(after, now).time_given(after, id)
+              >= forecast.of(office, now).time_given(office, id)
         }
       }
     }
@@ -65,5 +72,10 @@ pub fn of(office: Office, plan: [Turn], now: Moment) -> Trial {
   after = forecast.of(outcome, now)
   stranded = after.slots.keys()
     .filter(id => after.is_too_late(outcome, id) and not before.is_too_late(office, id))
-  Trial { overruns, stranded, saved: before.clears - after.clears }
+  shortened = after.slots.keys().filter(
+    id => after.is_too_late(outcome, id)
+      and before.is_too_late(office, id)
+      and after.time_given(outcome, id) < before.time_given(office, id)
+  )
+  Trial { overruns, stranded, shortened, saved: before.clears - after.clears }
 }

@@ -198,9 +198,24 @@ test "an open dialog names whoever the change would strand by now" {
   expect desk.press(" {up}{up}b").contains("before they must leave: Ann.")
   expect desk.wait(2m).contains("before they must leave: Ann, Bo.")
 
-  // In the end, they would both miss their turns anyway.
-  expect desk.wait(5m).contains("no difference to who is reached in time")
+  // Ann's time runs out, and then Bo has four minutes to lose, then one, and in the end none.
+  for span in [5m, 3m] {
+    screen = desk.wait(span)
+    expect screen.contains("less of their turn before they must leave: Bo.")
+    expect not screen.contains("No longer reached")
+  }
+
+  expect desk.wait(1m).contains("no difference to who is reached in time")
   expect desk.press("y").contains("1 Cy git")
+}
+
+test "those who would lose time are named, however many others would go over the limit" {
+  entries = List.filled_by(70, n => "Student Number{n}: topic{n}")
+  var desk = Desk.new(entries.map(entry => entry[..]), 0)
+  screen = desk.press("e\r+4\r\r{down}e\r+10\r\r{down.repeat(68)} {up.repeat(69)}b")
+  expect screen.contains("No longer reached before they must leave: Student Number1.")
+  expect screen.contains("less of their turn before they must leave: Student ")
+  expect screen.contains("│ Number0. ") and screen.contains("Passed more often")
 }
 
 test "while a change waits for the professor's word, no other key changes the line" {
