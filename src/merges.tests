@@ -44,3 +44,16 @@ test "a huddle drops behind someone who has no time to spare" {
   office.correct_student(0, "Ann", two_pm + 10m)
   expect plans_for(office).is_empty()
 }
+
+test "a question with no number doesn't bring two problems together" {
+  office =
+    office_of(["Ann: base case", "Bo: Q2 base case", "Cy: Q3 base case", "Di: Problem 2 base case"])
+  expect propose(office, two_pm) == [Merge { huddle: [0, 1, 3], plan: [[0, 1, 3], [2]], saved: 8m }]
+}
+
+test "other numbers don't keep questions apart, and nor do problems if one is shared" {
+  (ann, bo) =
+    each(("base case returns 0", "base case returns 1"), ("Q2 and Q3 base case", "Q3 base case"))
+  expect propose(office_of(["Ann: {ann}", "Bo: {bo}"]), two_pm)
+    == [Merge { huddle: [0, 1], plan: [[0, 1]], saved: 4m }]
+}

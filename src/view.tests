@@ -285,6 +285,13 @@ test "a proposed huddle drops behind someone who is a minute short" {
   expect merged.contains("2 Huddle of 2 9 5m") and merged.contains("· Ann heaps 5 1/3")
 }
 
+test "different problems aren't proposed as a huddle, but can be made one by hand" {
+  var desk = Desk.new(["Ann: Q2 base case", "Bo: question 3 base case"])
+  expect not desk.press("").contains("saves")
+  expect desk.press("{down} {up} ").contains("Huddled Ann, Bo.")
+  expect desk.app.office.line() == [[0, 1]]
+}
+
 test "a merge is taken off the screen once the clock makes it harmful" {
   var desk = Desk.new()
   expect desk.press("aAnn\r+6\rheaps\raBo\r\rheaps\r").contains("saves 4m")
