@@ -33,6 +33,7 @@ pub type App {
 }
   // What's on the screen is never left over from an earlier line, or an earlier minute.
   claim every merge in @merges { merges.is_fair(@office, merge, @clock.now) }
+  claim every merge in @merges { merges.keeps_problems_apart(@office, merge.plan) }
   claim @rows == rows.of(@office)
   claim identical(@forecast, forecast.of(@office, @clock.now))
 

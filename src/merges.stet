@@ -21,10 +21,28 @@ pub spec fn is_fair(office: Office, merge: Merge, now: Moment) -> Bool {
     and trial.is_harmless(office, merge.plan, now)
 }
 
+// **A proposal brings no two problems together.** Any that share a turn were huddled by hand.
+pub spec fn keeps_problems_apart(office: Office, plan: [Turn]) -> Bool {
+  every turn in plan { mixes_no_problems(office, turn) }
+}
+
+spec fn mixes_no_problems(office: Office, turn: [QuestionId]) -> Bool {
+  every a in turn {
+    every b in turn {
+      if office.questions.get(a) is some(one)
+          and office.questions.get(b) is some(other)
+          and topic.clash(one.text, other.text) {
+        one.status == other.status
+      }
+    }
+  }
+}
+
 // Returns the merges with the best first. Each is for the line as it stands, and no two share a
 // question.
 pub fn propose(office: Office, now: Moment) -> List<Merge> {
   claim every merge in result { is_fair(office, merge, now) }
+  claim every merge in result { keeps_problems_apart(office, merge.plan) }
 
   line = office.line()
   topics = office.questions.map(question => Topic.of(question.text))

@@ -57,3 +57,43 @@ test "other numbers don't keep questions apart, and nor do problems if one is sh
   expect propose(office_of(["Ann: {ann}", "Bo: {bo}"]), two_pm)
     == [Merge { huddle: [0, 1], plan: [[0, 1]], saved: 4m }]
 }
+
+// Questions that are all alike in their words, and the problems that each is about.
+table Wording | text: Str                         | problems: [Int] {
+  plain       | "recursive base case"             | []
+  second      | "Q2 recursive base case"          | [2]
+  second_part | "recursive base case, problem 2b" | [2]
+  third       | "recursive base case exercise3"   | [3]
+  both        | "q2 and q3 recursive base case"   | [2, 3]
+}
+
+fn can_join(line: [Wording], a: Turn, b: Turn) -> Bool {
+  a.all(one => b.all(other => {
+    (mine, theirs) = (line[one].problems, line[other].problems)
+    mine.is_empty() or theirs.is_empty() or mine.any(number => theirs.has(number))
+  }))
+}
+
+test "in any line of four, proposals keep different problems apart, and gather all the rest" {
+  by_hand: List<Turn> = each([[0], [1], [2], [3]], [[0, 1], [2], [3]], [[0], [1], [2, 3]])
+  for code in 0..625 {
+    wordings = List.filled_by(4, id => Wording.all[code / 5.pow(id) % 5])
+    var office = office_of([])
+    for wording in wordings { _ = office.ask(office.arrive("Ann", none), wording.text, 5) }
+    office.rearrange(by_hand)
+
+    var ungathered = copy by_hand, huddles = List<Turn>()
+    for merge in propose(office, two_pm) {
+      gathered = by_hand.filter(turn => merge.huddle.has(turn[0]))
+      expect merge.plan.has(merge.huddle)
+      for a in gathered { expect gathered.all(b => a == b or can_join(wordings, a, b)) }
+      ungathered.retain(turn => not gathered.has(turn))
+      huddles.push(merge.huddle)
+    }
+
+    turns = huddles + ungathered
+    for a in turns {
+      expect turns.all(b => a == b or not can_join(wordings, a, b))
+    }
+  }
+}

@@ -33,3 +33,32 @@ pub fn Topic.is_like(self, other: Topic) -> Bool {
   shared = @keywords.count(word => other.keywords.has(word))
   2 * shared > min(@keywords.size, other.keywords.size)
 }
+
+const problem_words = ["q", "question", "problem", "exercise"]
+
+// The digits that follow each of those words. They stay text, since there may be any number of
+// them.
+pub fn problem_numbers(question: Str) -> List<Text> {
+  folded = unicode.fold_full(question)
+  var numbers = List<Text>(), rest = folded[..]
+  while not rest.is_empty() {
+    (_, from_word) = unicode.split_prefix_where(rest, char => not unicode.is_letter(char))
+    (word, after) = unicode.split_prefix_where(from_word, unicode.is_letter)
+    (digits, _) = unicode.split_prefix_where(unicode.trim(after), char => char.is_digit())
+    if problem_words.has(word) and not digits.is_empty() {
+      // "Q02" is "Q2".
+      numbers.push(digits[min(digits.skip(0, "0"), digits.size - 1)..])
+    }
+
+    rest = after
+  }
+
+  numbers
+}
+
+// Whether each question names a problem, and they have none in common.
+pub spec fn clash(a: Str, b: Str) -> Bool {
+  problem_numbers(a).size > 0
+    and problem_numbers(b).size > 0
+    and every number in problem_numbers(a) { not problem_numbers(b).has(number) }
+}

@@ -11,3 +11,20 @@ test "filler, or one word of two, isn't enough" {
   expect not are_alike("help with problem 3", "help with problem 4")
   expect not are_alike("how do I", "how do I") and not are_alike("?", "heaps")
 }
+
+test "a problem number follows one of four words, in any case, with or without a space" {
+  word = each("q", "Q", "question", "QUESTION", "Problem", "exercise")
+  gap = each("", " ", "  ", "\u{a0}")
+  (before, after) = each(("", ""), ("stuck on ", "b"), ("(", ".1)"), ("hw3", " returns 0"))
+  expect problem_numbers("{before}{word}{gap}12{after}") == ["12"]
+}
+
+test "a question may name several problems, with numbers of any length" {
+  expect problem_numbers("Q2 and problem 03, q0") == ["2", "3", "0"]
+  expect problem_numbers("Q{"9".repeat(30)}") == ["9".repeat(30)]
+}
+
+test "other digits name nothing" {
+  text = each("", "q", "2", "returns 0", "seq2seq", "FAQ 2", "éq2", "subproblem 2", "question: 2")
+  expect problem_numbers(text).is_empty()
+}
