@@ -14,6 +14,8 @@ None.
 6. If the program stops, I still have my place when it starts again.
 7. If I must leave before my turn would end, no proposal takes any of my minutes away, and no move
    does until the professor has been shown my name and has agreed. Undo is the one exception.
+8. A proposal never puts my question about one numbered problem with a question that's only about
+   another.
 
 ## Other rules
 - A question takes 5 minutes unless the professor says otherwise. A huddle takes as long as its longest
@@ -42,6 +44,9 @@ None.
   professor's account can read the saved file.
 - Merges are proposed between questions where more than half of the shorter one's keywords are in the
   other. The filler words that are ignored are English. The professor can huddle any others by hand.
+- For problem numbers, a word is a run of letters, so "hw3q2" names 2. Any spaces may follow it, but no
+  punctuation. The digits are 0 to 9, and "Q02" is "Q2".
+- If clashing questions were huddled by hand, a proposal may add one that clashes with none of them.
 - Undo doesn't ask first, even if the order that it brings back was overridden, or would by now hurt
   someone.
 - Undo never removes a question, so a slip from before the latest entry can't be undone.

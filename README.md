@@ -52,6 +52,16 @@ have ended in time, or they would now get fewer of its minutes. No proposal does
 does names the students and waits for `y`, and one that breaks the limit waits for `o`, to override.
 NOTES.md says just what counts as a pass, and has the smaller rules.
 
+**Problem numbers** keep different problems out of one proposal. A problem number is the digits that
+follow the word Q, question, problem or exercise, in any case, with or without a space. So "Q2", "q2b"
+and "Problem 2" all name 2, and "returns 0" and "seq2seq" name nothing. Two questions clash if each
+names a problem number and they have none in common. No proposal brings clashing questions together,
+even by way of a third, but you can huddle them by hand.
+
+That rule is all that the program knows about problems. "Q2a" and "Q2b" don't clash, nor do "Q2.1" and
+"Q2.3", or the Q2s of two assignments. "Problem #3", "ex. 3" and "question three" name nothing, and
+"Q2 and 3" names only 2. So different problems that are worded in those ways can still be proposed.
+
 ## What's proved
 The rules are claimed of every change to an office (src/office.stet), of the real line
 (src/app.stet), and of the keys (src/view.stet). Undo is the one exception. It takes `u`, and is

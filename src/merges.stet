@@ -23,12 +23,12 @@ pub spec fn is_fair(office: Office, merge: Merge, now: Moment) -> Bool {
 
 // **A proposal brings no two problems together.** Any that share a turn were huddled by hand.
 pub spec fn keeps_problems_apart(office: Office, plan: [Turn]) -> Bool {
-  every turn in plan { mixes_no_problems(office, turn) }
+  every turn in plan { can_mix(office, turn, turn) }
 }
 
-spec fn mixes_no_problems(office: Office, turn: [QuestionId]) -> Bool {
-  every a in turn {
-    every b in turn {
+spec fn can_mix(office: Office, these: [QuestionId], those: [QuestionId]) -> Bool {
+  every a in these {
+    every b in those {
       if office.questions.get(a) is some(one)
           and office.questions.get(b) is some(other)
           and topic.clash(one.text, other.text) {
@@ -46,17 +46,23 @@ pub fn propose(office: Office, now: Moment) -> List<Merge> {
 
   line = office.line()
   topics = office.questions.map(question => Topic.of(question.text))
+  prove are_topics_of(office, topics)
   var unclaimed = line.filter(turn => turn.all(id => not office.questions[id].is_private))
   var found = List<Merge>()
   while not unclaimed.is_empty() {
     invariant every merge in found { is_fair(office, merge, now) }
+    invariant every merge in found { keeps_problems_apart(office, merge.plan) }
 
     seed = unclaimed.remove(0)
     var merge = Merge { huddle: copy seed, plan: copy line, saved: 0s }
     for turn in unclaimed {
       invariant if merge.saved > 0s { is_fair(office, merge, now) }
+      invariant keeps_problems_apart(office, merge.plan)
 
-      if are_alike(topics, seed, turn) and grown(office, merge, turn, now) is some(larger) {
+      // Being like the seed is enough, but it mustn't clash with anyone who has been gathered.
+      if are_alike(topics, seed, turn)
+          and not any_clash(topics, merge.huddle, turn)
+          and grown(office, merge, turn, now) is some(larger) {
         merge = larger
       }
     }
@@ -72,10 +78,32 @@ fn are_alike(topics: [Topic], a: [QuestionId], b: [QuestionId]) -> Bool {
   a.any(one => b.any(other => topics[one].is_like(topics[other])))
 }
 
+spec fn are_topics_of(office: Office, topics: [Topic]) -> Bool {
+  every id, question in office.questions {
+    id < topics.size and topics[id].problems == topic.problem_numbers(question.text)
+  }
+}
+
+fn any_clash(topics: [Topic], a: [QuestionId], b: [QuestionId]) -> Bool {
+  claim every office: Office {
+    if are_topics_of(office, topics) and not result {
+      can_mix(office, a, b) and can_mix(office, b, a)
+    }
+  }
+
+  a.any(one => b.any(other => topics[one].clashes_with(topics[other])))
+}
+
 // Adds a turn from further back to the merge's huddle, if that saves time. The huddle stays where
 // it is if it can, and otherwise drops back behind those whom it would hurt.
 fn grown(office: Office, merge: Merge, turn: Turn, now: Moment) -> Merge? {
   claim if result is some(larger) and larger.saved > 0s { is_fair(office, larger, now) }
+  claim if result is some(larger)
+      and keeps_problems_apart(office, merge.plan)
+      and can_mix(office, merge.huddle, turn)
+      and can_mix(office, turn, merge.huddle) {
+    keeps_problems_apart(office, larger.plan)
+  }
 
   huddle = (merge.huddle + turn).sorted()
   apart = forecast.length(office, merge.huddle) + forecast.length(office, turn)

@@ -22,6 +22,13 @@ pub fn nest(line: [Turn], questions: [QuestionId], position: Size) -> List<Turn>
 // Gives the questions a turn of their own, just ahead of the one at this position. The line's size
 // stands for its back.
 pub fn put_before(line: [Turn], questions: [QuestionId], position: Size) -> List<Turn> {
+  // Nobody else is brought together.
+  claim every turn in result {
+    turn == questions or any was in line {
+      every id in turn { was.has(id) }
+    }
+  }
+
   var plan = without(line, questions)
   plan.insert(position, copy questions)
   closed_up(plan)

@@ -10,14 +10,17 @@ const filler = Set.of(
     .map(word => "{word}")
 )
 
-pub type Topic { keywords: Set<Text> }
+pub type Topic { keywords: Set<Text>, pub readonly problems: List<Text> }
 
 pub fn Topic.of(question: Str) -> Topic {
+  claim result.problems == problem_numbers(question)
+
   folded = unicode.fold_full(question)
   words =
     unicode.split_where(folded, char => char.is_space() or unicode.is_punctuation_or_symbol(char))
   Topic {
     keywords: Set.of(words.filter(word => not word.is_empty() and not filler.has(word)).map(stem)),
+    problems: problem_numbers(question),
   }
 }
 
@@ -57,6 +60,13 @@ pub fn problem_numbers(question: Str) -> List<Text> {
 }
 
 // Whether each question names a problem, and they have none in common.
+pub fn Topic.clashes_with(self, other: Topic) -> Bool {
+  not @problems.is_empty()
+    and not other.problems.is_empty()
+    and not @problems.any(number => other.problems.has(number))
+}
+
+// The same rule, about the questions' own words.
 pub spec fn clash(a: Str, b: Str) -> Bool {
   problem_numbers(a).size > 0
     and problem_numbers(b).size > 0
