@@ -334,6 +334,17 @@ test "a name that's typed with no form open doesn't erase the last question" {
   expect desk.press("qe").contains("│ - Ann: heaps │\n│ - Bo: tries │")
 }
 
+test "two long names that begin alike can be told apart, each with its whole question" {
+  first = "why does my recursive insert lose the left subtree"
+  second = "why does my recursive insert loop for ever on duplicates"
+  var desk = Desk.new(["Alexander Johnson: {first}", "Alexander Johnston: {second}"])
+  screen = desk.press("{down}p{up}{each("", " ")}")
+  expect screen.contains("Alexander Johnson: {first}") and not screen.contains("Johnston")
+
+  next = desk.press(down).replace(" │\n│ ", " ")
+  expect next.contains("Alexander Johnston: [private] {second}") and not next.contains("subtree")
+}
+
 type Choices = List<u8> where it.size <= 100
 
 test "any keys and clicks can be used, on a screen of any size" (
