@@ -1,4 +1,5 @@
 // A Session runs the view with no terminal.
+import extra/tui
 import ./samples { afternoon, office_of, two_pm }
 
 const escape = "\x1b"
@@ -14,8 +15,11 @@ fn Desk.new(entries: [Str] = [], limit: Size = 3) -> Desk {
 // Types the keys, and returns the text on the screen with one space between words.
 fn Desk.press(edit self, keys: Str) -> Text {
   @session.send_keys(keys, uses_alt: false)
-  frame = @session.render((edit provider) => with ui.View = edit provider { show(edit @app, @now) })
-  frame.text().lines().map(line => line.words().list().join(" ")).join("\n")
+  @frame().text().lines().map(line => line.words().list().join(" ")).join("\n")
+}
+
+fn Desk.frame(edit self) -> tui.Frame {
+  @session.render((edit provider) => with ui.View = edit provider { show(edit @app, @now) })
 }
 
 // Lets time go by with no key pressed, and returns the screen.
@@ -345,6 +349,69 @@ test "two long names that begin alike can be told apart, each with its whole que
   expect next.contains("Alexander Johnston: [private] {second}") and not next.contains("subtree")
 }
 
+type Seat = alone | private | huddled | carried
+
+// Selects this student's row, at the back of a line that's either short, or so long that it scrolls
+// and has three merges below it.
+fn Desk.selecting(name: Str, question: Str, seat: Seat, is_crowded: Bool) -> Desk {
+  ahead = List.filled_by(if is_crowded { 18 } else { 1 }, n => "S{n}: t{n / 2}")
+  entries = ahead + ["{name}: {question}"]
+  var desk = Desk.new(entries.map(entry => entry[..]))
+  _ = desk.press(down.repeat(ahead.size))
+  _ = desk.press(match seat {
+    :alone => ""
+    :private => "p"
+    :huddled => " {up} "
+    :carried => " "
+  })
+
+  desk
+}
+
+// The selected row is in view, and its name and question are on the screen in full, just once.
+fn Desk.check_selection(edit self, name: Str, question: Str, seat: Seat) {
+  frame = @frame()
+  expect ui.highlighted_text(frame).contains(name.first_bytes(3))
+
+  whole = if seat is :private { "[private]{question}" } else { question }
+  unwrapped = frame.text().replace(" ", "").replace("│", "").replace("\n", "")
+  expect unwrapped.count("{name}:{whole}".replace(" ", ""))
+    == Int(ui.highlighted_text(frame).contains("…"))
+}
+
+test "the selection is shown in full just when its row cuts it, even by a column" {
+  (seat, is_crowded, letter) = (each(Seat.all), each(false, true), each("x", "語"))
+  for width in 0..36 {
+    filler = letter.repeat(width / tui.display_width(letter)) + "y".repeat(width % 2)
+    for (name, question) in [("Ann{filler}", "why"), ("Ann", "why{filler}")] {
+      var desk = Desk.selecting(name, question, seat, is_crowded)
+      desk.check_selection(name, question, seat)
+    }
+  }
+}
+
+test "140 columns are shown in full under a warning, however badly the words wrap" {
+  (seat, name_width) = (each(Seat.all), each(3, 38, 77, 130))
+  name = "N".repeat(name_width)
+  for word_width in [1, 12, 25, 38, 39, 40, 60, 76, 77, 78, 140] {
+    question = "{"w".repeat(word_width)} ".repeat(70).first_bytes(139 - name_width) + "?"
+    var desk = Desk.selecting(name, question, seat, true)
+    desk.session.resize((80, 23))  // The warning of a failed save takes a row.
+    desk.check_selection(name, question, seat)
+  }
+}
+
+test "a question of any length leaves its row in view, wherever a short one's would be" {
+  var short = Desk.selecting("Ann", "why", :alone, true)
+  var long = Desk.selecting("Ann", "why ".repeat(each(12, 35, 2000)), :alone, true)
+  for rows in reverse 1..=24 {
+    short.session.resize((80, rows))
+    long.session.resize((80, rows))
+    expect ui.highlighted_text(long.frame()).contains("Ann")
+      == ui.highlighted_text(short.frame()).contains("Ann")
+  }
+}
+
 type Choices = List<u8> where it.size <= 100
 
 test "any keys and clicks can be used, on a screen of any size" (
@@ -352,7 +419,7 @@ test "any keys and clicks can be used, on a screen of any size" (
   rows: u8,
   choices: Choices,
 ) {
-  var desk = Desk.new(["Ann: heaps", "Bo: tries", "Cy: heaps", "Ann: tries"], 1)
+  var desk = Desk.new(["Ann: heaps", "Bo: tries", "Cy Alexander Johnston: heaps", "Ann: tries"], 1)
   desk.session.resize((Int(columns), Int(rows) / 4))
   _ = desk.press("")
   for choice in choices {
