@@ -40,6 +40,7 @@ None.
 - A question that leaves a huddle goes back to where its arrival puts it, but never overtakes an
   earlier one. The rest of the huddle stays put. That's a move like any other, so it may need an
   override.
+- The selection's full text takes as many rows from the line as it needs, but never the selected one.
 - Private questions are shown on the screen and in the follow-up list, marked as private. Only the
   professor's account can read the saved file.
 - Merges are proposed between questions where more than half of the shorter one's keywords are in the

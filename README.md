@@ -22,6 +22,9 @@ questions to follow up.
 **Passed** is how often later arrivals will have gone ahead of that student, out of the limit. A `!`
 marks a student who must leave before their turn ends, or who is over the limit by an override.
 
+If the selected row cuts its name or its question, both are shown in full below the line, with any
+private mark. At 80 by 24 there's always room for 140 columns of them, and usually for much more.
+
 ## Running it
 
     stet build

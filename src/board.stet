@@ -1,6 +1,6 @@
 // Draws the line as a table.
 import extra/term_ui as ui
-import extra/tui { Style }
+import extra/tui { Run, Style }
 import ./app { App }
 import ./clock
 import ./forecast
@@ -18,11 +18,26 @@ table Column | title: Str | width: ui.Length | align: ui.Align {
 
 data Cell { text: Text = "", style: Style = Style {} }
 
+// The titles and the selected row always stay in view.
+const least_table_rows = 2
+
 pub fn show(edit app: App) {
   if app.rows.is_empty() {
     return ui.text("Nobody is waiting. Press a to add a student.")
   }
 
+  ui.with_size((_, height) => {
+    is_cut = show_table(edit app)
+    spare = height - least_table_rows
+    if is_cut and spare > 0 and app.selected_row() is some(row) and row.kind is not :heading {
+      ui.column(height: :at_most(spare), padding: (1, 0), () => show_in_full(app, row))
+    }
+  })
+}
+
+// Returns true if the selected row cuts its name or its question.
+fn show_table(edit app: App) -> Bool {
+  var is_cut = false
   columns = Column.all.map(column => ui.TableColumn {
     title: column.title,
     width: column.width,
@@ -32,8 +47,27 @@ pub fn show(edit app: App) {
   app.selected = ui.table_list("line", columns, app.rows.size, app.selected, (row, at) => {
     column = Column.all[at]
     Cell { text, style } = cell(app, app.rows[row], column)
-    ui.label(text, style: style, align: column.align)
+    if row == app.selected and column is :student | :question {
+      // Only the layout knows how wide a cell is.
+      ui.with_size(height: :fixed(1), (width, _) => {
+        if tui.display_width(text) > width { is_cut = true }
+        ui.label(text, style: style, align: column.align)
+      })
+    } else {
+      ui.label(text, style: style, align: column.align)
+    }
   })
+
+  is_cut
+}
+
+fn show_in_full(app: App, row: Row) {
+  Cell { text, style } = question_cell(app, row, Style {})
+  ui.separator()
+  ui.styled_text([
+    Run { text: "{app.office.asker(row.first()).name}: ", style: Style { bold: true } },
+    Run { text, style },
+  ])
 }
 
 fn cell(app: App, row: Row, column: Column) -> Cell {

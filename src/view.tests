@@ -5,6 +5,7 @@ import ./samples { afternoon, office_of, two_pm }
 const escape = "\x1b"
 const up = "\x1b[A"
 const down = "\x1b[B"
+const end = "\x1b[F"
 
 type Desk { app: App, session: ui.Session, now: Moment = two_pm }
 
@@ -216,7 +217,7 @@ test "an open dialog names whoever the change would strand by now" {
 test "those who would lose time are named, however many others would go over the limit" {
   entries = List.filled_by(70, n => "Student Number{n}: topic{n}")
   var desk = Desk.new(entries.map(entry => entry[..]), 0)
-  screen = desk.press("e\r+4\r\r{down}e\r+10\r\r{down.repeat(68)} {up.repeat(69)}b")
+  screen = desk.press("e\r+4\r\r{down}e\r+10\r\r{end} {up.repeat(69)}b")
   expect screen.contains("No longer reached before they must leave: Student Number1.")
   expect screen.contains("less of their turn before they must leave: Student ")
   expect screen.contains("│ Number0. ") and screen.contains("Passed more often")
@@ -357,7 +358,7 @@ fn Desk.selecting(name: Str, question: Str, seat: Seat, is_crowded: Bool) -> Des
   ahead = List.filled_by(if is_crowded { 18 } else { 1 }, n => "S{n}: t{n / 2}")
   entries = ahead + ["{name}: {question}"]
   var desk = Desk.new(entries.map(entry => entry[..]))
-  _ = desk.press(down.repeat(ahead.size))
+  _ = desk.press(end)
   _ = desk.press(match seat {
     :alone => ""
     :private => "p"
