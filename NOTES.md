@@ -37,6 +37,9 @@ None.
 - The limit is 3 unless `--limit` sets it at the start. It can't change once anything has been saved.
 - A question has to leave its huddle before it can be made private. No override changes that.
 - A dialog that asks about a move keeps up with the clock, and stays open until it's answered.
+  It names those who would lose time first. If it's taller than the window, Page Down shows the rest.
+- A question whose turn would end in time after a move isn't hurt, even if it had more minutes before,
+  as part of a long huddle.
 - A question that leaves a huddle goes back to where its arrival puts it, but never overtakes an
   earlier one. The rest of the huddle stays put. That's a move like any other, so it may need an
   override.

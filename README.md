@@ -88,22 +88,27 @@ never to remove a question.
   override. A call brings in the whole front turn, and nobody else.
 - **The estimates.** A waiting question starts when the turns ahead of it end, and is too late just
   if its student leaves before its own turn ends. No estimate is left over from an earlier line.
+- **Part of a turn.** By those estimates, if a student would get some of their turn and must leave
+  before it ends, no merge makes it begin later, and no move does until `y` or `o` is pressed.
 - **Merges.** By those estimates, each proposal saves the time that it says, needs no override, and
   makes nobody miss a turn. That's for the line as it stands, in the minute that it's shown. Only
   the timer moves the clock, so a key doesn't change the proposals before it accepts one.
+- **Different problems.** No proposal puts two clashing questions in one turn, unless they were in
+  one already. Reading the problem numbers from their words is only tested.
 - **Saving.** After each autosave, the latest change has been written or the screen is given the
   warning. Those bytes read back as the same line. Nothing is written before the first change.
 
 Each new order is checked at run time against privacy and the limit, and so is each proposal against
-the rule for merges. It's proved that those checks refuse just what breaks a rule, and that a refused
+the rules for merges. It's proved that those checks refuse just what breaks a rule, and that a refused
 order changes nothing. A saved file is checked as it's read, for privacy and for questions left
 hanging. It can't be checked against the limit, since it doesn't record overrides.
 
 The proofs are about calls that finish. They don't rule out a panic, which undoes that key.
 
 ## What's only tested
-- Drawing the screen, including the follow-up list and the dialog's list of who would be hurt, and
-  that a key acts on the row that's shown as selected.
+- Drawing the screen, including the follow-up list, the dialog's list of who would be hurt and the
+  selection's full text, and that a key acts on the row that's shown as selected.
+- That a move doesn't ask about someone who would lose no minutes.
 - Working out the new order from a move's keys. That's tried for every line of four questions.
 - That any merges are found, that their questions are alike, and that the huddle shown is the one made.
 - That the words and numbers typed in a form are what's entered, and reading times.
@@ -114,5 +119,6 @@ The proofs are about calls that finish. They don't rule out a panic, which undoe
 src/app.tests plays generated afternoons, with edits, overrides, undos and restarts, in front of an
 observer that keeps its own notes of every question, pass and minute (src/observer.tests).
 
-A change takes about 2 ms with 20 students and two questions each, 0.1 s with 100 students, and 2 s
-with 200. Nearly all of that is the search for merges.
+A change takes about 3 ms with 20 students and two questions each, 0.1 s with 100 students, and 0.7 s
+with 200. If nobody has a minute to spare, those last two are 0.3 s and 4 s. Nearly all of that is
+the search for merges.
