@@ -21,7 +21,7 @@ pub spec fn is_fair(office: Office, merge: Merge, now: Moment) -> Bool {
     and trial.is_harmless(office, merge.plan, now)
 }
 
-// **A proposal brings no two problems together.** Any that share a turn were huddled by hand.
+// **A proposal brings no two problems together.** Any that share a turn did so already.
 pub spec fn keeps_problems_apart(office: Office, plan: [Turn]) -> Bool {
   every turn in plan { can_mix(office, turn, turn) }
 }

@@ -413,6 +413,18 @@ test "a question of any length leaves its row in view, wherever a short one's wo
   }
 }
 
+test "the selected row stays in view as the full text comes, goes and changes height" {
+  names = List.filled_by(24, n => "S{n.zero_pad(2)}")
+  questions = List.filled_by(24, n => "t{n / 2}{" and so on".repeat([0, 12, 0, 50, 4][n % 5])}")
+  entries = List.filled_by(24, n => "{names[n]}: {questions[n]}")
+  var desk = Desk.new(entries.map(entry => entry[..]))
+  _ = desk.press(each("", " "))
+  for key in List.filled(23, down) + List.filled(23, up) + ["\x1b[6~", end, "\x1b[5~"] {
+    _ = desk.press(key)
+    desk.check_selection(names[desk.app.selected], questions[desk.app.selected], :alone)
+  }
+}
+
 type Choices = List<u8> where it.size <= 100
 
 test "any keys and clicks can be used, on a screen of any size" (
