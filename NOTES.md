@@ -16,12 +16,18 @@ None.
    does until the professor has been shown my name and has agreed. Undo is the one exception.
 8. A proposal never puts my question about one numbered problem with a question that's only about
    another.
+9. A rescue that the screen proposes takes its question out of risk, hurts nobody, needs no override
+   and changes no huddle.
+10. If my question has such a rescue, the screen proposes at least one rescue.
+11. If I'd have had some of my turn, no proposal puts it past the stop, and no move does until the
+    professor has been shown my name and has agreed. Undo is the one exception.
 
 ## Other rules
 - A question takes 5 minutes unless the professor says otherwise. A huddle takes as long as its longest
   question, and a minute more for each of the others. Huddles don't nest inside huddles: they merge.
 - Estimates suppose that everyone stays, and that a turn which has run over is about to end.
-- Only moves and merges ask before they hurt someone. Editing an estimate or a time to leave doesn't.
+- Only moves and merges ask before they hurt someone. Editing an estimate, a time to leave or the
+  stop doesn't.
 - Nobody is removed when their time to leave goes by. They're flagged until the professor presses `l`.
 - A typed time means its next occurrence, unless it went by in the last 3 hours, or the last 6 if it
   can't be both am and pm.
@@ -37,9 +43,20 @@ None.
 - The limit is 3 unless `--limit` sets it at the start. It can't change once anything has been saved.
 - A question has to leave its huddle before it can be made private. No override changes that.
 - A dialog that asks about a move keeps up with the clock, and stays open until it's answered.
-  It names those who would lose time first. If it's taller than the window, Page Down shows the rest.
-- A question whose turn would end in time after a move isn't hurt, even if it had more minutes before,
+  It names those who would lose time or be put past the stop first, under each reason that applies.
+  If it's taller than the window, Page Down shows the rest.
+- A question whose turn would end in time after a move loses no minutes, even if it had more before,
   as part of a long huddle.
+- The box for the stop opens empty, so Enter alone removes the stop. Giving the stop that's already
+  set isn't a change, and leaves nothing to undo.
+- A stop that has gone by stays until it's removed. Every waiting question is then past it, so none
+  has a rescue.
+- A question that's already past the stop isn't put past it by going further back.
+- Only a new question is announced as past the stop. An edit just changes the marks and the count.
+- A rescue that waits in a dialog stays the same move, even if by then the clock has made it too late.
+- A question's only rescue is to the last place that will do. If that hurts someone, no earlier place
+  is proposed.
+- A proposed rescue shows its question's words too, with any private mark.
 - A question that leaves a huddle goes back to where its arrival puts it, but never overtakes an
   earlier one. The rest of the huddle stays put. That's a move like any other, so it may need an
   override.
