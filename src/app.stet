@@ -3,7 +3,7 @@ part arranging
 
 import ./clock { WallClock }
 import ./forecast { Forecast }
-import ./form { Form }
+import ./form { Form, StopBox, leave_time }
 import ./merges { Merge }
 import ./office { Office, QuestionId, Turn, Unanswered }
 import ./plans
@@ -11,7 +11,13 @@ import ./rows { Row }
 import ./trial { Trial }
 
 // What the keys act on.
-pub type Mode = browsing | filling(Form) | carrying(Turn) | confirming(Pending) | quitting
+pub type Mode =
+  | browsing
+  | filling(Form)
+  | setting_stop(StopBox)
+  | carrying(Turn)
+  | confirming(Pending)
+  | quitting
 
 // What the last key did, or why it did nothing.
 pub type Notice = done(Text) | refused(Text)
@@ -82,6 +88,10 @@ pub type App {
     office.keeps_marks((old @office).questions, @office.questions)
   }
 
+  claim every method except [commit, refresh, submit_stop, undo] {
+    @office.stops_at == (old @office).stops_at
+  }
+
   // **No move or merge takes a student's minutes without the professor's word,** which is given by
   // `go_ahead` or `override_limit`. The methods after `undo` don't reorder the line.
   claim every method except [
@@ -92,6 +102,7 @@ pub type App {
     override_limit,
     undo,
     submit_form,
+    submit_stop,
     advance,
     set_aside,
     student_left,
@@ -214,6 +225,28 @@ pub fn App.submit_form(edit self) {
   verb = if form.purpose is :correction(_) { "Corrected" } else { "Entered" }
   @commit(copy next, "{verb} a question from {next.asker(id).name}.")
   @select([id])
+}
+
+// This never asks first, whomever it leaves past the stop.
+pub fn App.submit_stop(edit self) {
+  claim @office.questions == (old @office).questions and @office.students == (old @office).students
+
+  :setting_stop(box) = copy @mode else return
+  stops_at = leave_time(box.typed, @clock) catch mistake {
+    @mode = :setting_stop(StopBox { ..box, mistake })
+    return
+  }
+
+  @mode = :browsing
+  if stops_at == @office.stops_at { return @refuse("That wouldn't change the stop.") }
+  var next = copy @office
+  next.set_stop(stops_at)
+  message = match stops_at {
+    some(time) => "Set the stop to {@clock.format(time)}."
+    none => "Removed the stop."
+  }
+
+  @commit(next, message)
 }
 
 // Finishes the turn that has been called in, or else calls the next.

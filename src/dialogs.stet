@@ -12,6 +12,7 @@ pub fn show(edit app: App) {
     :browsing | :carrying(_) => {}
     :confirming(pending) => confirm_dialog(edit app, app.trial_of(pending))
     :filling(form) => form_dialog(edit app, form.purpose)
+    :setting_stop(_) => stop_dialog(edit app)
     :quitting => quit_dialog(edit app)
   }
 }
@@ -68,6 +69,21 @@ fn input(field: Field, title: Str, edit value: Text, hint: Str = "") -> Bool {
   })
 
   is_entered
+}
+
+fn stop_dialog(edit app: App) {
+  ui.dialog("stop", "When must you stop?", width: width, () => {
+    var is_entered = false
+    if edit app.mode is :setting_stop(box) {
+      is_entered =
+        input(:leaves_at, "Stop at", edit box.typed, "3:30, or +45, or nothing for no stop")
+      ui.text(box.mistake?.message else " ", style: Style { color: :red })
+    }
+
+    if is_entered { app.submit_stop() }
+    if ui.is_pressed(:escape) { app.mode = :browsing }
+    ui.label("Enter saves · An empty box removes the stop · Esc cancel", style: Style { dim: true })
+  })
 }
 
 // An override has a key of its own, so that it isn't given out of habit.

@@ -99,6 +99,32 @@ test "each kind of change outlasts a kill" with scenarios {
   })
 }
 
+test "the stop is the same time after a restart" with scenarios {
+  scenarios.run(main, autostart: false, () => {
+    first = open()
+    press(first, "{ann_and_bo}aCy\r\rgit\rt+10\r", "stop at")
+    shown = screen(first).lines()[1].trim()
+    first.type_text("qq")
+    expect first.wait_for_exit(5s) == 0
+    _ = tasks.sleep(2m)
+    expect shown.starts_with("stop at") and screen(open()).contains(shown)
+  })
+}
+
+test "a folder from before there was a stop opens with none" with scenarios {
+  scenarios.run(main, autostart: false, () => {
+    write_file(
+      "thursday/office.json",
+      `{"pass_limit":3,"students":[{"name":"Ann","times_passed":0}],"questions":[{"student":0,`
+        + `"text":"heaps","minutes":5,"is_private":false,"status":{"waiting":0}}],"is_over":false}`,
+    )
+
+    program = open()
+    expect shows(program, "Ann") and not screen(program).contains("stop at")
+    press(program, "t+10\r", "stop at")
+  })
+}
+
 test "the clock goes on with no key pressed" with scenarios {
   scenarios.run(main, autostart: false, () => {
     program = open()

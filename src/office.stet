@@ -50,6 +50,8 @@ pub type Office {
   pub readonly questions: List<Question> = [],
   // When the latest turn was called in.
   pub readonly called_at: Moment? = none,
+  // When the professor means to begin no more turns. Nothing happens by itself at that time.
+  pub readonly stops_at: Moment? = none,
   pub readonly is_over: Bool = false,
 }
   claim every question in @questions { question.student < @students.size }
@@ -91,6 +93,8 @@ pub type Office {
 
   // Nor by calling someone in without recording whom that passes.
   claim every method except [call_next] { adds_none(:being_helped, old @questions, @questions) }
+
+  claim every method except [set_stop] { @stops_at == old @stops_at }
 
 pub Office is Json { is_saved = true }
 
@@ -266,6 +270,12 @@ pub fn Office.correct_question(edit self, id: QuestionId, text: Str, minutes: Mi
     == (old @questions).with_item_at(id, Question { ..(old @questions)[id], text, minutes })
 
   @questions[id] = Question { ..@questions[id], text, minutes }
+}
+
+pub fn Office.set_stop(edit self, stops_at: Moment?) {
+  claim identical(self, Office { ..old self, stops_at })
+
+  @stops_at = stops_at
 }
 
 fn Office.front(self) -> Place? {
@@ -485,6 +495,7 @@ pub spec fn is_rearranged(before: Office, line: [Turn], after: Office) -> Bool {
     and after.students == before.students
     and after.pass_limit == before.pass_limit
     and after.called_at == before.called_at
+    and after.stops_at == before.stops_at
     and after.is_over == before.is_over
 }
 

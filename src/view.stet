@@ -6,7 +6,7 @@ import ./app { App }
 import ./board
 import ./clock
 import ./dialogs
-import ./form { Form }
+import ./form { Form, StopBox }
 import ./office { Turn }
 import ./report
 
@@ -39,6 +39,7 @@ pub fn show(edit app: App, now: Moment) {
 
   if app.office.is_over { return follow_up_screen(edit app) }
   summary_line(app)
+  stop_line(app)
   ui.panel("Line · {report.tally(app.office)}", height: :fill, () => board.show(edit app))
   merges_panel(edit app)
   notice_line(app)
@@ -65,6 +66,12 @@ fn summary_line(app: App) {
       ui.label("{short} short of time (!)", style: Style { color: :red })
     }
   })
+}
+
+// At 80 columns, the summary has no room for this.
+fn stop_line(app: App) {
+  stops_at = app.office.stops_at else return
+  ui.row(gap: 3, padding: (1, 0), () => { ui.label("stop at {app.clock.format(stops_at)}") })
 }
 
 const merge_keys = ['1', '2', '3']
@@ -111,6 +118,7 @@ fn browsing_keys(edit app: App) {
   if ui.is_pressed(:char('a')) { app.mode = :filling(Form { purpose: :new_student }) }
   if ui.is_pressed(:char('c')) { app.add_question() }
   if ui.is_pressed(:char('e')) { app.correct() }
+  if ui.is_pressed(:char('t')) { app.mode = :setting_stop(StopBox {}) }
   if ui.is_pressed(:char('u')) { app.undo() }
   if ui.is_pressed(:char('q')) { app.mode = :quitting }
   help_row([
@@ -118,6 +126,7 @@ fn browsing_keys(edit app: App) {
     ("a", "add student"),
     ("c", "add question"),
     ("e", "edit"),
+    ("t", "stop"),
     ("u", "undo"),
     ("q", "quit"),
   ])

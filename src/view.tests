@@ -314,6 +314,32 @@ test "a number accepts the merge that was drawn, even as the minute turns" {
   expect desk.app.office.line() == [[0, 1], [2], [3]]
 }
 
+test "t sets the stop, which is typed as a time to leave is" {
+  var desk = Desk.new(three)
+  expect not desk.press("").contains("stop at")
+  screen = desk.press("t{each("+45", "2:45", " 2:45PM ", "14:45")}\r")
+  expect screen.contains("stop at 2:45pm") and desk.app.office.stops_at == two_pm + 45m
+  expect desk.app.mode is :browsing
+}
+
+test "a bad stop is refused, Esc keeps the stop, and an empty box removes it" {
+  var desk = Desk.new(three)
+  expect desk.press("t+10\rtsoon\r").contains("Enter a time such as")
+  expect desk.app.mode is :setting_stop(_) and desk.app.office.stops_at == two_pm + 10m
+  expect desk.press("{escape}t+20{escape}").contains("stop at 2:10pm")
+  expect not desk.press("t{each("", "  ")}\r").contains("stop at")
+  expect desk.press("t\r").contains("That wouldn't change the stop.")
+  expect desk.press("u").contains("stop at 2:10pm")
+  expect not desk.press("u").contains("stop at")
+}
+
+test "what's typed in the stop's box does nothing to the line" {
+  var desk = Desk.new(["Ann: heaps", "Bo: heaps"])
+  start = copy desk.app.office
+  _ = desk.press("t1 ]pwflu\r{escape}")
+  expect desk.app.office == start and desk.app.mode is :browsing
+}
+
 test "u takes back one change at a time, even the end" {
   var desk = Desk.new(three)
   start = copy desk.app.office
