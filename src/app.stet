@@ -1,6 +1,7 @@
 // The state of the interface, and what the professor can do to it. There are no ports here.
 part arranging
 
+import unicode
 import ./clock { WallClock }
 import ./forecast { Forecast }
 import ./form { Form, StopBox, leave_time }
@@ -225,6 +226,11 @@ pub fn App.submit_form(edit self) {
   verb = if form.purpose is :correction(_) { "Corrected" } else { "Entered" }
   @commit(copy next, "{verb} a question from {next.asker(id).name}.")
   @select([id])
+  if form.purpose is not :correction(_) and @forecast.is_past_stop(@office, id) {
+    // A long name would push the warning off the screen.
+    name = unicode.fit(@office.asker(id).name, 34)
+    @notice = :done("Entered a question from {name.trim_end()}. It's past the stop.")
+  }
 }
 
 // This never asks first, whomever it leaves past the stop.

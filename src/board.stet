@@ -40,7 +40,7 @@ fn show_table(edit app: App) -> Bool {
   var is_cut = false
   columns = Column.all.map(column => ui.TableColumn {
     title: column.title,
-    width: column.width,
+    width: if column is :wait and has_long_marks(app) { :fixed(6) } else { column.width },
     align: column.align,
   })
 
@@ -61,6 +61,11 @@ fn show_table(edit app: App) -> Bool {
   is_cut
 }
 
+// Whether a wait such as "*10h05" may need one more column than usual.
+fn has_long_marks(app: App) -> Bool {
+  app.office.stops_at is not none and app.forecast.clears > app.clock.now + 10h
+}
+
 fn show_in_full(app: App, row: Row) {
   Cell { text, style } = question_cell(app, row, Style {})
   ui.separator()
@@ -74,7 +79,7 @@ fn cell(app: App, row: Row, column: Column) -> Cell {
   style = row_style(app, row)
   match column {
     // A huddle's heading has what its questions share, and their own rows have the rest.
-    :turn | :wait if row.kind is :member => Cell {}
+    :turn if row.kind is :member => Cell {}
     :leaves | :passed if row.kind is :heading => Cell {}
     :turn => Cell {
       text: if row.position is some(position) { "{position + 1}" } else { "now" },
@@ -86,7 +91,7 @@ fn cell(app: App, row: Row, column: Column) -> Cell {
       text: "{forecast.length(app.office, row.questions).ms() / 60_000}",
       style: Style { ..style, dim: row.kind is :member },
     }
-    :wait => Cell { text: wait_text(app, row), style }
+    :wait => wait_cell(app, row, style)
     :leaves => leaves_cell(app, row)
     :passed => passed_cell(app, row)
   }
@@ -124,8 +129,15 @@ fn question_cell(app: App, row: Row, style: Style) -> Cell {
   Cell { text: "[private] {question.text}", style: Style { ..style, color: :magenta } }
 }
 
+// Every row that's past the stop is marked, even one whose wait is shown by its heading.
+fn wait_cell(app: App, row: Row, style: Style) -> Cell {
+  text = wait_text(app, row)
+  if not app.forecast.is_past_stop(app.office, row.first()) { return Cell { text, style } }
+  Cell { text: "*{text}", style: Style { ..style, color: :red, bold: true } }
+}
+
 fn wait_text(app: App, row: Row) -> Text {
-  if row.position is none { return "" }
+  if row.position is none or row.kind is :member { return "" }
   slot = app.forecast.slots.get(row.first()) else panic("each row is an open question")
   clock.format_span(slot.starts - app.clock.now)
 }

@@ -60,6 +60,14 @@ pub fn of(office: Office, now: Moment) -> Forecast {
     }
   }
 
+  // And this says what `is_past_stop` means.
+  claim every position, turn in line {
+    every id in turn {
+      result.is_past_stop(office, id)
+        == (office.stops_at is some(stops_at) and free_at(office, line, now, position) >= stops_at)
+    }
+  }
+
   var forecast = Forecast { slots: Map(), clears: now }
   if office.is_helping() and office.called_at is some(called_at) {
     turn = office.questions_that_are(:being_helped)
@@ -108,6 +116,15 @@ pub fn Forecast.is_too_late(self, office: Office, id: QuestionId) -> Bool {
     and slot.ends > leaves_at
 }
 
+// Whether this question is waiting for a turn that would begin at or after the stop. The professor
+// finishes any turn that has begun.
+pub fn Forecast.is_past_stop(self, office: Office, id: QuestionId) -> Bool {
+  office.questions[id].status is :waiting(_)
+    and office.stops_at is some(stops_at)
+    and @slots.get(id) is some(slot)
+    and slot.starts >= stops_at
+}
+
 // How much of this question's turn goes by before its student has to leave.
 pub fn Forecast.time_given(self, office: Office, id: QuestionId) -> Duration {
   slot = @slots.get(id) else return 0s
@@ -118,4 +135,9 @@ pub fn Forecast.time_given(self, office: Office, id: QuestionId) -> Duration {
 pub fn Forecast.short_of_time(self, office: Office) -> Set<StudentId> {
   late = @slots.keys().filter(id => @is_too_late(office, id))
   Set.of(late.map(id => office.questions[id].student))
+}
+
+pub fn Forecast.past_stop(self, office: Office) -> Set<StudentId> {
+  past = @slots.keys().filter(id => @is_past_stop(office, id))
+  Set.of(past.map(id => office.questions[id].student))
 }

@@ -38,3 +38,19 @@ test "a huddle takes its longest question's time, and a minute for each other" {
   office.rearrange([[0, 2, 3], [1]])
   expect waits(office, two_pm) == [0m, 0m, 0m, 11m]
 }
+
+test "a turn is past the stop if it would begin at or after it, however late it ends" {
+  (stop, past) = each((-1m, 3), (0m, 3), (1m, 2), (5m, 2), (6m, 1), (10m, 1), (11m, 0), (9000m, 0))
+  var office = office_of(["Ann: heaps", "Bo: tries", "Cy: git"])
+  office.set_stop(two_pm + stop)
+  for id in 0..3 {
+    expect of(office, two_pm).is_past_stop(office, id) == (id >= 3 - past)
+  }
+}
+
+test "a turn that has been called in isn't past the stop, and a student is counted once" {
+  var office = office_of(["Ann: heaps", "Bo: tries", "Bo: git"])
+  office.set_stop(two_pm)
+  _ = office.call_next(two_pm)
+  expect of(office, two_pm + 1m).past_stop(office).keys() == [1]
+}

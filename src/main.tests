@@ -107,7 +107,9 @@ test "the stop is the same time after a restart" with scenarios {
     first.type_text("qq")
     expect first.wait_for_exit(5s) == 0
     _ = tasks.sleep(2m)
-    expect shown.starts_with("stop at") and screen(open()).contains(shown)
+    reopened = screen(open())
+    expect shown.ends_with("1 past the stop (*)") and reopened.contains(shown)
+    expect reopened.lines().any(line => line.contains("Cy") and line.contains("*10m"))
   })
 }
 

@@ -71,7 +71,13 @@ fn summary_line(app: App) {
 // At 80 columns, the summary has no room for this.
 fn stop_line(app: App) {
   stops_at = app.office.stops_at else return
-  ui.row(gap: 3, padding: (1, 0), () => { ui.label("stop at {app.clock.format(stops_at)}") })
+  ui.row(gap: 3, padding: (1, 0), () => {
+    ui.label("stop at {app.clock.format(stops_at)}")
+    past = app.forecast.past_stop(app.office).size
+    if past > 0 {
+      ui.label("{past} past the stop (*)", style: Style { color: :red })
+    }
+  })
 }
 
 const merge_keys = ['1', '2', '3']

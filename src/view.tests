@@ -340,6 +340,44 @@ test "what's typed in the stop's box does nothing to the line" {
   expect desk.app.office == start and desk.app.mode is :browsing
 }
 
+const ann_bo_and_cy: List<Str> = ["Ann: heaps", "Bo: tries", "Cy: git"]
+
+test "those who are past the stop are marked and counted" {
+  var desk = Desk.new(ann_bo_and_cy)
+  screen = desk.press("t+10\r")
+  expect screen.contains("stop at 2:10pm 1 past the stop (*)")
+  expect screen.contains("2 Bo tries 5 5m 0/3") and screen.contains("3 Cy git 5 *10m 0/3")
+  expect not screen.contains("!") and not screen.contains("press a number")
+  expect desk.press("tsoon\r").contains("Enter a time such as")
+  expect not desk.press("{escape}t+11\r").contains("*")
+  expect desk.press("u").contains("3 Cy git 5 *10m 0/3")
+}
+
+test "each row of a huddle is marked, and a mark cuts no wait short" {
+  var desk = Desk.new(ann_bo_and_cy)
+  screen = desk.press("e\t\t\t\x15605\r{down} {down} t+1\r")
+  expect screen.contains("2 Huddle of 2 6 *10h05") and screen.contains("2 past the stop")
+  expect screen.contains("· Bo tries 5 * 0/3") and screen.contains("· Cy git 5 * 0/3")
+}
+
+test "a question that's past the stop is announced as it's entered, and no other is" {
+  var desk = Desk.new(["Ann: heaps"])
+  expect desk.press("t+10\raBo\r\rtries\r").contains("\nEntered a question from Bo.\n")
+  screen = desk.press(each("aCy\r\rgit\r", "cgit\r", "a{"Cy ".repeat(40)}\r\rgit\r"))
+  expect screen.contains(". It's past the stop.\n") and screen.contains("1 past the stop (*)")
+  expect desk.press("e\r\r\r").contains("Corrected") and not desk.press("").contains("It's past")
+}
+
+test "nothing happens at the stop, and Enter still calls the next turn" {
+  var desk = Desk.new(ann_bo_and_cy)
+  _ = desk.press("t+10\r")
+  before = copy desk.app.office
+  expect desk.wait(5m).contains("2 past the stop") and desk.wait(5m).contains("3 past the stop")
+  expect desk.app.office == before and desk.app.mode is :browsing
+  screen = desk.press("\r")
+  expect screen.contains("now Ann heaps 5 0/3") and screen.contains("2 past the stop")
+}
+
 test "u takes back one change at a time, even the end" {
   var desk = Desk.new(three)
   start = copy desk.app.office
@@ -424,6 +462,10 @@ test "140 columns are shown in full under a warning, however badly the words wra
     question = "{"w".repeat(word_width)} ".repeat(70).first_bytes(139 - name_width) + "?"
     var desk = Desk.selecting(name, question, seat, true)
     desk.session.resize((80, 23))  // The warning of a failed save takes a row.
+    desk.check_selection(name, question, seat)
+
+    // So does the stop.
+    _ = desk.press("{escape}t+900\r")
     desk.check_selection(name, question, seat)
   }
 }
