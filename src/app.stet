@@ -93,8 +93,9 @@ pub type App {
     @office.stops_at == (old @office).stops_at
   }
 
-  // **No move or merge takes a student's minutes without the professor's word,** which is given by
-  // `go_ahead` or `override_limit`. The methods after `undo` don't reorder the line.
+  // **No move or proposal takes a student's minutes, or puts their turn past the stop, without the
+  // professor's word,** which is given by `go_ahead` or `override_limit`. The methods after `undo`
+  // don't reorder the line.
   claim every method except [
     commit,
     refresh,
@@ -111,6 +112,7 @@ pub type App {
     end,
   ] {
     trial.takes_no_minutes(old @office, @office, (old @clock).now)
+      and trial.puts_none_past_stop(old @office, @office, (old @clock).now)
   }
 
   claim every method except [refresh, set_time] { @clock.now == (old @clock).now }

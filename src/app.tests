@@ -21,6 +21,7 @@ type Action =
   | leave
   | advance
   | wait(minutes: Few)
+  | set_stop(Few?)
   | undo
   | restart
   | nest(target: Few)
@@ -74,6 +75,7 @@ fn Room.play(edit self, step: Play) {
     }
     :restart => @restart()
     :wait(minutes) => @app.set_time(@app.clock.now + 1m * minutes)
+    :set_stop(steps) => @set_stop(steps.map(count => 3 * count))
     :arrive(entry) => @arrive(entry)
     :advance => @advance()
     :ask_again(_) | :correct(_) | :toggle_private | :set_aside(_) | :leave =>
@@ -102,6 +104,15 @@ fn Room.arrive(edit self, entry: Entry) {
   leaves_at = entry.leaves_at(@app.clock.now)
   @observer.visitors.push(Visitor { name, leaves_at, allowed: @observer.limit })
   @observer.ask(entry.note(student))
+}
+
+fn Room.set_stop(edit self, in_minutes: Int?) {
+  typed = if in_minutes is some(minutes) { "+{minutes}" } else { "" }
+  @app.mode = :setting_stop(StopBox { typed })
+  @app.submit_stop()
+  expect @app.mode is :browsing
+  now = @app.clock.now
+  @observer.stop = in_minutes.map(minutes => now + 1m * minutes)
 }
 
 fn Room.advance(edit self) {
@@ -182,6 +193,7 @@ fn Room.move(edit self, step: Play) {
     shown = @app.trial_of(pending)
     expect shown.overruns == overruns and Set.of(shown.stranded) == @stranded_by(pending.plan)
     expect Set.of(shown.shortened) == @shortened_by(pending.plan)
+    expect Set.of(shown.past_stop) == @put_past_stop_by(pending.plan)
     @app.set_time(@app.clock.now + 1m)
   }
 
@@ -209,7 +221,21 @@ fn Room.shortened_by(self, line: [Turn]) -> Set<Size> {
   Set.of(late_then.keys().filter(id => late_now.get(id) is some(had) and late_then[id] < had))
 }
 
-fn Room.hurt_by(self, line: [Turn]) -> Set<Size> { @stranded_by(line).union(@shortened_by(line)) }
+fn Room.put_past_stop_by(self, line: [Turn]) -> Set<Size> {
+  now = @app.clock.now
+  (_, late_now) = @observer.walk_through(@observer.line, now)
+  Set.of(
+    @observer.whose_fate_is(:waiting).filter(
+      id => @observer.is_past_stop(line, id, now)
+        and not @observer.is_past_stop(@observer.line, id, now)
+        and late_now.get(id) != 0
+    )
+  )
+}
+
+fn Room.hurt_by(self, line: [Turn]) -> Set<Size> {
+  @stranded_by(line).union(@shortened_by(line)).union(@put_past_stop_by(line))
+}
 
 fn Room.check_estimates_and_merges(self) {
   now = @app.clock.now
@@ -217,6 +243,11 @@ fn Room.check_estimates_and_merges(self) {
   expect @app.forecast.clears == now + 1m * minutes
   for id in @observer.whose_fate_is(:waiting) {
     expect @app.forecast.is_too_late(@app.office, id) == too_late.has(id)
+  }
+
+  for id in 0..@observer.notes.size {
+    expect @app.forecast.is_past_stop(@app.office, id)
+      == @observer.is_past_stop(@observer.line, id, now)
   }
 
   for rank, merge in @app.merges {
@@ -269,15 +300,31 @@ test "whenever a student leaves, no merge takes their minutes, and a move asks j
     var start = office_of(["Ann: heaps", "Bo: tries", "Cy: heaps", "Di: tries"])
     start.correct_question(2, "heaps", 8)
     start.correct_student(student, "Hurried", afternoon().now + 1m * patience)
-    room = Room { app: App.new(start, afternoon()), observer: Observer(start) }
-    room.check_estimates_and_merges()
-    for row in 0..4 {
-      for target in 0..4 {
-        for action in [Action.nest(target), Action.put_before(target)] {
-          var moved = copy room
-          moved.play(Play { row, action, thinks: 2, insists: true })
-          moved.play(Play { row: target, action: :separate, thinks: 0, insists: true })
-        }
+    try_every_move(start)
+  }
+}
+
+test "wherever the stop is, no merge puts anyone past it, and a move asks just if it would" {
+  // Cy's turn begins at 10 minutes, so she has all of it, one minute or none.
+  patience = each(60m, 11m, 10m)
+  for stop in 0..=24 {
+    var start = office_of(["Ann: heaps", "Bo: tries", "Cy: heaps", "Di: tries"])
+    start.correct_question(2, "heaps", 8)
+    start.correct_student(2, "Cy", afternoon().now + patience)
+    start.set_stop(afternoon().now + 1m * stop)
+    try_every_move(start)
+  }
+}
+
+fn try_every_move(start: Office) {
+  room = Room { app: App.new(start, afternoon()), observer: Observer(start) }
+  room.check_estimates_and_merges()
+  for row in 0..4 {
+    for target in 0..4 {
+      for action in [Action.nest(target), Action.put_before(target)] {
+        var moved = copy room
+        moved.play(Play { row, action, thinks: 2, insists: true })
+        moved.play(Play { row: target, action: :separate, thinks: 0, insists: true })
       }
     }
   }

@@ -98,6 +98,10 @@ fn confirm_dialog(edit app: App, trial: Trial) {
       ui.text("Would have less of their turn before they must leave: {app.names(trial.shortened)}.")
     }
 
+    if not trial.past_stop.is_empty() {
+      ui.text("Would be past the stop: {app.names(trial.past_stop)}.")
+    }
+
     if not trial.overruns.is_empty() {
       counts = trial.overruns.map(
         overrun => "{app.office.students[overrun.student].name} ({overrun.passes})"

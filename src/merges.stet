@@ -13,7 +13,7 @@ pub data Merge {
   saved: Duration,
 }
 
-// **A proposal saves the time that it says, needs no override, and hurts nobody who must leave.**
+// **A proposal saves the time that it says, needs no override, and hurts nobody.**
 pub spec fn is_fair(office: Office, merge: Merge, now: Moment) -> Bool {
   opaque
   merge.saved > 0s
@@ -120,6 +120,7 @@ fn grown(office: Office, merge: Merge, turn: Turn, now: Moment) -> Merge? {
     is_too_far = merge.huddle.any(
       id => tried.stranded.has(id)
         or tried.shortened.has(id)
+        or tried.past_stop.has(id)
         or tried.overruns.any(overrun => overrun.student == office.questions[id].student)
     )
     if is_too_far { break }

@@ -20,6 +20,7 @@ pub data Observer {
   notes: List<Note>,
   line: List<Turn>,
   called_at: Moment? = none,
+  stop: Moment?,
 }
 
 // The office has to be one where nothing has been moved or called.
@@ -38,6 +39,7 @@ pub fn Observer.new(office: Office) -> Observer {
       is_private: question.is_private,
     }),
     line: List.filled_by(office.questions.size, id => [id]),
+    stop: office.stops_at,
   }
 }
 
@@ -116,6 +118,17 @@ pub fn Observer.walk_through(self, line: [Turn], now: Moment) -> (Int, Map<Size,
   (minutes, too_late)
 }
 
+// When this question's turn would begin.
+pub fn Observer.begins(self, line: [Turn], id: Size, now: Moment) -> Moment {
+  position = line.find_where(turn => turn.has(id)) else panic("{id} isn't in {line}")
+  (minutes, _) = @walk_through(line[..position], now)
+  now + 1m * minutes
+}
+
+pub fn Observer.is_past_stop(self, line: [Turn], id: Size, now: Moment) -> Bool {
+  @stop is some(stop) and @notes[id].fate is :waiting and @begins(line, id, now) >= stop
+}
+
 fn Observer.minutes_for(self, turn: Turn) -> Int {
   var longest = 0
   for id in turn { longest = max(longest, @notes[id].minutes) }
@@ -144,7 +157,7 @@ table fate_of(status: Status) -> Fate {
 
 // Expects the office to match the notes, and the notes to show that nobody was wronged.
 pub fn Observer.judge(edit self, office: Office) {
-  expect office.line() == @line and office.pass_limit == @limit
+  expect office.line() == @line and office.pass_limit == @limit and office.stops_at == @stop
   expect @notes == office.questions.map(question => Note {
     student: question.student,
     text: question.text,

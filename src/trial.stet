@@ -9,26 +9,34 @@ pub data Trial {
   stranded: List<QuestionId>,
   // Those that were too late already, and would get less of their turn.
   shortened: List<QuestionId>,
+  // Those that would be put past the stop, and whose students would have had some of their turn.
+  past_stop: List<QuestionId>,
   // How much sooner the line would clear.
   saved: Duration,
 }
 
 pub fn Trial.hurts_nobody(self) -> Bool {
-  @overruns.is_empty() and @stranded.is_empty() and @shortened.is_empty()
+  @overruns.is_empty() and @stranded.is_empty() and @shortened.is_empty() and @past_stop.is_empty()
 }
 
-// Whether the plan needs no override, everyone who's reached in time now still would be, and the
-// rest would get no less of their turn.
+// Whether the plan needs no override, everyone who's reached in time now still would be, the rest
+// would get no less of their turn, and nobody who has minutes to lose would be put past the stop.
 pub spec fn is_harmless(office: Office, plan: [Turn], now: Moment) -> Bool {
   is_allowed(office, plan) and every after: Office {
     if is_rearranged(office, plan, after) {
-      every id in 0..office.questions.size {
+      (every id in 0..office.questions.size {
         if forecast.of(after, now).is_too_late(after, id) {
           forecast.of(office, now).is_too_late(office, id)
             and forecast.of(after, now).time_given(after, id)
               >= forecast.of(office, now).time_given(office, id)
         }
-      }
+      })
+        and every id in 0..office.questions.size {
+          if forecast.of(after, now).is_past_stop(after, id) {
+            forecast.of(office, now).is_past_stop(office, id)
+              or forecast.of(office, now).time_given(office, id) == 0s
+          }
+        }
     }
   }
 }
@@ -42,6 +50,20 @@ pub spec fn takes_no_minutes(before: Office, after: Office, now: Moment) -> Bool
         and forecast.of(after, now).slots.get(id) is some(slot)
         and was.starts < leaves_at < slot.ends {
       slot.starts <= was.starts
+    }
+  }
+}
+
+// And the other harm: if my turn would have begun before the stop, and before I must leave, then it
+// still begins before the stop.
+pub spec fn puts_none_past_stop(before: Office, after: Office, now: Moment) -> Bool {
+  every id in 0..before.questions.size {
+    if before.stops_at is some(stops_at)
+        and forecast.of(before, now).slots.get(id) is some(was)
+        and forecast.of(after, now).slots.get(id) is some(slot)
+        and before.questions[id].status is :waiting(_)
+        and was.starts < min(stops_at, before.asker(id).leaves_at else stops_at) {
+      slot.starts < stops_at
     }
   }
 }
@@ -77,5 +99,10 @@ pub fn of(office: Office, plan: [Turn], now: Moment) -> Trial {
       and before.is_too_late(office, id)
       and after.time_given(outcome, id) < before.time_given(office, id)
   )
-  Trial { overruns, stranded, shortened, saved: before.clears - after.clears }
+  past_stop = after.slots.keys().filter(
+    id => after.is_past_stop(outcome, id)
+      and not before.is_past_stop(office, id)
+      and before.time_given(office, id) > 0s
+  )
+  Trial { overruns, stranded, shortened, past_stop, saved: before.clears - after.clears }
 }

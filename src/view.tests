@@ -378,6 +378,61 @@ test "nothing happens at the stop, and Enter still calls the next turn" {
   expect screen.contains("now Ann heaps 5 0/3") and screen.contains("2 past the stop")
 }
 
+test "a move that would put someone past the stop asks first, until the stop is removed" {
+  var desk = Desk.new(ann_bo_and_cy)
+  expect desk.press("t+10\r{end}[").contains("Would be past the stop: Bo.")
+  _ = desk.press(escape)
+  expect desk.app.office.line() == [[0], [1], [2]]
+
+  screen = desk.press("aDi\r\rmake\r")
+  expect screen.contains("from Di. It's past the stop.") and screen.contains("2 past the stop")
+  expect desk.press("t\r{up}[").contains("Moved Cy earlier.")
+  expect desk.app.office.line() == [[0], [2], [1], [3]]
+}
+
+test "it waits for y, or for o if it's also over the limit" {
+  (limit, word, other) = each((3, "y", "o"), (0, "o", "y"))
+  var desk = Desk.new(ann_bo_and_cy, limit)
+  expect desk.press("t+10\r{end}[{other}").contains("Would be past the stop: Bo.")
+  expect desk.app.office.line() == [[0], [1], [2]]
+  expect desk.press(word).contains("3 Bo tries 5 *10m")
+}
+
+test "someone who would have got no minutes anyway isn't hurt by the stop" {
+  (stays, is_hurt) = each((5, false), (6, true))
+  var desk = Desk.new(["Ann: heaps"])
+  screen = desk.press("t+10\raBo\r+{stays}\rtries\raCy\r\rgit\r[")
+  expect screen.contains("Would be past the stop: Bo.") == is_hurt
+  expect screen.contains("Moved Cy earlier.") != is_hurt
+}
+
+test "an open dialog names whoever the change would put past the stop by now" {
+  var desk = Desk.new(ann_bo_and_cy + ["Di: make"])
+  expect desk.press("t+12\r{end} {up}{up}{up}b").contains("Would be past the stop: Cy.")
+  expect desk.wait(2m).contains("Would be past the stop: Bo.")
+  expect desk.wait(5m).contains("Would be past the stop: Ann.")
+  expect desk.wait(5m).contains("no difference to who is reached in time")
+}
+
+test "all of twenty students are named, even if each is hurt in two ways" {
+  var desk = Desk.new([], 0)
+  for n in 0..20 { _ = desk.press("aAlexandra Johnston{n}\r+200\rtopic{n}\r") }
+  screen = desk.press("t+200\raZed\r\rall of it\t300\r {up.repeat(20)}b")
+  (_, some(names)) = screen.cut_text("Would be past the stop:") else panic("it gave no reason")
+  (past, _) = names.cut_text("Passed more often")
+  for n in 0..20 {
+    expect past.contains("Johnston{n}{if n == 19 { "." } else { "," }}")
+  }
+}
+
+test "a proposed huddle drops behind someone whom it would put past the stop" {
+  var desk = Desk.new(["Ann: heaps", "Bo: tries", "Cy: heaps"])
+  expect desk.press("t+6\r").contains("1 saves 4m heaps Ann, Cy") and desk.app.merges.size == 1
+  screen = desk.press("1")
+  expect screen.contains("1 Bo tries 5 0m") and screen.contains("2 Huddle of 2 6 5m")
+  expect not screen.contains("*")
+}
+
 test "u takes back one change at a time, even the end" {
   var desk = Desk.new(three)
   start = copy desk.app.office
