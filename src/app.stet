@@ -8,6 +8,7 @@ import ./form { Form, StopBox, leave_time }
 import ./merges { Merge }
 import ./office { Office, QuestionId, Turn, Unanswered }
 import ./plans
+import ./rescues { Rescue }
 import ./rows { Row }
 import ./trial { Trial }
 

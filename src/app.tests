@@ -28,6 +28,7 @@ type Action =
   | put_before(target: Few)
   | shift(Direction)
   | separate
+  | rescue
   | accept_merge
 
 // The row is selected first. If the action asks for their word, the professor thinks for some
@@ -173,13 +174,22 @@ fn App.make(edit self, move: Action) {
     }
     :shift(direction) => @shift(direction)
     :separate => @separate()
+    :rescue => @rescue()
     else => if not @merges.is_empty() { @accept_merge(0) }
   }
 }
 
 // The observer takes the new order from the screen. src/plans.tests checks that it's the right one.
 fn Room.move(edit self, step: Play) {
+  selected = @app.selected_row()?.questions
   @app.make(step.action)
+  if step.action is :rescue {
+    wanted = if selected is some([id]) { @observer.rescue_of(id, @app.clock.now) } else { none }
+    made = if @app.mode is :confirming(asked) { asked.plan } else { @app.office.line() }
+    expect made == (wanted else @observer.line)
+    expect (@app.notice is some(:refused(_))) == (selected is not none and wanted is none)
+  }
+
   :confirming(pending) = copy @app.mode else {
     expect @hurt_by(@app.office.line()).is_empty()
     @observer.line = @app.office.line()
@@ -320,6 +330,8 @@ fn try_every_move(start: Office) {
   room = Room { app: App.new(start, afternoon()), observer: Observer(start) }
   room.check_estimates_and_merges()
   for row in 0..4 {
+    var rescued = copy room
+    rescued.play(Play { row, action: :rescue, thinks: 2, insists: true })
     for target in 0..4 {
       for action in [Action.nest(target), Action.put_before(target)] {
         var moved = copy room

@@ -113,6 +113,25 @@ pub fn App.shift(edit self, direction: Direction) {
   @attempt(plan, row.questions, message)
 }
 
+// Makes the selected question's rescue, as an ordinary move.
+pub fn App.rescue(edit self) {
+  _ = @waiting_row() else return
+  id = @one_question() else return
+  if not @forecast.is_at_risk(@office, id) {
+    return @refuse("{@names([id])}'s question isn't at risk.")
+  }
+
+  rescue = rescues.of(@office, id, @clock.now) else return @refuse(
+    "{@names([id])}'s question has no rescue. Even the next turn would be too late."
+  )
+
+  @attempt_rescue(rescue)
+}
+
+fn App.attempt_rescue(edit self, rescue: Rescue) {
+  @attempt(rescue.plan, [rescue.question], "Moved {@names([rescue.question])}'s turn up.")
+}
+
 // Takes the selected question out of its huddle, or breaks up the selected huddle.
 pub fn App.separate(edit self) {
   (row, _) = @waiting_row() else return

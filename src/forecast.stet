@@ -125,6 +125,11 @@ pub fn Forecast.is_past_stop(self, office: Office, id: QuestionId) -> Bool {
     and slot.starts >= stops_at
 }
 
+pub fn Forecast.is_at_risk(self, office: Office, id: QuestionId) -> Bool {
+  office.questions[id].status is :waiting(_)
+    and (@is_past_stop(office, id) or @is_too_late(office, id))
+}
+
 // How much of this question's turn goes by before its student has to leave.
 pub fn Forecast.time_given(self, office: Office, id: QuestionId) -> Duration {
   slot = @slots.get(id) else return 0s

@@ -129,6 +129,23 @@ pub fn Observer.is_past_stop(self, line: [Turn], id: Size, now: Moment) -> Bool 
   @stop is some(stop) and @notes[id].fate is :waiting and @begins(line, id, now) >= stop
 }
 
+fn Observer.is_at_risk(self, line: [Turn], id: Size, now: Moment) -> Bool {
+  (_, too_late) = @walk_through(line, now)
+  too_late.has(id) or @is_past_stop(line, id, now)
+}
+
+// Walks the question's turn forward a step at a time, until it's out of risk.
+pub fn Observer.rescue_of(self, id: Size, now: Moment) -> List<Turn>? {
+  var line = copy @line, position = try @line.find_where(turn => turn.has(id))
+  while @is_at_risk(line, id, now) {
+    if position == 0 { return none }
+    line.swap(position, position - 1)
+    position -= 1
+  }
+
+  if line == @line { none } else { line }
+}
+
 fn Observer.minutes_for(self, turn: Turn) -> Int {
   var longest = 0
   for id in turn { longest = max(longest, @notes[id].minutes) }

@@ -34,6 +34,16 @@ pub fn put_before(line: [Turn], questions: [QuestionId], position: Size) -> List
   closed_up(plan)
 }
 
+// Moves a whole turn to an earlier position.
+pub fn move_up(line: [Turn], from: Size, to: Size) -> List<Turn> {
+  require to < from < line.size
+
+  var plan = copy line
+  turn = plan.remove(from)
+  plan.insert(to, turn)
+  plan
+}
+
 // Gives each question a turn of its own, where its arrival puts it: ahead of the first turn whose
 // questions all came later. That turn may have been moved forward, so the search begins at the last
 // earlier question that was ahead of this one, or with it.

@@ -127,40 +127,49 @@ fn browsing_keys(edit app: App) {
   if ui.is_pressed(:char('t')) { app.mode = :setting_stop(StopBox {}) }
   if ui.is_pressed(:char('u')) { app.undo() }
   if ui.is_pressed(:char('q')) { app.mode = :quitting }
-  help_row([
-    ("enter", if app.office.is_helping() { "answered" } else { "call next" }),
-    ("a", "add student"),
-    ("c", "add question"),
-    ("e", "edit"),
-    ("t", "stop"),
-    ("u", "undo"),
-    ("q", "quit"),
-  ])
+  help_row(
+    [
+      ("enter", if app.office.is_helping() { "answered" } else { "call next" }),
+      ("a", "add student"),
+      ("c", "add question"),
+      ("e", "edit"),
+      ("t", "stop"),
+      ("u", "undo"),
+      ("q", "quit"),
+    ],
+    gap: 1,
+  )
 
   if ui.is_pressed(:char(' ')) { app.pick_up() }
   if ui.is_pressed(:char('x')) { app.separate() }
   if ui.is_pressed(:char('[')) { app.shift(:earlier) }
   if ui.is_pressed(:char(']')) { app.shift(:later) }
+  if ui.is_pressed(:char('r')) { app.rescue() }
   if ui.is_pressed(:char('p')) { app.toggle_private() }
   if ui.is_pressed(:char('w')) { app.set_aside(:withdrawn) }
   if ui.is_pressed(:char('f')) { app.set_aside(:follow_up) }
   if ui.is_pressed(:char('l')) { app.student_left() }
-  help_row([
-    ("space", "huddle"),
-    ("x", "split"),
-    ("[ ]", "move"),
-    ("p", "private"),
-    ("w", "withdraw"),
-    ("f", "follow up"),
-    ("l", "left"),
-  ])
+  help_row(
+    [
+      ("space", "huddle"),
+      ("x", "split"),
+      ("[ ]", "move"),
+      ("r", "rescue"),
+      ("p", "private"),
+      ("w", "withdraw"),
+      ("f", "follow up"),
+      ("l", "left"),
+    ],
+    gap: 1,
+  )
 }
 
-// There are too many keys for `ui.key_help`, which would wrap between a key and its meaning.
-fn help_row(keys: [(Str, Str)]) {
+// There are too many keys for `ui.key_help`, which would wrap between a key and its meaning. The
+// fullest row only fits in 80 columns with a gap of 1.
+fn help_row(keys: [(Str, Str)], gap: Size = 2) {
   runs = keys.flat_map(((key, meaning)) => [
     Run { text: " {key} ", style: Style { bold: true } },
-    Run { text: "{meaning} ", style: Style { dim: true } },
+    Run { text: "{meaning}{" ".repeat(gap - 1)}", style: Style { dim: true } },
   ])
   ui.styled_text(runs)
 }

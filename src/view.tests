@@ -433,6 +433,57 @@ test "a proposed huddle drops behind someone whom it would put past the stop" {
   expect not screen.contains("*")
 }
 
+test "r makes a harmless rescue at once, and u takes it back" {
+  var desk = Desk.new(["Ann: heaps", "Bo: tries", "Cy: git"])
+  screen = desk.press("aDi\r+12\rmake\rr")
+  expect screen.contains("Moved Di's turn up.") and screen.contains("2 Di make 5 5m 2:12pm")
+  expect desk.app.office.line() == [[0], [3], [1], [2]] and desk.app.selected == 1
+  _ = desk.press("u")
+  expect desk.app.office.line() == [[0], [1], [2], [3]]
+}
+
+test "a rescue that would hurt someone asks first" {
+  var desk = Desk.new(["Ann: heaps"])
+  screen = desk.press("aBo\r+10\rtries\raCy\r\rgit\raDi\r+12\rmake\r")
+  expect not screen.contains("press a number")
+  expect desk.press("r").contains("No longer reached before they must leave: Bo.")
+  expect desk.app.office.line() == [[0], [1], [2], [3]]
+  _ = desk.press("y")
+  expect desk.app.office.line() == [[0], [3], [1], [2]]
+}
+
+test "a rescue that's over the limit waits for o" {
+  var desk = Desk.new(ann_bo_and_cy, 0)
+  expect not desk.press("aDi\r+12\rmake\r").contains("press a number")
+  expect desk.press("ry").contains("Passed more often than the limit of 0: Bo (1), Cy (1).")
+  expect desk.app.office.line() == [[0], [1], [2], [3]]
+  _ = desk.press("o")
+  expect desk.app.office.line() == [[0], [3], [1], [2]]
+}
+
+test "r says why it changes nothing" {
+  var desk = Desk.new(["Ann: heaps"])
+  (keys, reason) = each(
+    ("", "Bo's question has no rescue."),
+    (up, "Ann's question isn't at risk."),
+    ("[\r", "That turn has already been called in."),
+    (" {up} {up}{up}", "Select one of the huddle's questions first."),
+  )
+
+  _ = desk.press("aBo\r+4\rtries\r{keys}")
+  before = copy desk.app.office
+  expect desk.press("r").contains(reason)
+  expect desk.app.office == before and desk.app.mode is :browsing
+}
+
+test "every key is in two rows of help at 80 by 24" {
+  var desk = Desk.new(three)
+  expect desk.press("").ends_with(
+    "╯\n\nenter call next a add student c add question e edit t stop u undo q quit\n"
+      + "space huddle x split [ ] move r rescue p private w withdraw f follow up l left"
+  )
+}
+
 test "u takes back one change at a time, even the end" {
   var desk = Desk.new(three)
   start = copy desk.app.office
