@@ -5,9 +5,9 @@ import unicode
 import ./clock { WallClock }
 import ./forecast { Forecast }
 import ./form { Form, StopBox, leave_time }
-import ./merges { Merge }
 import ./office { Office, QuestionId, Turn, Unanswered }
 import ./plans
+import ./proposals { Proposal }
 import ./rescues { Rescue }
 import ./rows { Row }
 import ./trial { Trial }
@@ -33,15 +33,14 @@ pub type App {
   // These follow from the office and the clock. They're kept because the view runs very often.
   pub readonly rows: List<Row>,
   pub readonly forecast: Forecast,
-  pub readonly merges: List<Merge>,
+  pub readonly proposals: List<Proposal>,
   history: List<Frozen<Step>> = [],
   pub selected: Size = 0,
   pub mode: Mode = :browsing,
   pub notice: Notice? = none,
 }
   // What's on the screen is never left over from an earlier line, or an earlier minute.
-  claim every merge in @merges { merges.is_fair(@office, merge, @clock.now) }
-  claim every merge in @merges { merges.keeps_problems_apart(@office, merge.plan) }
+  claim every proposal in @proposals { proposal.is_fair(@office, @clock.now) }
   claim @rows == rows.of(@office)
   claim identical(@forecast, forecast.of(@office, @clock.now))
 
@@ -132,7 +131,7 @@ pub fn App.new(take office: Office, take clock: WallClock) -> App {
   App {
     rows: rows.of(office),
     forecast: forecast.of(office, clock.now),
-    merges: merges.propose(office, clock.now),
+    proposals: proposals.of(office, clock.now),
     office,
     clock,
   }
@@ -146,7 +145,7 @@ fn App.refresh(edit self, take current: Office, take time: WallClock) {
   (@office, @clock) = (current, time)
   @rows = rows.of(@office)
   @forecast = forecast.of(@office, @clock.now)
-  @merges = merges.propose(@office, @clock.now)
+  @proposals = proposals.of(@office, @clock.now)
   @selected = min(@selected, max(@rows.size - 1, 0))
 }
 

@@ -1,6 +1,7 @@
 // Plays generated afternoons in front of an observer, who notes what each action ought to do.
 import io
 import system { FakeDisk }
+import ./merges
 import ./observer { Fate, Note, Observer, Visitor }
 import ./report
 import ./samples { afternoon, office_of }
@@ -29,7 +30,7 @@ type Action =
   | shift(Direction)
   | separate
   | rescue
-  | accept_merge
+  | accept(rank: Few)
 
 // The row is selected first. If the action asks for their word, the professor thinks for some
 // minutes, and then may insist.
@@ -175,7 +176,8 @@ fn App.make(edit self, move: Action) {
     :shift(direction) => @shift(direction)
     :separate => @separate()
     :rescue => @rescue()
-    else => if not @merges.is_empty() { @accept_merge(0) }
+    :accept(rank) if not @proposals.is_empty() => @accept(rank % @proposals.size)
+    else => {}
   }
 }
 
@@ -247,7 +249,7 @@ fn Room.hurt_by(self, line: [Turn]) -> Set<Size> {
   @stranded_by(line).union(@shortened_by(line)).union(@put_past_stop_by(line))
 }
 
-fn Room.check_estimates_and_merges(self) {
+fn Room.check_estimates_and_proposals(self) {
   now = @app.clock.now
   (minutes, too_late) = @observer.walk_through(@observer.line, now)
   expect @app.forecast.clears == now + 1m * minutes
@@ -260,15 +262,50 @@ fn Room.check_estimates_and_merges(self) {
       == @observer.is_past_stop(@observer.line, id, now)
   }
 
-  for rank, merge in @app.merges {
+  // This tries even the merges that have no row.
+  found = merges.propose(@app.office, now)
+  for merge in found {
     var merged = copy @app
-    merged.accept_merge(rank)
+    merged.attempt(merge.plan, merge.huddle, "")
     line = merged.office.line()
     expect merged.mode is not :confirming(_) and line.has(merge.huddle)
     (fewer_minutes, _) = @observer.walk_through(line, now)
     expect fewer_minutes < minutes and merge.saved == 1m * (minutes - fewer_minutes)
     expect @hurt_by(line).is_empty() and @observer.overruns_in(line).is_empty()
   }
+
+  var wanted = @harmless_rescues().map(rescue => Proposal.rescue(rescue))
+  if not found.is_empty() { wanted.truncate(2) }
+  wanted.extend(found.map(merge => Proposal.merge(merge)))
+  expect @app.proposals == wanted.first_items(3)
+  for rank, proposal in @app.proposals {
+    var accepted = copy @app
+    accepted.accept(rank)
+    expect accepted.mode is not :confirming(_)
+      and accepted.office.line() == match proposal {
+        :rescue(rescue) => rescue.plan
+        :merge(merge) => merge.plan
+      }
+  }
+}
+
+// All of them, in the order that they should be listed.
+fn Room.harmless_rescues(self) -> List<Rescue> {
+  now = @app.clock.now
+  by_leaving = @observer.whose_fate_is(:waiting).sorted_by(
+    id => (@observer.visitors[@observer.notes[id].student].leaves_at else now + 9000h).ms()
+  )
+  var harmless = List<Rescue>()
+  for id in by_leaving {
+    plan = @observer.rescue_of(id, now) else continue
+    if @hurt_by(plan).is_empty()
+        and @observer.overruns_in(plan).is_empty()
+        and harmless.all(other => other.plan != plan) {
+      harmless.push(Rescue { question: id, plan, starts: @observer.begins(plan, id, now) })
+    }
+  }
+
+  harmless
 }
 
 type SmallLimit = Int where 0 <= it <= 2
@@ -286,7 +323,7 @@ test "the rules hold all afternoon" (limit: SmallLimit, steps: Plays) {
   var room = Room { app: App.new(start, afternoon()), observer: Observer(start) }
   for step in steps {
     room.play(step)
-    room.check_estimates_and_merges()
+    room.check_estimates_and_proposals()
   }
 
   // Ending now would list just the questions that weren't answered or withdrawn.
@@ -328,7 +365,7 @@ test "wherever the stop is, no merge puts anyone past it, and a move asks just i
 
 fn try_every_move(start: Office) {
   room = Room { app: App.new(start, afternoon()), observer: Observer(start) }
-  room.check_estimates_and_merges()
+  room.check_estimates_and_proposals()
   for row in 0..4 {
     var rescued = copy room
     rescued.play(Play { row, action: :rescue, thinks: 2, insists: true })

@@ -87,17 +87,18 @@ pub fn App.put_before(edit self, carried: Turn) {
   @attempt(plans.put_before(@office.line(), carried, position), carried, "Moved {@names(carried)}.")
 }
 
-pub fn App.accept_merge(edit self, rank: Size) {
-  require rank < @merges.size
+pub fn App.accept(edit self, rank: Size) {
+  require rank < @proposals.size
 
   // The line becomes the one that was proposed, with no question to answer.
-  claim if (old @merges)[rank].plan != (old @office).line() {
-    office.is_rearranged(old @office, (old @merges)[rank].plan, @office) and @mode is :browsing
+  claim if (old @proposals)[rank].plan() != (old @office).line() {
+    office.is_rearranged(old @office, (old @proposals)[rank].plan(), @office) and @mode is :browsing
   }
 
-  merge = copy @merges[rank]
-  message = "Huddled {@names(merge.huddle)}."
-  @attempt(merge.plan, merge.huddle, message)
+  match copy @proposals[rank] {
+    :rescue(rescue) => @attempt_rescue(rescue)
+    :merge(merge) => @attempt(merge.plan, merge.huddle, "Huddled {@names(merge.huddle)}.")
+  }
 }
 
 pub type Direction = earlier | later

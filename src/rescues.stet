@@ -1,7 +1,8 @@
-// Finds the move that would take a question out of risk.
+// Finds the moves that would take questions out of risk.
 import ./forecast
 import ./office { Office, QuestionId, Turn }
 import ./plans
+import ./trial
 
 pub data Rescue {
   question: QuestionId,
@@ -34,4 +35,27 @@ pub fn of(office: Office, id: QuestionId, now: Moment) -> Rescue? {
   }
 
   none
+}
+
+// Returns the most urgent of the rescues that hurt nobody and need no override, with each move
+// once.
+pub fn propose(office: Office, now: Moment, most: Size) -> List<Rescue> {
+  estimates = forecast.of(office, now)
+  at_risk = estimates.slots.keys().filter(id => estimates.is_at_risk(office, id))
+  var found = List<Rescue>()
+  for id in at_risk.sorted_by(id => urgency(office, id)) {
+    if found.size == most { break }
+    rescue = of(office, id, now) else continue
+    if found.any(earlier => earlier.plan == rescue.plan) { continue }
+    tried = trial.of(office, rescue.plan, now) catch _ { panic("a rescue changes no huddle") }
+    if tried.hurts_nobody() { found.push(rescue) }
+  }
+
+  found
+}
+
+// The student who leaves soonest is first, and those who can stay are last.
+fn urgency(office: Office, id: QuestionId) -> (Bool, Int, QuestionId) {
+  leaves_at = office.asker(id).leaves_at else return (true, 0, id)
+  (false, leaves_at.ms(), id)
 }

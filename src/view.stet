@@ -7,8 +7,10 @@ import ./board
 import ./clock
 import ./dialogs
 import ./form { Form, StopBox }
+import ./merges { Merge }
 import ./office { Turn }
 import ./report
+import ./rescues { Rescue }
 
 // This runs again after every key or timer, so it changes the state only inside a handler.
 pub fn show(edit app: App, now: Moment) {
@@ -26,7 +28,7 @@ pub fn show(edit app: App, now: Moment) {
 
   claim before App.toggle_private(_) { ui.is_pressed(:char('p')) returned true }
 
-  // Only the timer moves the clock, so a key acts on the estimates and merges that were drawn.
+  // Only the timer moves the clock, so a key acts on the estimates and proposals that were drawn.
   claim before App.set_time(_, _) { ui.every("clock", _) returned true }
 
   if ui.every("clock", 1s) { app.set_time(now) }
@@ -41,7 +43,7 @@ pub fn show(edit app: App, now: Moment) {
   summary_line(app)
   stop_line(app)
   ui.panel("Line · {report.tally(app.office)}", height: :fill, () => board.show(edit app))
-  merges_panel(edit app)
+  proposals_panel(edit app)
   notice_line(app)
   if copy app.mode is :carrying(carried) {
     carrying_keys(edit app, carried)
@@ -80,33 +82,57 @@ fn stop_line(app: App) {
   })
 }
 
-const merge_keys = ['1', '2', '3']
+const proposal_keys = ['1', '2', '3']
 
-fn merges_panel(edit app: App) {
-  if app.merges.is_empty() { return }
-  keys = merge_keys.first_items(app.merges.size)
-  ui.panel("Merges that save time · press a number", padding: (1, 0), () => {
+fn proposals_panel(edit app: App) {
+  if app.proposals.is_empty() { return }
+  title = if app.proposals.all(proposal => proposal is :merge(_)) {
+    "Merges that save time"
+  } else if app.proposals.all(proposal => proposal is :rescue(_)) {
+    "Rescues"
+  } else {
+    "Rescues, and merges that save time"
+  }
+
+  keys = proposal_keys.first_items(app.proposals.size)
+  ui.panel("{title} · press a number", padding: (1, 0), () => {
     for rank, key in keys {
-      merge = app.merges[rank]
-      text = app.office.questions[merge.huddle[0]].text
-      ui.styled_text(
-        [
-          Run { text: "{key} ", style: Style { bold: true } },
-          Run {
-            text: "saves {clock.format_span(merge.saved).pad_end(4)} ",
-            style: Style { color: :green },
-          },
-          Run { text: unicode.fit(text, 26), style: Style { color: :cyan } },
-          Run { text: " {app.names(merge.huddle)}" },
-        ],
-        wraps: false,
-      )
+      runs = match app.proposals[rank] {
+        :rescue(rescue) => rescue_runs(app, rescue)
+        :merge(merge) => merge_runs(app, merge)
+      }
+
+      ui.styled_text([Run { text: "{key} ", style: Style { bold: true } }] + runs, wraps: false)
     }
   })
 
   for rank, key in keys {
-    if app.mode is :browsing and ui.is_pressed(:char(key)) { return app.accept_merge(rank) }
+    if app.mode is :browsing and ui.is_pressed(:char(key)) { return app.accept(rank) }
   }
+}
+
+// The question comes last, since it may be cut.
+fn rescue_runs(app: App, rescue: Rescue) -> List<Run> {
+  wait = clock.format_span(rescue.starts - app.clock.now)
+  question = app.office.questions[rescue.question]
+  mark = if question.is_private { "[private] " } else { "" }
+  [
+    Run { text: "rescue, to wait {wait.pad_end(4)} ", style: Style { color: :green } },
+    Run { text: "{app.names([rescue.question])}: " },
+    Run { text: "{mark}{question.text}", style: Style { color: :cyan } },
+  ]
+}
+
+fn merge_runs(app: App, merge: Merge) -> List<Run> {
+  text = app.office.questions[merge.huddle[0]].text
+  [
+    Run {
+      text: "saves {clock.format_span(merge.saved).pad_end(4)} ",
+      style: Style { color: :green },
+    },
+    Run { text: unicode.fit(text, 26), style: Style { color: :cyan } },
+    Run { text: " {app.names(merge.huddle)}" },
+  ]
 }
 
 fn notice_line(app: App) {

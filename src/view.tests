@@ -284,8 +284,9 @@ test "a proposed merge is accepted by its number" {
 test "a proposed huddle drops behind someone who is a minute short" {
   var desk = Desk.new()
   screen = desk.press("aAnn\r\rheaps\raBo\r+9\rtries\raCy\r\rheaps\t8\r")
-  expect screen.contains("1 saves 4m heaps Ann, Cy │") and desk.app.merges.size == 1
-  merged = desk.press("1")
+  expect screen.contains("1 rescue, to wait 0m Bo: tries │")
+  expect screen.contains("2 saves 4m heaps Ann, Cy │") and desk.app.proposals.size == 2
+  merged = desk.press("2")
   expect merged.contains("1 Bo tries 5 0m 2:09pm") and not merged.contains("!")
   expect merged.contains("2 Huddle of 2 9 5m") and merged.contains("· Ann heaps 5 1/3")
 }
@@ -427,7 +428,7 @@ test "all of twenty students are named, even if each is hurt in two ways" {
 
 test "a proposed huddle drops behind someone whom it would put past the stop" {
   var desk = Desk.new(["Ann: heaps", "Bo: tries", "Cy: heaps"])
-  expect desk.press("t+6\r").contains("1 saves 4m heaps Ann, Cy") and desk.app.merges.size == 1
+  expect desk.press("t+6\r").contains("1 saves 4m heaps Ann, Cy") and desk.app.proposals.size == 1
   screen = desk.press("1")
   expect screen.contains("1 Bo tries 5 0m") and screen.contains("2 Huddle of 2 6 5m")
   expect not screen.contains("*")
@@ -474,6 +475,68 @@ test "r says why it changes nothing" {
   before = copy desk.app.office
   expect desk.press("r").contains(reason)
   expect desk.app.office == before and desk.app.mode is :browsing
+}
+
+test "a private question's rescue is proposed, and is accepted by its number" {
+  var desk = Desk.new(["Ann: heaps"])
+  screen = desk.press("aBo\r\rtries\t10\raCy\r\rgit\t2\t \rt+10\r")
+  expect screen.contains("╭ Rescues · press a number")
+  expect screen.contains("1 rescue, to wait 5m Cy: [private] git │")
+    and desk.app.proposals.size == 1
+  rescued = desk.press("1")
+  expect desk.app.office.line() == [[0], [2], [1]] and not rescued.contains("*")
+  expect rescued.contains("3 Bo tries 10 7m 1/3")
+}
+
+test "the most urgent rescues come first, and the best merge keeps a row" {
+  var desk = Desk.new()
+  _ = desk.press("aAnn\r\rheaps\t10\raBo\r\rheaps\t10\r")
+  screen = desk.press("aCy\r+20\rgit\raDi\r+15\rtries\raEd\r+15\rmake\r")
+  expect screen.contains(
+    "│ 1 rescue, to wait 10m Di: tries │\n│ 2 rescue, to wait 10m Ed: make │\n"
+      + "│ 3 saves 9m heaps Ann, Bo │\n╰"
+  )
+
+  expect desk.press("1")
+    .contains("│ 1 rescue, to wait 15m Cy: git │\n│ 2 saves 9m heaps Ann, Bo │\n╰")
+}
+
+test "with no merge, rescues take all three rows, and those who can stay come last" {
+  var desk = Desk.new()
+  _ = desk.press("aAnn\r\rheaps\t30\raBo\r\rtries\t1\raCy\r+25\rgit\t1\r")
+  screen = desk.press("aDi\r+20\rmake\t1\raEd\r\rsets\t1\rt+25\r")
+  expect screen.contains(
+    "│ 1 rescue, to wait 0m Di: make │\n│ 2 rescue, to wait 0m Cy: git │\n"
+      + "│ 3 rescue, to wait 0m Bo: tries │\n╰"
+  )
+}
+
+test "a rescue moves the whole huddle, and leaves the turn that has been called in" {
+  var desk = Desk.new(["Ann: git", "Bo: tries", "Cy: heaps"])
+  screen = desk.press("aDi\r+11\rheaps\r {up} \r")
+  expect screen.contains("1 rescue, to wait 5m Di: heaps │") and desk.app.proposals.size == 1
+  rescued = desk.press("1")
+  expect rescued.contains("now Ann git") and desk.app.office.line() == [[2, 3], [1]]
+  expect rescued.contains("2 Bo tries 5 11m 1/3")
+}
+
+test "two rescues that would make the same move are shown once, as the more urgent" {
+  (di_stays, shown) = each(
+    (7, "1 rescue, to wait 0m Di: make │\n╰"),
+    (8, "1 rescue, to wait 0m Cy: git │\n╰"),
+    (11, "1 rescue, to wait 0m Cy: git │\n│ 2 rescue, to wait 5m Di: make │\n╰"),
+  )
+
+  var desk = Desk.new(["Ann: heaps", "Bo: tries"])
+  expect desk.press("aCy\r+8\rgit\raDi\r+{di_stays}\rmake\r {up} ").contains(shown)
+}
+
+test "rescues keep up with the clock, and a long name doesn't hide the wait" {
+  var desk = Desk.new(["Ann: heaps", "Bo: tries"])
+  expect not desk.press("a{"Cy ".repeat(40)}\r+15\rgit\r").contains("press a number")
+  expect desk.wait(1m).contains("1 rescue, to wait 5m Cy Cy")
+  expect desk.wait(5m).contains("1 rescue, to wait 0m Cy Cy")
+  expect not desk.wait(5m).contains("press a number")
 }
 
 test "every key is in two rows of help at 80 by 24" {

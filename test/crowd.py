@@ -52,8 +52,9 @@ def arrival(n):
 
 signal.alarm(180)
 
-# Make the last question private, accept three merges, answer a turn, and withdraw the next.
-program = start_and_type("".join(map(arrival, range(STUDENTS))) + "p111\r\rw")
+# Make the last question private, accept three merges from below the rescues, set a stop, accept a
+# rescue, answer a turn, and withdraw the next.
+program = start_and_type("".join(map(arrival, range(STUDENTS))) + "p333t+300\r1\r\rw")
 while not (before := listed()) or " 0 withdrawn" in before[0]:
     time.sleep(0.1)
 program.kill()
@@ -64,7 +65,9 @@ still_open = before[2:]
 assert answered > 0 and before[1] == "Still open:", before[:2]
 assert answered + withdrawn + len(still_open) == 2 * STUDENTS
 with open("crowd/office.json") as file:
-    statuses = [question["status"] for question in json.load(file)["questions"]]
+    saved = json.load(file)
+assert "stops_at" in saved
+statuses = [question["status"] for question in saved["questions"]]
 places = {status["waiting"] for status in statuses if "waiting" in status}
 assert len(places) < len(still_open), "the merges left no huddle"
 assert stat.S_IMODE(os.stat("crowd/office.json").st_mode) == 0o600
