@@ -51,6 +51,13 @@ pub fn of(office: Office, now: Moment) -> Forecast {
     }
   }
 
+  // Every turn takes some time, so a student who is there when it begins gets some of it.
+  claim every id, question in office.questions {
+    if question.status is :waiting(_) {
+      result.slots.get(id) is some(slot) and slot.ends >= slot.starts + 1m
+    }
+  }
+
   // The rule for merges is worded with `is_too_late`, so this says what that means.
   claim every position, turn in line {
     every id in turn {
@@ -87,6 +94,12 @@ pub fn of(office: Office, now: Moment) -> Forecast {
       }
     }
 
+    invariant every position in 0..done {
+      every id in line[position] {
+        forecast.slots.get(id) is some(slot) and slot.ends >= slot.starts + 1m
+      }
+    }
+
     forecast.book(turn, length(office, turn))
   }
 
@@ -119,7 +132,7 @@ pub fn Forecast.is_too_late(self, office: Office, id: QuestionId) -> Bool {
 // Whether this question is waiting for a turn that would begin at or after the stop. The professor
 // finishes any turn that has begun.
 pub fn Forecast.is_past_stop(self, office: Office, id: QuestionId) -> Bool {
-  office.questions[id].status is :waiting(_)
+  office.questions.get(id)?.status is some(:waiting(_))
     and office.stops_at is some(stops_at)
     and @slots.get(id) is some(slot)
     and slot.starts >= stops_at

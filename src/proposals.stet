@@ -26,6 +26,8 @@ const most_rows = 3
 // Rescues come first, since merges can use up the passes that they need. But the best merge keeps a
 // row.
 pub fn of(office: Office, now: Moment) -> List<Proposal> {
+  claim every proposal in result { proposal.is_fair(office, now) }
+
   found = merges.propose(office, now)
   room = if found.is_empty() { most_rows } else { most_rows - 1 }
   var shown = rescues.propose(office, now, room).map(rescue => Proposal.rescue(rescue))

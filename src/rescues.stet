@@ -40,6 +40,8 @@ pub fn of(office: Office, id: QuestionId, now: Moment) -> Rescue? {
 // Returns the most urgent of the rescues that hurt nobody and need no override, with each move
 // once.
 pub fn propose(office: Office, now: Moment, most: Size) -> List<Rescue> {
+  claim every rescue in result { trial.is_harmless(office, rescue.plan, now) }
+
   estimates = forecast.of(office, now)
   at_risk = estimates.slots.keys().filter(id => estimates.is_at_risk(office, id))
   var found = List<Rescue>()
