@@ -41,6 +41,7 @@ pub type App {
 }
   // What's on the screen is never left over from an earlier line, or an earlier minute.
   claim every proposal in @proposals { proposal.is_fair(@office, @clock.now) }
+  claim proposals.overlooks_no_rescue(@proposals, @office, @clock.now)
   claim @rows == rows.of(@office)
   claim identical(@forecast, forecast.of(@office, @clock.now))
 

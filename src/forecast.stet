@@ -4,7 +4,14 @@ import ./office { Office, QuestionId, StudentId, Turn }
 // A huddle takes as long as its longest question, and this much more for each of the others.
 const extra_minutes = 1
 
+// The same as `length`, for proofs about a line that the code never walks through.
+pub spec fn span(office: Office, turn: [QuestionId]) -> Duration {
+  longest = turn.map(id => Int(office.questions.get(id)?.minutes else 1)).max() else return 0s
+  1m * (longest + turn.size - 1)
+}
+
 pub fn length(office: Office, turn: [QuestionId]) -> Duration {
+  claim result == span(office, turn)
   claim if turn.is_empty() {
     result == 0s
   } else {
@@ -29,14 +36,14 @@ pub data Forecast {
 }
 
 // When the professor is free, once the turn that has been called in and `count` more are over.
-spec fn free_at(office: Office, line: [Turn], now: Moment, count: Int) -> Moment {
+pub spec fn free_at(office: Office, line: [Turn], now: Moment, count: Int) -> Moment {
   if 0 < count <= line.size {
-    return free_at(office, line, now, count - 1) + length(office, line[count - 1])
+    return free_at(office, line, now, count - 1) + span(office, line[count - 1])
   }
 
   if not office.is_helping() { return now }
   called_at = office.called_at else return now
-  max(now, called_at + length(office, office.questions_that_are(:being_helped)))
+  max(now, called_at + span(office, office.questions_that_are(:being_helped)))
 }
 
 pub fn of(office: Office, now: Moment) -> Forecast {
@@ -106,8 +113,8 @@ pub fn of(office: Office, now: Moment) -> Forecast {
   forecast
 }
 
-fn Forecast.book(edit self, turn: [QuestionId], span: Duration) {
-  claim @clears == old @clears + span
+fn Forecast.book(edit self, turn: [QuestionId], taken: Duration) {
+  claim @clears == old @clears + taken
   claim every id: QuestionId {
     @slots.get(id)
       == if turn.has(id) {
@@ -117,7 +124,7 @@ fn Forecast.book(edit self, turn: [QuestionId], span: Duration) {
       }
   }
 
-  slot = Slot { starts: @clears, ends: @clears + span }
+  slot = Slot { starts: @clears, ends: @clears + taken }
   for id in turn { @slots[id] = slot }
   @clears = slot.ends
 }

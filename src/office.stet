@@ -1,6 +1,6 @@
 // One afternoon's office hours: who came, what they asked, and where each question stands. This
 // module knows nothing about the screen, and every change to the line goes through it.
-part passing
+part order, passing
 
 import json { Json }
 
@@ -456,19 +456,23 @@ pub fn Office.set_private(edit self, id: QuestionId, is_private: Bool) {
   @questions[id].is_private = is_private
 }
 
-// Returns the questions as they would stand in this line, which has to hold all that are waiting.
-fn arranged(questions: [Question], line: [Turn]) -> List<Question> {
-  // Each waiting question takes the place of the turn that it was put in, and nothing else changes.
-  claim result.size == questions.size and every id, was in questions {
+// Each waiting question takes the place of the turn that it was put in, and nothing else changes.
+spec fn is_arrangement(before: [Question], line: [Turn], after: [Question]) -> Bool {
+  after.size == before.size and every id, was in before {
     if was.status is :waiting(_) {
-      result[id].status is :waiting(place)
+      after[id].status is :waiting(place)
         and place < line.size
         and line[place].has(id)
-        and result[id] == Question { ..was, status: :waiting(place) }
+        and after[id] == Question { ..was, status: :waiting(place) }
     } else {
-      result[id] == was
+      after[id] == was
     }
   }
+}
+
+// Returns the questions as they would stand in this line, which has to hold all that are waiting.
+fn arranged(questions: [Question], line: [Turn]) -> List<Question> {
+  claim is_arrangement(questions, line, result)
 
   var moved = copy questions
   for id, edit question in moved {
@@ -492,6 +496,7 @@ fn check_privacy(questions: [Question]) {
 // Whether the line has been replaced with this one, and nothing else has changed.
 pub spec fn is_rearranged(before: Office, line: [Turn], after: Office) -> Bool {
   after.questions == arranged(before.questions, line)
+    and is_arrangement(before.questions, line, after.questions)
     and after.students == before.students
     and after.pass_limit == before.pass_limit
     and after.called_at == before.called_at

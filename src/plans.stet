@@ -1,5 +1,5 @@
 // Ways to rearrange the line. These only propose a new one, which the office may refuse.
-import ./office { QuestionId, Turn }
+import ./office { QuestionId, Turn, is_moved_up }
 
 // Takes the questions out of their turns, and leaves any empty turns so that positions stay valid.
 fn without(line: [Turn], questions: [QuestionId]) -> List<Turn> {
@@ -37,6 +37,7 @@ pub fn put_before(line: [Turn], questions: [QuestionId], position: Size) -> List
 // Moves a whole turn to an earlier position.
 pub fn move_up(line: [Turn], from: Size, to: Size) -> List<Turn> {
   require to < from < line.size
+  claim is_moved_up(line, from, to, result)
 
   var plan = copy line
   turn = plan.remove(from)

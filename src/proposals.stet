@@ -2,7 +2,6 @@
 import ./merges { Merge }
 import ./office { Office, Turn }
 import ./rescues { Rescue }
-import ./trial
 
 pub type Proposal = rescue(Rescue) | merge(Merge)
 
@@ -15,9 +14,16 @@ pub spec fn Proposal.plan(self) -> [Turn] {
 
 pub spec fn Proposal.is_fair(self, office: Office, now: Moment) -> Bool {
   match self {
-    :rescue(rescue) => trial.is_harmless(office, rescue.plan, now)
+    :rescue(rescue) => rescues.is_fair(office, rescue, now)
     :merge(merge) =>
       merges.is_fair(office, merge, now) and merges.keeps_problems_apart(office, merge.plan)
+  }
+}
+
+// **If any question has a rescue that hurts nobody and needs no override, a rescue is proposed.**
+pub spec fn overlooks_no_rescue(shown: [Proposal], office: Office, now: Moment) -> Bool {
+  every id in 0..office.questions.size {
+    if rescues.has_harmless_rescue(office, id, now) { shown.size > 0 and shown[0] is :rescue(_) }
   }
 }
 
@@ -27,6 +33,7 @@ const most_rows = 3
 // row.
 pub fn of(office: Office, now: Moment) -> List<Proposal> {
   claim every proposal in result { proposal.is_fair(office, now) }
+  claim overlooks_no_rescue(result, office, now) and result.size <= 3
 
   found = merges.propose(office, now)
   room = if found.is_empty() { most_rows } else { most_rows - 1 }

@@ -1,6 +1,10 @@
 // Finds the moves that would take questions out of risk.
-import ./forecast
-import ./office { Office, QuestionId, Turn }
+part moving_up
+
+import ./forecast { free_at, span }
+import ./office {
+  Office, QuestionId, Turn, is_moved_up, is_rearranged, keeps_huddles, keeps_words, line_is_plan,
+}
 import ./plans
 import ./trial
 
@@ -12,10 +16,77 @@ pub data Rescue {
   starts: Moment,
 }
 
+// Whether the question would be out of risk, with its turn moved up from one position to another.
+spec fn would_do(office: Office, id: QuestionId, from: Int, to: Int, now: Moment) -> Bool {
+  starts = free_at(office, office.line(), now, to)
+  ends = starts + span(office, office.line().get(from) else [])
+  not (office.stops_at is some(stops_at) and starts >= stops_at)
+    and not (office.questions.get(id) is some(question)
+      and office.students.get(question.student)?.leaves_at is some(leaves_at)
+      and ends > leaves_at)
+}
+
+spec fn is_last_place(office: Office, id: QuestionId, from: Int, to: Int, now: Moment) -> Bool {
+  office.line().get(from) is some(turn)
+    and turn.has(id)
+    and would_do(office, id, from, to, now)
+    and every later in to + 1..from { not would_do(office, id, from, later, now) }
+}
+
+// Whether the question is at risk, and the plan moves its turn up to the last place that would do.
+pub spec fn is_rescue(office: Office, id: QuestionId, plan: [Turn], now: Moment) -> Bool {
+  opaque
+  id < office.questions.size
+    and forecast.of(office, now).is_at_risk(office, id)
+    and any from in 0..office.line().size {
+      any to in 0..from {
+        is_last_place(office, id, from, to, now) and is_moved_up(office.line(), from, to, plan)
+      }
+    }
+}
+
+// From a student's side: afterward my question is out of risk, my wait is the one that was shown,
+// and everyone sits with just those that they did.
+pub spec fn works(office: Office, rescue: Rescue, now: Moment) -> Bool {
+  opaque
+  every after: Office {
+    if is_rearranged(office, rescue.plan, after)
+        and after.line() returns _
+        and forecast.of(after, now) returns estimates {
+      not estimates.is_at_risk(after, rescue.question)
+        and estimates.slots.get(rescue.question)?.starts == rescue.starts
+        and keeps_huddles(office.questions, after.questions)
+    }
+  }
+}
+
+// **A proposed rescue takes its question out of risk, hurts nobody, needs no override and changes
+// no huddle.**
+pub spec fn is_fair(office: Office, rescue: Rescue, now: Moment) -> Bool {
+  is_rescue(office, rescue.question, rescue.plan, now)
+    and works(office, rescue, now)
+    and trial.is_harmless(office, rescue.plan, now)
+}
+
+pub spec fn has_harmless_rescue(office: Office, id: QuestionId, now: Moment) -> Bool {
+  opaque
+  any plan: List<Turn> {
+    is_rescue(office, id, plan, now) and trial.is_harmless(office, plan, now)
+  }
+}
+
 // Moves the question's whole turn to the last place where it wouldn't be at risk, whomever that
 // hurts. Returns none if it isn't at risk, or if no place will do.
 pub fn of(office: Office, id: QuestionId, now: Moment) -> Rescue? {
   require id < office.questions.size
+  claim if result is some(rescue) {
+    rescue.question == id and is_rescue(office, id, rescue.plan, now) and works(office, rescue, now)
+  }
+
+  // No rescue is missed.
+  claim every plan: List<Turn> {
+    if is_rescue(office, id, plan, now) { result is some(rescue) and rescue.plan == plan }
+  }
 
   estimates = forecast.of(office, now)
   if not estimates.is_at_risk(office, id) { return none }
@@ -23,15 +94,28 @@ pub fn of(office: Office, id: QuestionId, now: Moment) -> Rescue? {
   line = office.line()
   from = line.find_where(turn => turn.has(id)) else panic("a question at risk is waiting")
   length = forecast.length(office, line[from])
+  prove every other in 0..line.size {
+    if line[other].has(id) { other == from }
+  }
+
   for to in reverse 0..from {
+    invariant every later in to..from { not would_do(office, id, from, later, now) }
+
     // The turn would begin when the one whose place it takes does now.
     starts = (estimates.slots.get(line[to][0]) else panic("each turn has a slot")).starts
+    prove line[to].has(line[to][0])
+    prove starts == free_at(office, line, now, to)
     if (office.stops_at is some(stops_at) and starts >= stops_at)
         or (office.asker(id).leaves_at is some(leaves_at) and starts + length > leaves_at) {
       continue
     }
 
-    return Rescue { question: id, plan: plans.move_up(line, from, to), starts }
+    rescue = Rescue { question: id, plan: plans.move_up(line, from, to), starts }
+    prove would_do(office, id, from, to, now)
+    prove is_last_place(office, id, from, to, now)
+    prove is_rescue(office, id, rescue.plan, now)
+    proof moving_up_works(office, rescue, from, to, now)
+    return rescue
   }
 
   none
@@ -40,12 +124,25 @@ pub fn of(office: Office, id: QuestionId, now: Moment) -> Rescue? {
 // Returns the most urgent of the rescues that hurt nobody and need no override, with each move
 // once.
 pub fn propose(office: Office, now: Moment, most: Size) -> List<Rescue> {
-  claim every rescue in result { trial.is_harmless(office, rescue.plan, now) }
+  claim result.size <= most and every rescue in result { is_fair(office, rescue, now) }
+  claim if most > 0 and result.is_empty() {
+    every id in 0..office.questions.size { not has_harmless_rescue(office, id, now) }
+  }
 
   estimates = forecast.of(office, now)
   at_risk = estimates.slots.keys().filter(id => estimates.is_at_risk(office, id))
   var found = List<Rescue>()
-  for id in at_risk.sorted_by(id => urgency(office, id)) {
+  by_urgency = at_risk.sorted_by(id => urgency(office, id))
+  prove every id in 0..office.questions.size {
+    if has_harmless_rescue(office, id, now) { by_urgency.has(id) }
+  }
+
+  for done, id in by_urgency {
+    invariant found.size <= most and every rescue in found { is_fair(office, rescue, now) }
+    invariant if found.is_empty() {
+      every at in 0..done { not has_harmless_rescue(office, by_urgency[at], now) }
+    }
+
     if found.size == most { break }
     rescue = of(office, id, now) else continue
     if found.any(earlier => earlier.plan == rescue.plan) { continue }
