@@ -5,9 +5,6 @@ proof fn same_span(before: Office, after: Office, turn: [QuestionId]) {
   require keeps_words(before.questions, after.questions)
   require after.questions.size == before.questions.size
   claim span(after, turn) == span(before, turn)
-
-  prove turn.map(id => Int(after.questions.get(id)?.minutes else 1))
-    == turn.map(id => Int(before.questions.get(id)?.minutes else 1))
 }
 
 // Moving a turn up doesn't change when the turns ahead of its new place end.
@@ -26,10 +23,7 @@ proof fn same_until(
   require every at in 0..count { plan[at] == line[at] }
   claim free_at(after, plan, now, count) == free_at(before, line, now, count)
 
-  if count > 0 {
-    same_until(before, line, after, plan, now, count - 1)
-    same_span(before, after, line[count - 1])
-  }
+  if count > 0 { same_until(before, line, after, plan, now, count - 1) }
 }
 
 // The turn begins when the one whose place it took did, and is out of risk just if `would_do` says.
@@ -51,10 +45,8 @@ pub proof fn after_moving_up(
 
   line_is_plan(before, from, to, plan, after)
   same_span(before, after, before.questions_that_are(:being_helped))
-  same_span(before, after, plan[to])
   same_until(before, before.line(), after, plan, now, to)
   prove after.line()[to].has(id)
-  prove free_at(after, after.line(), now, to) == free_at(before, before.line(), now, to)
   prove free_at(after, after.line(), now, to + 1)
     == free_at(after, after.line(), now, to) + span(after, plan[to])
 }

@@ -22,8 +22,6 @@ spec fn is_line_of(line: [Turn], questions: [Question]) -> Bool {
 proof fn one_listing(a: [QuestionId], b: [QuestionId], questions: [Question], status: Status) {
   require is_listing(a, questions, status), is_listing(b, questions, status)
   claim a == b
-
-  same_members_sorted(a, b, (x, y) => x < y)
 }
 
 // Two lines of the same questions agree on their first `count` turns.
@@ -36,8 +34,6 @@ proof fn lines_agree(a: [Turn], b: [Turn], questions: [Question], count: Int) {
     lines_agree(a, b, questions, at)
     prove any other in at..b.size { b[other].has(a[at][0]) }
     prove any other in at..a.size { a[other].has(b[at][0]) }
-    prove place_of(b[at], questions) <= place_of(a[at], questions)
-    prove place_of(a[at], questions) <= place_of(b[at], questions)
     one_listing(a[at], b[at], questions, questions[a[at][0]].status)
   }
 }
@@ -81,15 +77,10 @@ proof fn moved_up_is_line(
     }
   }
 
-  prove every turn in plan {
-    turn.size > 0 and every id in turn { id < before.size and before[id].status is :waiting(_) }
-  }
-
   prove every at, turn in plan {
     every id in turn { after[id].status is :waiting(place) and place == at }
   }
 
-  prove every at, turn in plan { place_of(turn, after) == at }
   prove every turn in plan { is_listing(turn, after, after[turn[0]].status) }
 }
 
