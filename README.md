@@ -2,10 +2,11 @@
 
 A waiting line for office hours that fills the terminal. Enter each student's questions and the time
 they must leave, gather the same questions into huddles, and reorder the line. The screen estimates
-every wait, proposes merges that save time, asks before a move hurts anyone, and ends with the
-questions to follow up.
+every wait, proposes rescues for those who won't be reached and merges that save time, asks before a
+move hurts anyone, and ends with the questions to follow up.
 
      2:21pm   clears at 2:42pm (21m)   pass limit 2   1 short of time (!)
+     stop at 2:35pm   1 past the stop (*)
     ╭ Line · 0 answered, 0 withdrawn, 0 to follow up ──────────────────────────────╮
     │  # Student         Question                        Min  Wait   Leaves Passed │
     │  1 Huddle of 2                                       6    0m                 │
@@ -13,14 +14,15 @@ questions to follow up.
     │    · Cy            base case                         5         2:41pm    0/2 │
     │  2 Bo              segfault in insert                5    6m             1/2 │
     │  3 Bo              [private] my grade                5   11m             1/2 │
-    │  4 Di              insert segfaults                  5   16m  !2:41pm    0/2 │
+    │  4 Di              insert segfaults                  5  *16m  !2:41pm    0/2 │
     ╰──────────────────────────────────────────────────────────────────────────────╯
     ╭ Merges that save time · press a number ──────────────────────────────────────╮
     │ 1 saves 4m   segfault in insert         Bo, Di                               │
     ╰──────────────────────────────────────────────────────────────────────────────╯
 
 **Passed** is how often later arrivals will have gone ahead of that student, out of the limit. A `!`
-marks a student who must leave before their turn ends, or who is over the limit by an override.
+marks a student who must leave before their turn ends, or who is over the limit by an override. A `*`
+marks a question that's past the stop.
 
 If the selected row cuts its name or its question, both are shown in full below the line, with any
 private mark. At 80 by 24 there's always room for 140 columns of them, and usually for much more.
@@ -41,9 +43,11 @@ out for at least 80 columns and 24 rows.
 | `a` | Add a student. They may leave at `3:30`, `3pm` or `15:30`, or in `+45` minutes |
 | `c`, `e` | Add another question for the selected student, or edit the selected one |
 | Space | Pick up a question or a huddle. Then Space nests it in another turn, or `b` puts it before one |
-| `1` `2` `3` | Accept a proposed merge |
+| `1` `2` `3` | Accept a proposed rescue or merge |
 | `x` | Take a question out of its huddle, or break up the huddle |
 | `[` `]` | Move a turn earlier or later |
+| `r` | Rescue the selected question |
+| `t` | Set the time when you must stop, typed as a time to leave is. An empty box removes it |
 | `p` | Mark a question private, or unmark it |
 | `w`, `f` | Withdraw the selection, or put it on the follow-up list |
 | `l` | The student has left, so follow up all their open questions |
@@ -51,9 +55,22 @@ out for at least 80 columns and 24 rows.
 | `q` | Then `e` ends office hours and shows the follow-up list, or `q` quits for now |
 
 A change hurts a question if its turn would then end after its student leaves, and either it would
-have ended in time, or they would now get fewer of its minutes. No proposal does that. A move that
-does names the students and waits for `y`, and one that breaks the limit waits for `o`, to override.
-NOTES.md says just what counts as a pass, and has the smaller rules.
+have ended in time, or they would now get fewer of its minutes. It also hurts a question if it puts
+it past the stop, unless its student would have got no minutes of that turn anyway. No proposal does
+any of that. A move that does names the students and waits for `y`, and one that breaks the limit
+waits for `o`, to override. NOTES.md says just what counts as a pass, and has the smaller rules.
+
+**The stop.** A waiting question is past the stop if its turn would begin at or after that time,
+since you finish any turn that you begin. You're told if a question is past it as it's entered.
+Nothing happens by itself at the stop. You may stay late, so the waits, the `!` and the first two
+kinds of hurt take no account of it.
+
+**Rescues.** A waiting question is at risk if it's past the stop, or its student must leave before
+its turn ends. Its rescue moves its whole turn earlier, to the last place where it wouldn't be at
+risk. `r` makes that move like any other, or says why it can't. A rescue that hurts nobody and needs
+no override is proposed, above the merges. The student who leaves soonest comes first, those who can
+stay come last, and ties go to the question that was entered first. Two that make the same move are
+shown once. There are three proposals at most, and the best merge always keeps a row.
 
 **Problem numbers** keep different problems out of one proposal. A problem number is the digits that
 follow the word Q, question, problem or exercise, in any case, with or without a space. So "Q2", "q2b"
@@ -87,19 +104,27 @@ never to remove a question.
 - **The order.** A new order puts each question in the turn that it was given, with or without an
   override. A call brings in the whole front turn, and nobody else.
 - **The estimates.** A waiting question starts when the turns ahead of it end, and is too late just
-  if its student leaves before its own turn ends. No estimate is left over from an earlier line.
+  if its student leaves before its own turn ends. It's past the stop just if it starts at or after
+  that time. No estimate is left over from an earlier line.
 - **Part of a turn.** By those estimates, if a student would get some of their turn and must leave
-  before it ends, no merge makes it begin later, and no move does until `y` or `o` is pressed.
-- **Merges.** By those estimates, each proposal saves the time that it says, needs no override, and
-  makes nobody miss a turn. That's for the line as it stands, in the minute that it's shown. Only
+  before it ends, no proposal makes it begin later, and no move does until `y` or `o` is pressed.
+- **The stop.** If a turn would begin before the stop, and before its student must leave, no proposal
+  puts it past the stop, and no move does until `y` or `o` is pressed. That the dialog names the
+  student is only tested. The stop changes only by its own box, which changes no question.
+- **Merges.** By those estimates, each proposed merge saves the time that it says, needs no override,
+  and makes nobody miss a turn. That's for the line as it stands, in the minute that it's shown. Only
   the timer moves the clock, so a key doesn't change the proposals before it accepts one.
+- **Rescues.** In the same way, each proposed rescue takes its question out of risk, by moving its
+  turn to the last place that will do. The turn then begins when the proposal says. It hurts nobody,
+  needs no override and changes no huddle. If any question has such a rescue, the first proposal is
+  a rescue.
 - **Different problems.** No proposal puts two clashing questions in one turn, unless they were in
   one already. Reading the problem numbers from their words is only tested.
 - **Saving.** After each autosave, the latest change has been written or the screen is given the
   warning. Those bytes read back as the same line. Nothing is written before the first change.
 
-Each new order is checked at run time against privacy and the limit, and so is each proposal against
-the rules for merges. It's proved that those checks refuse just what breaks a rule, and that a refused
+Each new order is checked at run time against privacy and the limit, and so is each proposal for
+whom it would hurt. It's proved that those checks refuse just what breaks a rule, and that a refused
 order changes nothing. A saved file is checked as it's read, for privacy and for questions left
 hanging. It can't be checked against the limit, since it doesn't record overrides.
 
@@ -111,14 +136,19 @@ The proofs are about calls that finish. They don't rule out a panic, which undoe
 - That a move doesn't ask about someone who would lose no minutes.
 - Working out the new order from a move's keys. That's tried for every line of four questions.
 - That any merges are found, that their questions are alike, and that the huddle shown is the one made.
-- That the words and numbers typed in a form are what's entered, and reading times.
+- The order of the proposals, that no move is shown twice, and that the best merge keeps a row.
+- That `r` makes the selected question's rescue, or says why it can't.
+- The stop's marks and count, and the notice about a new question.
+- That the words and numbers typed in a form or the stop's box are what's entered, and reading
+  times.
 - That `l` follows up the selected student's questions.
 - When the program saves and prints, that it reads the file that it wrote, that the warning fits on
   the screen, and that the file outlasts kills, power cuts and a full disk.
 
-src/app.tests plays generated afternoons, with edits, overrides, undos and restarts, in front of an
-observer that keeps its own notes of every question, pass and minute (src/observer.tests).
+src/app.tests plays generated afternoons, with edits, stops, rescues, overrides, undos and restarts,
+in front of an observer that keeps its own notes of every question, pass and minute, and finds the
+rescues for itself (src/observer.tests).
 
-A change takes about 3 ms with 20 students and two questions each, 0.1 s with 100 students, and 0.7 s
-with 200. If nobody has a minute to spare, those last two are 0.3 s and 4 s. Nearly all of that is
-the search for merges.
+A change takes about 3 ms with 20 students and two questions each, 0.15 s with 100 students, and
+about 1 s with 200. If nobody has a minute to spare, those last two are 0.5 s and 6 s. Most of that
+is the search for merges.
