@@ -8,7 +8,7 @@ None.
 2. Later arrivals don't pass me more often than the agreed limit, unless the professor overrides it.
    An override covers that one change, and not the next.
 3. My question is never lost. When office hours end, it's answered, withdrawn or on the follow-up list.
-4. My question isn't marked answered unless I was called in for it.
+4. My question isn't marked answered unless I was called in for it, or joined a turn that was in.
 5. A merge that the screen proposes saves time, needs no override, and doesn't make me miss a turn
    that I would have had before I must leave.
 6. If the program stops, I still have my place when it starts again.
@@ -21,6 +21,8 @@ None.
 10. If my question has such a rescue, the screen proposes at least one rescue.
 11. If I'd have had some of my turn, no proposal puts it past the stop, and no move does until the
     professor has been shown my name and has agreed. Undo is the one exception.
+12. Joining the turn that's in brings in just the questions that were picked up, and sends nobody out.
+13. If I'm still waiting after others join it, I keep my order, and stay with the rest of my huddle.
 
 ## Other rules
 - A question takes 5 minutes unless the professor says otherwise. A huddle takes as long as its longest
@@ -36,7 +38,18 @@ None.
   with another question.
 - A second question arrives when it's entered. It joins the back of the line, and those who were
   entered before it aren't passing it.
-- A turn passes people when it's called in, however it ends. From then on it can't be moved or joined.
+- A turn passes people when it's called in, however it ends. From then on it can be joined, but not
+  picked up, moved or split, and nothing can be put before it.
+- Joining the turn that's in is a move, so rules 1, 2, 7 and 11 cover it. The longer turn can hurt
+  someone who's already in it, as well as those who wait.
+- A question that joins passes those who came before it and are still waiting, at once. But the turn
+  is one pass in all, so it doesn't pass a student again, even if whoever passed them has left it.
+  A student who joins a turn that has passed them keeps that pass.
+- A folder from before joining doesn't say whom the turn that's in has passed, so that's worked out
+  from who's still in it.
+- A turn that's joined still runs from when it was called in, so one that has run over may get no
+  more time.
+- When a whole huddle joins, the selection goes to the first of its questions.
 - A student's passes add up over all their questions. One who comes back after those are all settled
   is a new arrival, and starts from none.
 - Two students in the line can't have the same name.
