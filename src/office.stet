@@ -1,6 +1,6 @@
 // One afternoon's office hours: who came, what they asked, and where each question stands. This
 // module knows nothing about the screen, and every change to the line goes through it.
-part order, passing
+part joining, order, passing
 
 import json { Json }
 
@@ -19,6 +19,8 @@ pub data Student {
   leaves_at: Moment?,
   // By turns that have already been called.
   times_passed: Size = 0,
+  // Whether that count has the latest turn, which is one pass whoever joins it or leaves it.
+  is_passed_by_latest: Bool = false,
 }
 
 // The line isn't stored apart from the questions, so none can drop out of it or be in it twice.
@@ -82,7 +84,7 @@ pub type Office {
   claim every method except [correct_student] { keeps_students(old @students, @students) }
 
   // **The limit holds.** Only an override takes a student over it, or further over it.
-  claim every method except [override_limit] {
+  claim every method except [override_limit, join_over_limit] {
     keeps_limit(@pass_limit, old @students, old @questions, @students, @questions)
   }
 
@@ -92,7 +94,9 @@ pub type Office {
   }
 
   // Nor by calling someone in without recording whom that passes.
-  claim every method except [call_next] { adds_none(:being_helped, old @questions, @questions) }
+  claim every method except [call_next, join, join_over_limit] {
+    adds_none(:being_helped, old @questions, @questions)
+  }
 
   claim every method except [set_stop] { @stops_at == old @stops_at }
 
@@ -522,12 +526,12 @@ pub fn Office.rearrange(edit self, line: [Turn]) {
   // A refusal names just the students whom an override would take over the limit.
   claim if fails OverLimit(refusal) {
     not refusal.overruns.is_empty()
-      and are_overruns(refusal.overruns, self, arranged(@questions, line))
+      and are_overruns(refusal.overruns, self, @students, arranged(@questions, line))
   }
 
   moved = arranged(@questions, line)
   check_privacy(moved)
-  overruns = @overruns(moved)
+  overruns = @overruns(@students, moved)
   if not overruns.is_empty() { fail OverLimit { overruns } }
   @questions = moved
 }
@@ -544,31 +548,36 @@ pub fn Office.override_limit(edit self, line: [Turn]) {
   @questions = moved
 }
 
-spec fn is_overrun(office: Office, moved: [Question], student: Int) -> Bool {
-  total_passes(office.students, moved, student)
+spec fn is_overrun(office: Office, students: [Student], moved: [Question], student: Int) -> Bool {
+  total_passes(students, moved, student)
     > max(office.pass_limit, total_passes(office.students, office.questions, student))
 }
 
-spec fn are_overruns(overruns: [Overrun], office: Office, moved: [Question]) -> Bool {
+spec fn are_overruns(
+  overruns: [Overrun],
+  office: Office,
+  students: [Student],
+  moved: [Question],
+) -> Bool {
   (every overrun in overruns {
-    is_overrun(office, moved, overrun.student)
-      and overrun.passes == total_passes(office.students, moved, overrun.student)
+    is_overrun(office, students, moved, overrun.student)
+      and overrun.passes == total_passes(students, moved, overrun.student)
   })
-    and every student in 0..office.students.size {
-      if is_overrun(office, moved, student) {
+    and every student in 0..students.size {
+      if is_overrun(office, students, moved, student) {
         any overrun in overruns { overrun.student == student }
       }
     }
 }
 
 // A student who is over the limit from an earlier override only counts if this makes it worse.
-fn Office.overruns(self, moved: [Question]) -> List<Overrun> {
-  claim result.is_empty() == keeps_limit(@pass_limit, @students, @questions, @students, moved)
-  claim are_overruns(result, self, moved)
+fn Office.overruns(self, students: [Student], moved: [Question]) -> List<Overrun> {
+  claim result.is_empty() == keeps_limit(@pass_limit, @students, @questions, students, moved)
+  claim are_overruns(result, self, students, moved)
 
   var found = List<Overrun>()
-  for student in 0..@students.size {
-    passes = count_passes(@students, moved, student)
+  for student in 0..students.size {
+    passes = count_passes(students, moved, student)
     if passes > @pass_limit and passes > @passes(student) {
       found.push(Overrun { student, passes })
     }

@@ -113,3 +113,89 @@ test "a second question joins the back, and a student can't pass themselves" {
     overruns: [Overrun { student: 1, passes: 1 }],
   }
 }
+
+test "waiting questions join the turn that's in, and the rest keep their places" {
+  var office = four_students(3)
+  office.rearrange([[0], [2, 3], [1]])
+  _ = office.call_next(two_pm)
+  office.join([3])
+  expect office.questions_that_are(:being_helped) == [0, 3] and office.line() == [[2], [1]]
+  expect office.called_at == two_pm
+  office.finish_turn()
+  expect statuses(office) == [:answered, :waiting(2), :waiting(1), :answered]
+}
+
+test "a private question can't join the turn that's in or be joined, even by an override" {
+  var office = four_students(3)
+  private = each(0, 1)
+  office.set_private(private, true)
+  _ = office.call_next(two_pm)
+  before = copy office
+  expect office.join([1]) fails PrivateInHuddle { question: private }
+  expect office.join_over_limit([1]) fails PrivateInHuddle { question: private }
+  expect office == before
+}
+
+test "joining passes those who came earlier, and over the limit it takes an override" {
+  var office = four_students(0)
+  _ = office.call_next(two_pm)
+  before = copy office
+  expect office.join([2]) fails OverLimit { overruns: [Overrun { student: 1, passes: 1 }] }
+  expect office == before
+  office.join_over_limit([2])
+  office.finish_turn()
+  expect everyones_passes(office) == [0, 1, 0, 0]
+}
+
+test "a pass that the line had in store isn't counted again when its question joins" {
+  var office = four_students(1)
+  office.rearrange([[0], [2], [1], [3]])
+  _ = office.call_next(two_pm)
+  expect office.join([3]) fails OverLimit { overruns: [Overrun { student: 1, passes: 2 }] }
+  office.join([2])
+  expect everyones_passes(office) == [0, 1, 0, 0]
+}
+
+test "a turn that's joined is still one pass, even once whoever passed has left it" {
+  var office = four_students(1)
+  if each(true, false) { office.rearrange([[0, 2], [1], [3]]) }
+  _ = office.call_next(two_pm)
+  if office.line().has([2]) { office.join([2]) }
+  if each(true, false) { office.set_aside(2, :withdrawn) }
+  office.join([3])
+  expect everyones_passes(office) == [0, 1, 0, 0]
+
+  // Bo has waited all the same, so he keeps that pass if he joins too.
+  office.join([1])
+  expect everyones_passes(office) == [0, 1, 0, 0]
+}
+
+test "the next turn that's joined is another pass" {
+  var office = office_of(["Ann: heaps", "Bo: tries", "Cy: git", "Di: heaps", "Ed: tries"], 1)
+  _ = office.call_next(two_pm)
+  office.join([3])
+  office.finish_turn()
+  _ = office.call_next(two_pm)
+  expect office.join([4]) fails OverLimit { overruns: [Overrun { student: 2, passes: 2 }] }
+}
+
+test "a student who joins with a later question doesn't pass themselves" {
+  var office = office_of(["Ann: heaps", "Bo: tries", "Bo: heaps"], 0)
+  _ = office.call_next(two_pm)
+  office.join([2])
+  expect everyones_passes(office) == [0, 0]
+}
+
+test "a turn that was saved before turns could be joined doesn't pass anyone twice" {
+  var office = json.decode_saved<Office>(
+    `{"pass_limit":1,"students":[{"name":"Ann","times_passed":1},{"name":"Bo","times_passed":0},`
+      + `{"name":"Cy","times_passed":0}],"questions":[`
+      + `{"student":0,"text":"tries","minutes":5,"is_private":false,"status":{"waiting":1}},`
+      + `{"student":1,"text":"heaps","minutes":5,"is_private":false,"status":"being_helped"},`
+      + `{"student":2,"text":"heaps","minutes":5,"is_private":false,"status":{"waiting":2}}],`
+      + `"called_at":"2027-01-07T14:00:00Z","is_over":false}`
+  )
+
+  office.join([2])
+  expect everyones_passes(office) == [1, 0, 0]
+}

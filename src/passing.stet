@@ -96,7 +96,8 @@ fn record_passes(edit students: List<Student>, questions: [Question], place: Pla
   }
 
   for id, edit student in students {
-    if passing_places(questions, id)[place] { student.times_passed += 1 }
+    student.is_passed_by_latest = passing_places(questions, id)[place]
+    if student.is_passed_by_latest { student.times_passed += 1 }
   }
 }
 
