@@ -5,6 +5,7 @@ import unicode
 import ./clock { WallClock }
 import ./forecast { Forecast }
 import ./form { Form, StopBox, leave_time }
+import ./moves { Move }
 import ./office { Office, QuestionId, Turn, Unanswered }
 import ./plans
 import ./proposals { Proposal }
@@ -73,8 +74,22 @@ pub type App {
   }
 
   claim every method except [commit, refresh, advance, undo] {
+    office.adds_none(:answered, (old @office).questions, @office.questions)
+  }
+
+  // **Joining is never proposed.** It starts with `nest`, and the methods after that carry it out.
+  claim every method except [
+    commit,
+    refresh,
+    advance,
+    undo,
+    nest,
+    attempt,
+    apply,
+    go_ahead,
+    override_limit,
+  ] {
     office.adds_none(:being_helped, (old @office).questions, @office.questions)
-      and office.adds_none(:answered, (old @office).questions, @office.questions)
   }
 
   claim every method except [commit, refresh, set_aside, undo] {

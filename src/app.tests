@@ -181,31 +181,58 @@ fn App.make(edit self, move: Action) {
   }
 }
 
-// The observer takes the new order from the screen. src/plans.tests checks that it's the right one.
+// Returns what the observer's notes would be if this step joins the turn that's in.
+fn Room.joining(self, step: Play) -> Observer? {
+  :nest(target) = step.action else return none
+  carried = (try @app.selected_row()).questions
+  onto = @app.rows[target % @app.rows.size].first()
+  if @observer.notes[carried[0]].fate is :called or @observer.notes[onto].fate is :waiting {
+    return none
+  }
+
+  var joined = copy @observer
+  joined.join(carried)
+  if joined.whose_fate_is(:called).any(id => joined.notes[id].is_private) { none } else { joined }
+}
+
+// The observer works out a join for itself, but takes a new order from the screen. src/plans.tests
+// checks that it's the right one.
 fn Room.move(edit self, step: Play) {
   selected = @app.selected_row()?.questions
+  joined = @joining(step)
   @app.make(step.action)
   if step.action is :rescue {
     wanted = if selected is some([id]) { @observer.rescue_of(id, @app.clock.now) } else { none }
-    made = if @app.mode is :confirming(asked) { asked.plan } else { @app.office.line() }
+    made = if @app.mode is :confirming(Pending { move: :reorder(plan), .. }) {
+      plan
+    } else {
+      @app.office.line()
+    }
+
     expect made == (wanted else @observer.line)
     expect (@app.notice is some(:refused(_))) == (selected is not none and wanted is none)
   }
 
   :confirming(pending) = copy @app.mode else {
-    expect @hurt_by(@app.office.line()).is_empty()
-    @observer.line = @app.office.line()
+    after = joined else @observer.with_line(@app.office.line())
+    expect @hurt_by(after).is_empty()
+    @observer = after
     return
   }
 
+  after = match pending.move {
+    :reorder(plan) => joined else @observer.with_line(plan)
+    :join(_) => joined else panic("nothing should join the turn")
+  }
+
   // The question names just those who would be hurt, and nothing changes until it's answered.
-  overruns = @observer.overruns_in(pending.plan)
-  expect not overruns.is_empty() or not @hurt_by(pending.plan).is_empty()
+  overruns = after.overruns()
+  expect not overruns.is_empty() or not @hurt_by(after).is_empty()
   for _ in 0..=step.thinks {
     shown = @app.trial_of(pending)
-    expect shown.overruns == overruns and Set.of(shown.stranded) == @stranded_by(pending.plan)
-    expect Set.of(shown.shortened) == @shortened_by(pending.plan)
-    expect Set.of(shown.past_stop) == @put_past_stop_by(pending.plan)
+    expect shown.overruns == overruns and Set.of(shown.stranded) == @stranded_by(after)
+    expect Set.of(shown.shortened) == @shortened_by(after)
+    expect Set.of(shown.past_stop) == @put_past_stop_by(after)
     @app.set_time(@app.clock.now + 1m)
   }
 
@@ -215,38 +242,43 @@ fn Room.move(edit self, step: Play) {
   if not overruns.is_empty() {
     @observer.judge(@app.office)
     @app.override_limit()
-    for overrun in overruns { @observer.visitors[overrun.student].allowed = overrun.passes }
   }
 
-  @observer.line = pending.plan
+  @observer = after
+  for overrun in overruns { @observer.visitors[overrun.student].allowed = overrun.passes }
 }
 
-fn Room.stranded_by(self, line: [Turn]) -> Set<Size> {
+fn Room.stranded_by(self, after: Observer) -> Set<Size> {
   (_, late_now) = @observer.walk_through(@observer.line, @app.clock.now)
-  (_, late_then) = @observer.walk_through(line, @app.clock.now)
+  (_, late_then) = after.walk_through(after.line, @app.clock.now)
   Set.of(late_then.keys().filter(id => not late_now.has(id)))
 }
 
-fn Room.shortened_by(self, line: [Turn]) -> Set<Size> {
+fn Room.shortened_by(self, after: Observer) -> Set<Size> {
   (_, late_now) = @observer.walk_through(@observer.line, @app.clock.now)
-  (_, late_then) = @observer.walk_through(line, @app.clock.now)
+  (_, late_then) = after.walk_through(after.line, @app.clock.now)
   Set.of(late_then.keys().filter(id => late_now.get(id) is some(had) and late_then[id] < had))
 }
 
-fn Room.put_past_stop_by(self, line: [Turn]) -> Set<Size> {
+fn Room.put_past_stop_by(self, after: Observer) -> Set<Size> {
   now = @app.clock.now
   (_, late_now) = @observer.walk_through(@observer.line, now)
   Set.of(
     @observer.whose_fate_is(:waiting).filter(
-      id => @observer.is_past_stop(line, id, now)
+      id => after.is_past_stop(after.line, id, now)
         and not @observer.is_past_stop(@observer.line, id, now)
         and late_now.get(id) != 0
     )
   )
 }
 
-fn Room.hurt_by(self, line: [Turn]) -> Set<Size> {
-  @stranded_by(line).union(@shortened_by(line)).union(@put_past_stop_by(line))
+fn Room.hurt_by(self, after: Observer) -> Set<Size> {
+  @stranded_by(after).union(@shortened_by(after)).union(@put_past_stop_by(after))
+}
+
+fn Room.is_harmless(self, line: [Turn]) -> Bool {
+  after = @observer.with_line(line)
+  @hurt_by(after).is_empty() and after.overruns().is_empty()
 }
 
 fn Room.check_estimates_and_proposals(self) {
@@ -266,12 +298,12 @@ fn Room.check_estimates_and_proposals(self) {
   found = merges.propose(@app.office, now)
   for merge in found {
     var merged = copy @app
-    merged.attempt(merge.plan, merge.huddle, "")
+    merged.attempt(:reorder(merge.plan), merge.huddle, "")
     line = merged.office.line()
     expect merged.mode is not :confirming(_) and line.has(merge.huddle)
     (fewer_minutes, _) = @observer.walk_through(line, now)
     expect fewer_minutes < minutes and merge.saved == 1m * (minutes - fewer_minutes)
-    expect @hurt_by(line).is_empty() and @observer.overruns_in(line).is_empty()
+    expect @is_harmless(line)
   }
 
   var wanted = @harmless_rescues().map(rescue => Proposal.rescue(rescue))
@@ -298,9 +330,7 @@ fn Room.harmless_rescues(self) -> List<Rescue> {
   var harmless = List<Rescue>()
   for id in by_leaving {
     plan = @observer.rescue_of(id, now) else continue
-    if @hurt_by(plan).is_empty()
-        and @observer.overruns_in(plan).is_empty()
-        and harmless.all(other => other.plan != plan) {
+    if @is_harmless(plan) and harmless.all(other => other.plan != plan) {
       harmless.push(Rescue { question: id, plan, starts: @observer.begins(plan, id, now) })
     }
   }
@@ -361,6 +391,52 @@ test "wherever the stop is, no merge puts anyone past it, and a move asks just i
     start.set_stop(afternoon().now + 1m * stop)
     try_every_move(start)
   }
+}
+
+test "whenever a student leaves or the stop is, a join asks just if it would hurt someone" {
+  // The last choice stands for the stop.
+  (who, turn_has_run) = (each(0..=4), each(0, 3, 7))
+  for minutes in 0..=24 {
+    var start = office_of(["Ann: heaps", "Bo: tries", "Cy: heaps", "Di: tries"])
+    start.correct_question(2, "heaps", 8)
+    time = afternoon().now + 1m * minutes
+    if who == 4 { start.set_stop(time) } else { start.correct_student(who, "Hurried", time) }
+    var room = Room { app: App.new(start, afternoon()), observer: Observer(start) }
+    room.act(:advance)
+    room.act(:wait(turn_has_run))
+    for row in 1..4 {
+      var joined = copy room
+      joined.act(:nest(0), row)
+      expect joined.observer.whose_fate_is(:called) == [0, row]
+      joined.check_estimates_and_proposals()
+    }
+  }
+}
+
+// An afternoon seldom has one turn joined twice.
+test "a turn is one pass, whoever joins it or leaves it, and across a restart" {
+  io.make_folders("thursday")
+  start = office_of(["Ann: a", "Bo: b", "Cy: c", "Bo: d", "Di: e"], each(0, 1))
+  var room = Room { app: App.new(start, afternoon()), observer: Observer(start) }
+  room.act(each(Action.put_before(0), Action.nest(0), Action.nest(1)), each(1..5))
+  room.act(:advance)
+  for first in 1..6 {
+    var once = copy room
+    once.act(:nest(0), first)
+    for leaver in 0..4 {
+      var left = copy once
+      left.act(:set_aside(:follow_up), leaver)
+      left.act(:restart)
+      for second in 1..5 {
+        var twice = copy left
+        twice.act(:nest(0), second)
+      }
+    }
+  }
+}
+
+fn Room.act(edit self, action: Action, row: Few = 0) {
+  @play(Play { row, action, thinks: 0, insists: true })
 }
 
 fn try_every_move(start: Office) {

@@ -2,37 +2,37 @@
 part of app
 
 // A change that's waiting for the professor's word.
-pub data Pending { plan: List<Turn>, moved: Turn, message: Text }
+pub data Pending { move: Move, moved: Turn, message: Text }
 
 // Whom the change would hurt if it were made now. This isn't kept, since it changes with the clock.
 pub fn App.trial_of(self, pending: Pending) -> Trial {
-  trial.of(@office, pending.plan, @clock.now) catch _ { panic("the plan was tried on this line") }
+  pending.move.trial(@office, @clock.now) catch _ { panic("the move was tried on this line") }
 }
 
-fn App.attempt(edit self, plan: [Turn], moved: Turn, message: Str) {
-  // A plan that hurts nobody is carried out at once, and no other is.
-  claim if plan != (old @office).line() and trial.is_harmless(old @office, plan, old @clock.now) {
-    office.is_rearranged(old @office, plan, @office) and @mode is :browsing
+fn App.attempt(edit self, take move: Move, moved: Turn, message: Str) {
+  // A move that hurts nobody is made at once, and no other is.
+  claim if move.changes(old @office) and move.is_harmless(old @office, old @clock.now) {
+    move.is_made(old @office, @office) and @mode is :browsing
   } else {
     @office == old @office
   }
 
-  if plan == @office.line() { return @refuse("That wouldn't change the line.") }
-  tried = trial.of(@office, plan, @clock.now) catch refusal {
+  if not move.changes(@office) { return @refuse("That wouldn't change the line.") }
+  tried = move.trial(@office, @clock.now) catch refusal {
     return @refuse(
       "{@names([refusal.question])}'s question is private, so it can't be in a huddle."
     )
   }
 
-  pending = Pending { plan, moved, message }
+  pending = Pending { move, moved, message }
   if tried.hurts_nobody() { @apply(pending) } else { @mode = :confirming(pending) }
 }
 
 fn App.apply(edit self, take pending: Pending) {
-  claim office.is_rearranged(old @office, pending.plan, @office) and @mode is :browsing
+  claim pending.move.is_made(old @office, @office) and @mode is :browsing
 
   var next = copy @office
-  next.rearrange(pending.plan) catch _ { panic("the plan was tried on this line") }
+  pending.move.make(edit next) catch _ { panic("the move was tried on this line") }
   @commit(next, pending.message)
   @select(pending.moved)
 }
@@ -48,14 +48,14 @@ pub fn App.go_ahead(edit self) {
 pub fn App.override_limit(edit self) {
   // An override covers the change that was asked about, and then the question is closed.
   claim if old @mode is :confirming(pending) {
-    office.is_rearranged(old @office, pending.plan, @office) and @mode is :browsing
+    pending.move.is_made(old @office, @office) and @mode is :browsing
   } else {
     @office == old @office
   }
 
   :confirming(pending) = copy @mode else return
   var next = copy @office
-  next.override_limit(pending.plan) catch _ { panic("the plan was tried on this line") }
+  pending.move.make_over_limit(edit next) catch _ { panic("the move was tried on this line") }
   @commit(next, "{pending.message} The limit was overridden.")
   @select(pending.moved)
 }
@@ -73,18 +73,22 @@ pub fn App.pick_up(edit self) {
   @mode = :carrying(row.questions)
 }
 
-// Nests the questions in the selected turn.
+// Nests the questions in the selected turn, even if that has been called in.
 pub fn App.nest(edit self, carried: Turn) {
-  (_, position) = @waiting_row() else return
+  row = @selected_row() else return
+  position =
+    row.position else return @attempt(:join(carried), carried, "{@names(carried)} joined the turn.")
+
   line = @office.line()
   message = "Huddled {@names(line[position] + carried)}."
-  @attempt(plans.nest(line, carried, position), carried, message)
+  @attempt(:reorder(plans.nest(line, carried, position)), carried, message)
 }
 
 // Puts the questions ahead of the selected turn.
 pub fn App.put_before(edit self, carried: Turn) {
   (_, position) = @waiting_row() else return
-  @attempt(plans.put_before(@office.line(), carried, position), carried, "Moved {@names(carried)}.")
+  plan = plans.put_before(@office.line(), carried, position)
+  @attempt(:reorder(plan), carried, "Moved {@names(carried)}.")
 }
 
 pub fn App.accept(edit self, rank: Size) {
@@ -97,7 +101,7 @@ pub fn App.accept(edit self, rank: Size) {
 
   match copy @proposals[rank] {
     :rescue(rescue) => @attempt_rescue(rescue)
-    :merge(merge) => @attempt(merge.plan, merge.huddle, "Huddled {@names(merge.huddle)}.")
+    :merge(merge) => @attempt(:reorder(merge.plan), merge.huddle, "Huddled {@names(merge.huddle)}.")
   }
 }
 
@@ -111,7 +115,7 @@ pub fn App.shift(edit self, direction: Direction) {
   if not 0 <= neighbor < plan.size { return @refuse("That turn can't go any {direction.name}.") }
   message = "Moved {@names(plan[position])} {direction.name}."
   plan.swap(position, neighbor)
-  @attempt(plan, row.questions, message)
+  @attempt(:reorder(plan), row.questions, message)
 }
 
 // Makes the selected question's rescue, as an ordinary move.
@@ -130,7 +134,7 @@ pub fn App.rescue(edit self) {
 }
 
 fn App.attempt_rescue(edit self, rescue: Rescue) {
-  @attempt(rescue.plan, [rescue.question], "Moved {@names([rescue.question])}'s turn up.")
+  @attempt(:reorder(rescue.plan), [rescue.question], "Moved {@names([rescue.question])}'s turn up.")
 }
 
 // Takes the selected question out of its huddle, or breaks up the selected huddle.
@@ -138,7 +142,7 @@ pub fn App.separate(edit self) {
   (row, _) = @waiting_row() else return
   if row.kind is :alone { return @refuse("That question isn't in a huddle.") }
   message = "Took {@names(row.questions)} out of the huddle."
-  @attempt(plans.separate(@office.line(), row.questions), row.questions, message)
+  @attempt(:reorder(plans.separate(@office.line(), row.questions)), row.questions, message)
 }
 
 pub fn App.toggle_private(edit self) {

@@ -82,6 +82,7 @@ test "each kind of change outlasts a kill" with scenarios {
       ("1x", "out of the huddle"),
       ("[o", "overridden"),
       ("[o[o\r", "Calling Cy"),
+      ("\r\x1b[F \x1b[A\x1b[A o", "Cy joined"),
       ("\r\r", "Answered"),
       ("p", "now private"),
       ("w", "Withdrawn"),
@@ -110,6 +111,19 @@ test "the stop is the same time after a restart" with scenarios {
     reopened = screen(open())
     expect shown.ends_with("1 past the stop (*)") and reopened.contains(shown)
     expect reopened.lines().any(line => line.contains("Cy") and line.contains("*10m"))
+  })
+}
+
+test "those who joined are still in after a restart, and can be followed up" with scenarios {
+  scenarios.run(main, autostart: false, () => {
+    first = open()
+    press(first, "aAnn\r\rheaps\raBo\r\rheaps\r\r\x1b[B \x1b[A ", "Bo joined")
+    first.type_text("qq")
+    expect first.wait_for_exit(5s) == 0
+    second = open()
+    expect shows(second, "now Huddle of 2")
+    press(second, "\x1b[Ff\r", "Answered Ann.")
+    expect listed() == "Office hours: 1 answered, 0 withdrawn, 1 to follow up.\n- Bo: heaps\n"
   })
 }
 

@@ -20,6 +20,8 @@ pub data Observer {
   notes: List<Note>,
   line: List<Turn>,
   called_at: Moment? = none,
+  // The students whom the latest turn has passed.
+  passed: Set<Size> = Set(),
   stop: Moment?,
 }
 
@@ -70,16 +72,23 @@ pub fn Observer.has_company(self, id: Size) -> Bool {
 }
 
 pub fn Observer.call_next(edit self) {
-  turn = @line.remove(0)
-  var passed = Set<Size>()
+  @passed = Set()
+  @join(@line[0])
+}
+
+pub fn Observer.join(edit self, ids: Turn) {
+  @settle(ids, :called)
   for id in @line.flat_map(behind => behind) {
     student = @notes[id].student
-    if turn.any(other => other > id and @notes[other].student != student) { passed.add(student) }
+    if not @passed.has(student)
+        and ids.any(other => other > id and @notes[other].student != student) {
+      @passed.add(student)
+      @visitors[student].passes += 1
+    }
   }
-
-  for student in passed { @visitors[student].passes += 1 }
-  for id in turn { @notes[id].fate = :called }
 }
+
+pub fn Observer.with_line(self, line: [Turn]) -> Observer { Observer { ..self, line } }
 
 // How often each student will have been passed once the whole line has been served.
 fn Observer.final_passes(self) -> List<Int> {
@@ -88,9 +97,9 @@ fn Observer.final_passes(self) -> List<Int> {
   served.visitors.map(visitor => visitor.passes)
 }
 
-// Whom this line would take beyond what they're allowed.
-pub fn Observer.overruns_in(self, line: [Turn]) -> List<Overrun> {
-  passes = Observer { ..self, line }.final_passes()
+// Whom the line would take beyond what they're allowed.
+pub fn Observer.overruns(self) -> List<Overrun> {
+  passes = @final_passes()
   List
     .filled_by(passes.size, student => Overrun { student, passes: passes[student] })
     .filter(overrun => overrun.passes > @visitors[overrun.student].allowed)
@@ -103,6 +112,10 @@ pub fn Observer.walk_through(self, line: [Turn], now: Moment) -> (Int, Map<Size,
   current = @whose_fate_is(:called)
   if not current.is_empty() and @called_at is some(called_at) {
     minutes = max(@minutes_for(current) - (now - called_at).seconds() / 60, 0)
+    for id in current {
+      leaves_at = @visitors[@notes[id].student].leaves_at else continue
+      if now + 1m * minutes > leaves_at { too_late[id] = max((leaves_at - now).seconds() / 60, 0) }
+    }
   }
 
   for turn in line {

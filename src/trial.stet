@@ -1,6 +1,8 @@
 // Tries a plan on a copy of the office, to see whom it would hurt.
 import ./forecast
-import ./office { Office, OverLimit, Overrun, QuestionId, Turn, is_allowed, is_rearranged }
+import ./office {
+  Office, OverLimit, Overrun, QuestionId, Turn, is_allowed, is_joined, is_rearranged, may_join,
+}
 
 pub data Trial {
   // If there are any, the plan takes an override.
@@ -19,25 +21,34 @@ pub fn Trial.hurts_nobody(self) -> Bool {
   @overruns.is_empty() and @stranded.is_empty() and @shortened.is_empty() and @past_stop.is_empty()
 }
 
-// Whether the plan needs no override, everyone who's reached in time now still would be, the rest
-// would get no less of their turn, and nobody who has minutes to lose would be put past the stop.
+// Whether everyone who was reached in time still is, the rest get no less of their turn, and nobody
+// who has minutes to lose is put past the stop.
+spec fn spares_everyone(before: Office, after: Office, now: Moment) -> Bool {
+  (every id in 0..before.questions.size {
+    if forecast.of(after, now).is_too_late(after, id) {
+      forecast.of(before, now).is_too_late(before, id)
+        and forecast.of(after, now).time_given(after, id)
+          >= forecast.of(before, now).time_given(before, id)
+    }
+  })
+    and every id in 0..before.questions.size {
+      if forecast.of(after, now).is_past_stop(after, id) {
+        forecast.of(before, now).is_past_stop(before, id)
+          or forecast.of(before, now).time_given(before, id) == 0s
+      }
+    }
+}
+
+// Whether the plan needs no override, and would spare everyone.
 pub spec fn is_harmless(office: Office, plan: [Turn], now: Moment) -> Bool {
   is_allowed(office, plan) and every after: Office {
-    if is_rearranged(office, plan, after) {
-      (every id in 0..office.questions.size {
-        if forecast.of(after, now).is_too_late(after, id) {
-          forecast.of(office, now).is_too_late(office, id)
-            and forecast.of(after, now).time_given(after, id)
-              >= forecast.of(office, now).time_given(office, id)
-        }
-      })
-        and every id in 0..office.questions.size {
-          if forecast.of(after, now).is_past_stop(after, id) {
-            forecast.of(office, now).is_past_stop(office, id)
-              or forecast.of(office, now).time_given(office, id) == 0s
-          }
-        }
-    }
+    if is_rearranged(office, plan, after) { spares_everyone(office, after, now) }
+  }
+}
+
+pub spec fn is_harmless_to_join(office: Office, joining: [QuestionId], now: Moment) -> Bool {
+  may_join(office, joining) and every after: Office {
+    if is_joined(office, joining, after) { spares_everyone(office, after, now) }
   }
 }
 
@@ -90,6 +101,21 @@ pub fn of(office: Office, plan: [Turn], now: Moment) -> Trial {
     outcome.override_limit(plan)
   }
 
+  compare(office, outcome, overruns, now)
+}
+
+// The same, for questions that would join the turn that's in.
+pub fn of_joining(office: Office, joining: [QuestionId], now: Moment) -> Trial {
+  var outcome = copy office, overruns = List<Overrun>()
+  outcome.join(joining) catch OverLimit(refusal) {
+    overruns = refusal.overruns
+    outcome.join_over_limit(joining)
+  }
+
+  compare(office, outcome, overruns, now)
+}
+
+fn compare(office: Office, outcome: Office, take overruns: List<Overrun>, now: Moment) -> Trial {
   before = forecast.of(office, now)
   after = forecast.of(outcome, now)
   stranded = after.slots.keys()

@@ -142,9 +142,9 @@ test "a turn moves a step at a time, or straight to a place" {
   expect desk.app.office.line() == [[0], [1], [2]] and desk.app.selected == 0
 }
 
-test "a turn that has been called in stays as it is" {
+test "a turn that has been called in can't be picked up, moved, split or overtaken" {
   var desk = Desk.new(three)
-  expect desk.press("\r{each("]", " ", "x", "{down} {up} ")}").contains("already been called in")
+  expect desk.press("\r{each("]", " ", "x", "{down} {up}b")}").contains("already been called in")
   expect desk.app.office.line() == [[1], [2]]
 }
 
@@ -545,6 +545,109 @@ test "every key is in two rows of help at 80 by 24" {
     "╯\n\nenter call next a add student c add question e edit t stop u undo q quit\n"
       + "space huddle x split [ ] move r rescue p private w withdraw f follow up l left"
   )
+}
+
+test "a latecomer joins the turn that's in, and is answered with it" {
+  var desk = Desk.new(["Ann: heaps"])
+  screen = desk.press("\raBo\r\rheaps\r {up} ")
+  expect screen.contains("now Huddle of 2 6 │\n│ · Ann heaps 5 0/3 │\n│ · Bo heaps 5 0/3 │\n│ │")
+  expect screen.contains("\nBo joined the turn.\n") and desk.app.office.line().is_empty()
+  expect ui.highlighted_text(desk.frame()).contains("Bo") and desk.app.mode is :browsing
+  expect desk.press("\r").contains("2 answered")
+}
+
+test "a join isn't proposed, the waits follow it, and u takes it back" {
+  var desk = Desk.new(["Ann: heaps", "Bo: tries", "Cy: heaps"])
+  expect not desk.press("\r").contains("press a number")
+  before = copy desk.app.office
+  screen = desk.press("{end} {up}{up} ")
+  expect screen.contains("1 Bo tries 5 6m 1/3") and screen.contains("clears at 2:11pm (11m)")
+  undone = desk.press("u")
+  expect undone.contains("now Ann heaps 5 0/3 │\n│ 1 Bo tries 5 5m 0/3 │\n│ 2 Cy heaps 5 10m 0/3")
+  expect desk.app.office == before
+}
+
+// Ann is in, and then come Bo and Cy in a huddle, and Di.
+fn Desk.with_huddle_waiting() -> Desk {
+  var desk = Desk.new(["Ann: heaps"])
+  _ = desk.press("aBo\r\rheaps\t8\raCy\r\rheaps\raDi\r\rgit\r{up} {up} \r")
+  desk
+}
+
+test "a whole huddle joins by its heading" {
+  var desk = Desk.with_huddle_waiting()
+  screen = desk.press("{down} {up} ")
+  expect screen.contains("now Huddle of 3 10 │") and screen.contains("1 Di git 5 10m")
+  expect screen.contains("Bo, Cy joined the turn.")
+  expect ui.highlighted_text(desk.frame()).contains("Bo")
+}
+
+test "one of a huddle joins alone, and the next can join by any row of the turn" {
+  var desk = Desk.with_huddle_waiting(), at_once = Desk.with_huddle_waiting()
+  screen = desk.press("{down}{down} {up}{up} ")
+  expect screen.contains("now Huddle of 2 9 │")
+  expect screen.contains("1 Cy heaps 5 9m") and screen.contains("2 Di git 5 14m")
+  expect desk.press("{down} {up.repeat(each(1, 2, 3))} ").contains("Cy joined the turn.")
+  _ = at_once.press("{down} {up} ")
+  expect desk.app.office == at_once.app.office
+}
+
+const two_alike: List<Str> = ["Ann: heaps", "Bo: heaps", "Cy: git"]
+
+test "a turn that's joined still runs from when it was called in" {
+  (later, before, after) = each((3m, "7m", "3m"), (20m, "5m", "0m"))
+  var desk = Desk.new(two_alike)
+  _ = desk.press("\r")
+  expect desk.wait(later).contains("2 Cy git 5 {before}")
+  expect desk.press("{down} {up} ").contains("1 Cy git 5 {after}")
+}
+
+test "w, f and l work on someone who joined" {
+  (key, tally) = each(("w", "1 withdrawn, 0"), ("f", "0 withdrawn, 1"), ("l", "0 withdrawn, 1"))
+  var desk = Desk.new(two_alike)
+  expect desk.press("\r{down} {up} {key}").contains("now Ann heaps 5")
+  expect desk.press("\r").contains("1 answered, {tally} to follow up")
+}
+
+test "someone who joined can't be picked up, moved, split off or overtaken" {
+  var desk = Desk.new(two_alike)
+  _ = desk.press("\r{down} {up} ")
+  joined = copy desk.app.office
+  expect desk.press(each(" ", "x", "]", "[", "{down} {up}b")).contains("already been called in")
+  expect desk.app.office == joined
+}
+
+test "the screen says why a private question can't join the turn, or be joined" {
+  (keys, name) = each(("p{down}", "Ann"), ("{down}p", "Bo"))
+  var desk = Desk.new(two_alike)
+  expect desk.press("\r{keys} {up} ").contains("{name}'s question is private")
+  expect desk.app.office.line() == [[1], [2]]
+}
+
+test "a join that's over the limit waits for o" {
+  var desk = Desk.new(["Ann: heaps", "Bo: tries", "Cy: heaps"], 0)
+  expect desk.press("\r{end} {up}{up} y").contains("Passed more often than the limit of 0: Bo (1).")
+  expect desk.app.office.line() == [[1], [2]]
+  screen = desk.press("o")
+  expect screen.contains("Cy joined the turn. The limit was overridden.")
+  expect screen.contains("1 Bo tries 5 6m !1/0")
+    and ui.highlighted_text(desk.frame()).contains("Cy")
+}
+
+test "a join that would hurt someone asks first, even if they're in the turn" {
+  (keys, reason) = each(
+    ("e\r+5\r\r", "No longer reached before they must leave: Ann."),
+    ("{down}e\r+10\r\r", "No longer reached before they must leave: Bo."),
+    ("{down}e\r+8\r\r", "less of their turn before they must leave: Bo."),
+    ("t+6\r", "Would be past the stop: Bo."),
+  )
+
+  var desk = Desk.new(["Ann: heaps", "Bo: tries", "Cy: heaps"])
+  expect desk.press("\r{keys}{end} {up}{up} o").contains(reason)
+  _ = desk.press(escape)
+  expect desk.app.office.line() == [[1], [2]]
+  expect desk.press("{end} {up}{up} y").contains("Cy joined the turn.")
+  expect desk.app.office.line() == [[1]]
 }
 
 test "u takes back one change at a time, even the end" {
