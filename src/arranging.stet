@@ -15,6 +15,7 @@ fn App.attempt(edit self, take move: Move, moved: Turn, message: Str) {
     move.is_made(old @office, @office) and @mode is :browsing
   } else {
     @office == old @office
+      and (@mode == old @mode or (@mode is :confirming(pending) and pending.move == move))
   }
 
   if not move.changes(@office) { return @refuse("That wouldn't change the line.") }
@@ -39,6 +40,9 @@ fn App.apply(edit self, take pending: Pending) {
 
 // Makes the pending change, unless it takes an override.
 pub fn App.go_ahead(edit self) {
+  claim @office == old @office
+    or (old @mode is :confirming(pending) and pending.move.is_made(old @office, @office))
+
   if copy @mode is :confirming(pending) and @trial_of(pending).overruns.is_empty() {
     @apply(pending)
   }
@@ -69,12 +73,32 @@ fn App.waiting_row(edit self) -> (Row, Size)? {
 }
 
 pub fn App.pick_up(edit self) {
+  claim if (old self).selected_row() is some(row) and row.position is not none {
+    @mode == :carrying(row.questions)
+  } else {
+    @mode == old @mode
+  }
+
   (row, _) = @waiting_row() else return
   @mode = :carrying(row.questions)
 }
 
 // Nests the questions in the selected turn, even if that has been called in.
 pub fn App.nest(edit self, carried: Turn) {
+  // Those who join are the ones that were carried, at once if that's harmless, or else after
+  // asking.
+  claim if (old self).selected_row() is some(row) and row.position is none {
+    if trial.is_harmless_to_join(old @office, carried, old @clock.now) {
+      office.is_joined(old @office, carried, @office)
+    } else {
+      @office == old @office
+        and (@mode == old @mode
+          or (@mode is :confirming(pending) and pending.move == :join(carried)))
+    }
+  } else {
+    office.adds_none(:being_helped, (old @office).questions, @office.questions)
+  }
+
   row = @selected_row() else return
   position =
     row.position else return @attempt(:join(carried), carried, "{@names(carried)} joined the turn.")
@@ -99,6 +123,7 @@ pub fn App.accept(edit self, rank: Size) {
     office.is_rearranged(old @office, (old @proposals)[rank].plan(), @office) and @mode is :browsing
   }
 
+  prove trial.is_harmless(@office, @proposals[rank].plan(), @clock.now)
   match copy @proposals[rank] {
     :rescue(rescue) => @attempt_rescue(rescue)
     :merge(merge) => @attempt(:reorder(merge.plan), merge.huddle, "Huddled {@names(merge.huddle)}.")

@@ -65,6 +65,16 @@ pub fn of(office: Office, now: Moment) -> Forecast {
     }
   }
 
+  // Nothing begins sooner than the turn that's in, so joining that never makes a question wait.
+  claim every id, question in office.questions {
+    if result.slots.get(id) is some(slot) {
+      slot.starts >= now
+        and if question.status is :being_helped {
+          slot == Slot { starts: now, ends: free_at(office, line, now, 0) }
+        }
+    }
+  }
+
   // The rule for merges is worded with `is_too_late`, so this says what that means.
   claim every position, turn in line {
     every id in turn {
@@ -104,6 +114,15 @@ pub fn of(office: Office, now: Moment) -> Forecast {
     invariant every position in 0..done {
       every id in line[position] {
         forecast.slots.get(id) is some(slot) and slot.ends >= slot.starts + 1m
+      }
+    }
+
+    invariant forecast.clears >= now and every id, question in office.questions {
+      if forecast.slots.get(id) is some(slot) {
+        slot.starts >= now
+          and if question.status is :being_helped {
+            slot == Slot { starts: now, ends: free_at(office, line, now, 0) }
+          }
       }
     }
 

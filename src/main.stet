@@ -32,6 +32,7 @@ claim never uses App.override_limit except [view.show]
 claim never uses App.go_ahead except [view.show]
 claim never uses App.undo except [view.show]
 claim never uses App.advance except [view.show]
+claim never uses App.nest except [view.show]
 claim never uses App.set_aside except [view.show]
 claim never uses App.toggle_private except [view.show]
 claim never uses App.set_time except [view.show]

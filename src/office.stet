@@ -98,6 +98,11 @@ pub type Office {
     adds_none(:being_helped, old @questions, @questions)
   }
 
+  // Whom the turn that's in has passed is remembered until the next is called.
+  claim every method except [call_next, join, join_over_limit] {
+    every id, was in old @students { @students[id].is_passed_by_latest == was.is_passed_by_latest }
+  }
+
   claim every method except [set_stop] { @stops_at == old @stops_at }
 
 pub Office is Json { is_saved = true }
@@ -356,6 +361,13 @@ pub fn Office.call_next(edit self, now: Moment) -> Bool {
   claim every student in 0..@students.size {
     @students[student].times_passed
       == (old @students)[student].times_passed + Int(is_left_behind(@questions, student))
+  }
+
+  // And that's noted, so that a question which joins the turn doesn't pass them again.
+  claim if result {
+    every id, student in @students {
+      student.is_passed_by_latest == is_left_behind(@questions, id)
+    }
   }
 
   front = @front() else return false

@@ -92,7 +92,8 @@ fn record_passes(edit students: List<Student>, questions: [Question], place: Pla
   claim students.size == old students.size
   claim every id in 0..students.size {
     students[id].times_passed
-      == (old students)[id].times_passed + Int(turn_passes(questions, place, id))
+        == (old students)[id].times_passed + Int(turn_passes(questions, place, id))
+      and students[id].is_passed_by_latest == turn_passes(questions, place, id)
   }
 
   for id, edit student in students {

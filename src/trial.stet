@@ -106,10 +106,21 @@ pub fn of(office: Office, plan: [Turn], now: Moment) -> Trial {
 
 // The same, for questions that would join the turn that's in.
 pub fn of_joining(office: Office, joining: [QuestionId], now: Moment) -> Trial {
+  claim if may_join(office, joining) { succeeds }
+  claim if succeeds { result.overruns.is_empty() == may_join(office, joining) }
+  claim if succeeds {
+    result.hurts_nobody() == is_harmless_to_join(office, joining, now)
+  }
+
   var outcome = copy office, overruns = List<Overrun>()
   outcome.join(joining) catch OverLimit(refusal) {
     overruns = refusal.overruns
     outcome.join_over_limit(joining)
+  }
+
+  prove is_joined(office, joining, outcome)
+  prove every after: Office {
+    if is_joined(office, joining, after) { identical(after, outcome) }
   }
 
   compare(office, outcome, overruns, now)

@@ -28,6 +28,9 @@ pub fn show(edit app: App, now: Moment) {
 
   claim before App.toggle_private(_) { ui.is_pressed(:char('p')) returned true }
 
+  // What's put in a turn is what was picked up.
+  claim before App.nest(state, carried) { state.mode == :carrying(carried) }
+
   // Only the timer moves the clock, so a key acts on the estimates and proposals that were drawn.
   claim before App.set_time(_, _) { ui.every("clock", _) returned true }
 
