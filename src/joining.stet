@@ -105,6 +105,7 @@ pub fn Office.join(edit self, joining: [QuestionId]) {
 }
 
 // Like `join`, on the professor's word that students may go over the limit this once.
+// allow(slow-guard): it's one look at the questions, and recording the passes takes many.
 pub fn Office.join_over_limit(edit self, joining: [QuestionId]) {
   require @is_helping(), joining.all(id => @questions.get(id)?.status is some(:waiting(_)))
   claim if fails { identical(self, old self) } else { is_joined(old self, joining, self) }

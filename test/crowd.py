@@ -17,6 +17,7 @@ import time
 STUDENTS = 100
 TOPICS = ["base case", "segfault", "Q3", "merge conflict", "heap sort", "valgrind", "makefile"]
 COMMAND = [os.environ["PROGRAM"], "crowd"]
+UP, HOME, END = "\x1b[A", "\x1b[H", "\x1b[F"
 
 
 def drain(keyboard):
@@ -53,8 +54,10 @@ def arrival(n):
 signal.alarm(180)
 
 # Make the last question private, accept three merges from below the rescues, set a stop, accept a
-# rescue, answer a turn, and withdraw the next.
-program = start_and_type("".join(map(arrival, range(STUDENTS))) + "p333t+300\r1\r\rw")
+# rescue, call a turn, have the last row but one join it by an override, answer them, and
+# withdraw the next.
+join = f"{END}{UP} {HOME} o"
+program = start_and_type("".join(map(arrival, range(STUDENTS))) + f"p333t+300\r1\r{join}\rw")
 while not (before := listed()) or " 0 withdrawn" in before[0]:
     time.sleep(0.1)
 program.kill()
@@ -68,6 +71,8 @@ with open("crowd/office.json") as file:
     saved = json.load(file)
 assert "stops_at" in saved
 statuses = [question["status"] for question in saved["questions"]]
+# A merge took the last question but one forward, so that row held the one before it.
+assert statuses[-3] == "answered" and answered == 2, "it didn't join the turn"
 places = {status["waiting"] for status in statuses if "waiting" in status}
 assert len(places) < len(still_open), "the merges left no huddle"
 assert stat.S_IMODE(os.stat("crowd/office.json").st_mode) == 0o600
