@@ -42,7 +42,7 @@ out for at least 80 columns and 24 rows.
 | Enter | Call the next turn in. Press it again when that turn is answered |
 | `a` | Add a student. They may leave at `3:30`, `3pm` or `15:30`, or in `+45` minutes |
 | `c`, `e` | Add another question for the selected student, or edit the selected one |
-| Space | Pick up a question or a huddle. Then Space nests it in another turn, or `b` puts it before one |
+| Space | Pick up a question or a huddle. Then Space nests it in another turn, even the one that's in, or `b` puts it before a waiting one |
 | `1` `2` `3` | Accept a proposed rescue or merge |
 | `x` | Take a question out of its huddle, or break up the huddle |
 | `[` `]` | Move a turn earlier or later |
@@ -59,6 +59,11 @@ have ended in time, or they would now get fewer of its minutes. It also hurts a 
 it past the stop, unless its student would have got no minutes of that turn anyway. No proposal does
 any of that. A move that does names the students and waits for `y`, and one that breaks the limit
 waits for `o`, to override. NOTES.md says just what counts as a pass, and has the smaller rules.
+
+**Latecomers.** Pick up a waiting question or a whole huddle, and press Space on any row of the turn
+that's in. They join it, and are answered with it. The turn is as long as any such huddle, counted
+from when it was called in. Joining is a move, so it asks first if it would hurt anyone or break the
+limit, and a private question can't join or be joined. It's never proposed.
 
 **The stop.** A waiting question is past the stop if its turn would begin at or after that time,
 since you finish any turn that you begin. You're told if a question is past it as it's entered.
@@ -93,7 +98,8 @@ never to remove a question.
   change it, and a form that's saved gives its question the mark that was ticked.
 - **The limit.** The real line takes a student over the limit, or further over it, only when `o` is
   pressed, and one press makes one change. That counts the passes they've had and those that the
-  line has in store, and each call records just whom it passes.
+  line has in store, and each call records just whom it passes. A join records a pass for just those
+  whom the turn now leaves behind and hadn't passed already.
 - **No question is lost.** Saving a form for a new one puts it in the line, or says what's wrong.
   None is dropped, and one that's settled stays so. Only `w` while it's selected withdraws it, only
   Enter after a call answers it, and only its own form rewords it. Ending puts every open question
@@ -103,6 +109,10 @@ never to remove a question.
   open, and printing it leaves out no line.
 - **The order.** A new order puts each question in the turn that it was given, with or without an
   override. A call brings in the whole front turn, and nobody else.
+- **Joining** brings in just the questions that were picked up, and sends nobody out. Every other
+  question keeps its place, and so its order and its huddle. A join that breaks no rule and hurts
+  nobody is made at once, and no other is made without `y` or `o`. The turn still runs from when it
+  was called in. Accepting a proposal never brings a question in.
 - **The estimates.** A waiting question starts when the turns ahead of it end, and is too late just
   if its student leaves before its own turn ends. It's past the stop just if it starts at or after
   that time. No estimate is left over from an earlier line.
@@ -123,10 +133,11 @@ never to remove a question.
 - **Saving.** After each autosave, the latest change has been written or the screen is given the
   warning. Those bytes read back as the same line. Nothing is written before the first change.
 
-Each new order is checked at run time against privacy and the limit, and so is each proposal for
-whom it would hurt. It's proved that those checks refuse just what breaks a rule, and that a refused
-order changes nothing. A saved file is checked as it's read, for privacy and for questions left
-hanging. It can't be checked against the limit, since it doesn't record overrides.
+Each new order and each join is checked at run time against privacy and the limit, and so is each
+proposal for whom it would hurt. It's proved that those checks refuse just what breaks a rule, and
+that a refused order or join changes nothing. A saved file is checked as it's read, for privacy and
+for questions left hanging. It can't be checked against the limit, since it doesn't record
+overrides.
 
 The proofs are about calls that finish. They don't rule out a panic, which undoes that key.
 
@@ -138,6 +149,8 @@ The proofs are about calls that finish. They don't rule out a panic, which undoe
 - That any merges are found, that their questions are alike, and that the huddle shown is the one made.
 - The order of the proposals, that no move is shown twice, and that the best merge keeps a row.
 - That `r` makes the selected question's rescue, or says why it can't.
+- That a join which would hurt someone opens the dialog, that the screen says who joined, and that
+  the selection follows them.
 - The stop's marks and count, and the notice about a new question.
 - That the words and numbers typed in a form or the stop's box are what's entered, and reading
   times.
@@ -145,9 +158,9 @@ The proofs are about calls that finish. They don't rule out a panic, which undoe
 - When the program saves and prints, that it reads the file that it wrote, that the warning fits on
   the screen, and that the file outlasts kills, power cuts and a full disk.
 
-src/app.tests plays generated afternoons, with edits, stops, rescues, overrides, undos and restarts,
-in front of an observer that keeps its own notes of every question, pass and minute, and finds the
-rescues for itself (src/observer.tests).
+src/app.tests plays generated afternoons, with edits, stops, rescues, joins, overrides, undos and
+restarts, in front of an observer that keeps its own notes of every question, pass and minute, and
+finds the rescues for itself (src/observer.tests).
 
 A change takes about 3 ms with 20 students and two questions each, 0.15 s with 100 students, and
 about 1 s with 200. If nobody has a minute to spare, those last two are 0.5 s and 6 s. Most of that
