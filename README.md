@@ -33,8 +33,8 @@ private mark. At 80 by 24 there's always room for 140 columns of them, and usual
     tmp/main thursday --limit 2    # begins office hours, or carries on with them
     tmp/main thursday --list       # prints the unanswered questions
 
-Each change is saved in the folder `thursday`. Use a new folder for each session. The screen is laid
-out for at least 80 columns and 24 rows.
+Each change is saved in the folder `thursday`, and nothing is saved before the first. Use a new folder
+for each session. The screen is laid out for at least 80 columns and 24 rows.
 
 | Key | What it does |
 |-|-|
@@ -88,25 +88,28 @@ That rule is all that the program knows about problems. "Q2a" and "Q2b" don't cl
 "Q2 and 3" names only 2. So different problems that are worded in those ways can still be proposed.
 
 ## What's proved
-The rules are claimed of every change to an office (src/office.stet), of the real line
-(src/app.stet), and of the keys (src/view.stet). Undo is the one exception. It takes `u`, and is
-proved to bring back just the state before the last change, even if that was an overridden one, and
-never to remove a question.
+These rules hold for every change to the line except undo. Undo takes `u`, and is proved to bring back
+just the line as it was before the last change, even if that line was overridden. It never removes a
+question.
+
+Where a rule names a key, it's proved what the key's action does, and that no other key sets it off.
+That the key itself does is only tested. Most of the claims are in src/office.stet, src/app.stet and
+src/view.stet.
 
 - **Privacy.** A private question is never in a huddle, whether it's waiting or has been called in.
   Its mark changes only by `p` while it's selected, or by its own form. Outside a huddle `p` does
   change it, and a form that's saved gives its question the mark that was ticked.
-- **The limit.** The real line takes a student over the limit, or further over it, only when `o` is
-  pressed, and one press makes one change. That counts the passes they've had and those that the
-  line has in store, and each call records just whom it passes. A join records a pass for just those
-  whom the turn now leaves behind and hadn't passed already.
+- **The limit.** A student goes over the limit, or further over it, only when `o` is pressed, and one
+  press makes one change. That counts the passes they've had and those that the line has in store.
+  A turn is one pass, however many later arrivals sit in it or join it. A call or a join records a
+  pass for just the students whom that turn passes, and hadn't passed already.
 - **No question is lost.** Saving a form for a new one puts it in the line, or says what's wrong.
   None is dropped, and one that's settled stays so. Only `w` while it's selected withdraws it, only
   Enter after a call answers it, and only its own form rewords it. Ending puts every open question
   on the follow-up list.
 - **The follow-up list** has each of its questions once, with the student's name, the words and any
-  private mark, and has no others. The report has that whole list and any question that's still
-  open, and printing it leaves out no line.
+  private mark, and has no others. What's printed at the end, or by `--list`, has that whole list
+  and any question that's still open.
 - **The order.** A new order puts each question in the turn that it was given, with or without an
   override. A call brings in the whole front turn, and nobody else.
 - **Joining** brings in just the questions that were picked up, and sends nobody out. Every other
@@ -116,8 +119,8 @@ never to remove a question.
 - **The estimates.** A waiting question starts when the turns ahead of it end, and is too late just
   if its student leaves before its own turn ends. It's past the stop just if it starts at or after
   that time. No estimate is left over from an earlier line.
-- **Part of a turn.** By those estimates, if a student would get some of their turn and must leave
-  before it ends, no proposal makes it begin later, and no move does until `y` or `o` is pressed.
+- **Part of a turn.** No proposal delays a student's turn if, by those estimates, they'd have had some
+  of it and would then have to leave before it ends. Nor does a move, until `y` or `o` is pressed.
 - **The stop.** If a turn would begin before the stop, and before its student must leave, no proposal
   puts it past the stop, and no move does until `y` or `o` is pressed. That the dialog names the
   student is only tested. The stop changes only by its own box, which changes no question.
@@ -130,14 +133,15 @@ never to remove a question.
   a rescue.
 - **Different problems.** No proposal puts two clashing questions in one turn, unless they were in
   one already. Reading the problem numbers from their words is only tested.
-- **Saving.** After each autosave, the latest change has been written or the screen is given the
-  warning. Those bytes read back as the same line. Nothing is written before the first change.
+- **Saving.** Whenever the program saves, the latest change has been written or the screen is given a
+  warning. What's written reads back as the same line. That supposes that nothing else touches the
+  file: the program doesn't notice if it's removed or replaced while the line is open.
 
-Each new order and each join is checked at run time against privacy and the limit, and so is each
-proposal for whom it would hurt. It's proved that those checks refuse just what breaks a rule, and
-that a refused order or join changes nothing. A saved file is checked as it's read, for privacy and
-for questions left hanging. It can't be checked against the limit, since it doesn't record
-overrides.
+The program checks every new order and every join against privacy and the limit, and tries every
+proposal to see whom it would hurt. It's proved that those checks refuse just what breaks a rule, and
+that a refused order or join changes nothing. A saved file is checked as it's read, for a private
+question in a huddle and for an open question after the end. It can't be checked against the limit,
+since it doesn't record overrides.
 
 The proofs are about calls that finish. They don't rule out a panic, which undoes that key.
 
@@ -147,6 +151,8 @@ The proofs are about calls that finish. They don't rule out a panic, which undoe
 - That a move doesn't ask about someone who would lose no minutes.
 - Working out the new order from a move's keys. That's tried for every line of four questions.
 - That any merges are found, that their questions are alike, and that the huddle shown is the one made.
+  Not every harmless merge is found.
+- That the screen's clock keeps time.
 - The order of the proposals, that no move is shown twice, and that the best merge keeps a row.
 - That `r` makes the selected question's rescue, or says why it can't.
 - That a join which would hurt someone opens the dialog, that the screen says who joined, and that
