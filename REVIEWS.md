@@ -61,3 +61,55 @@ These follow README.md or NOTES.md, or neither covers them. I saw each, and each
 
 The gap that NOTES.md names for a folder from before joining is real: a pass can be counted twice.
 That only asks for an `o` that isn't needed.
+
+## 2027-01-07, a second look, at 1139a79
+One more bug, which loses what's typed and can take another student out of the line. The code is as it
+was for the review above, so its three bugs still stand.
+
+I read the code again, and ran the built program in a terminal where that review hadn't been:
+- Editing keys in forms, stray control and function keys, and typing with no form open.
+- The mouse: the wheel, clicks outside a form, and 40 clicks while the full text came and went. The
+  next key always acted on the row that was clicked.
+- A form that's open during a resize, Ctrl-Z, the turn of a minute, or a failed save that recovers.
+- A file size limit, a folder in the saved file's place, redirected output and odd values of `--limit`.
+- Every one-bit change to a saved file, read by `--list`. None panicked, and no damaged field name was
+  accepted. A changed letter or digit in a value can be, if it's still a valid value.
+- Questions of 400 words, on the line and on the follow-up screen.
+- 96 lines of 20 to 100 students, with up to five questions each or 300 already answered, at limits of
+  0, 3 and 100. The slowest opened in 0.6 s.
+
+### Bug
+1. **A word-editing key in a form throws the form away, and then acts on someone else's question.**
+   - Input: enter Ann ("heaps") and Bo ("git"). Press `a`, and type Cy, Enter, Enter and "teh". Then
+     press Alt+F, which moves forward a word in a shell. A terminal sends it as the bytes `1b 66`.
+   - Right: the cursor moves, or nothing happens. The form says that Esc cancels, and README.md says
+     that `f` follows up, but neither was pressed. Ctrl+Left and Ctrl+W do work on words there.
+   - Seen: the form closes, Cy's entry is gone, and Bo is out of the line: "To follow up with Bo."
+     It's the same in the form for `e`. Alt+B and Alt+Backspace (`1b 7f`) also close the form, with no
+     notice, so whatever is typed next is taken as commands.
+   - At worst: press Alt+Backspace to rub out "teh", and go on with "why does malloc crash". Its `w`
+     withdraws Bo, and its `h` clears the notice of that. Press Esc and enter Cy again, and `u` is
+     refused. The list that's printed at the end has Ann and Cy, and Bo is only "1 withdrawn".
+
+### For the owner to decide
+These follow README.md or NOTES.md, or neither covers them. I saw each, and each could hurt someone.
+- **Should there be a way to see and bring back a question that was settled by a slip?** With Ann and
+  Bo waiting, forget the `a` and type "Edward", Enter, Enter, "git rebase", Enter. The `w` withdraws Bo,
+  the `a` opens the form, and a student called "rd" is entered. Undo stops at that entry, and no screen
+  or list names Bo again. Likewise, one Enter too many after a form marks the turn that's in as
+  answered, and that's for good once the next student is entered.
+- **Should office hours that have ended be able to reopen?** Forget the `a` and type "Monique", Enter,
+  Enter, "quicksort". The "que" ends office hours, and the next `q` quits. Every question is on the
+  follow-up list, but after a restart "There's nothing to undo", so the line must be entered again.
+- **Should a proposed merge say that it sends someone back?** Enter Ann ("heaps"), Bo, Cy, Di (who
+  leaves at +20) and Ed ("heaps"). The row says only "saves 4m, heaps, Ann, Ed". After `1`, Ann has gone
+  from next to last, from 0m to 15m, and from 0/3 to 3/3. The notice is "Huddled Ann, Ed."
+- **Should a proposal keep its number when the minute turns?** Ann is first, Bo is second and leaves
+  at +10, and Cy and Di both ask "sets". `1` is their merge, but a minute later it's Bo's rescue. So a
+  professor who looks up to ask Cy and Di, and then presses `1`, passes Ann and merges nobody.
+- **Should a private question's words be hidden until it's selected?** "[private] my failing grade" is
+  always on the screen beside its student's name, and again in a proposed rescue. A huddle that
+  gathers at the professor's screen can read it.
+- **Should "I'm" be filler, and should a problem's number match however it's written?** "I'm stuck on
+  heaps" is proposed with "I'm stuck on git". But "Q2" isn't proposed with "Q02", nor "Q2b" with
+  "Problem 2b", though each pair names the same problem.
