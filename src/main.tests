@@ -150,6 +150,40 @@ test "the clock goes on with no key pressed" with scenarios {
   })
 }
 
+// A terminal sends Alt and a key as Esc and that key, together.
+fn press_with_alt(program: HostProcess, key: Str) {
+  program.type_text("\x1b{key}")
+  _ = tasks.sleep(100ms)
+}
+
+const both_waiting =
+  "Office hours: 0 answered, 0 withdrawn, 0 to follow up.\nStill open:\n- Ann: heaps\n- Bo: git\n"
+
+test "Alt and a key leaves a form open, and Esc alone closes it" with scenarios {
+  scenarios.run(main, autostart: false, () => {
+    program = open()
+    press(program, "aAnn\r\rheaps\raBo\r\rgit\raCy\r\rteh", "teh")
+    for key in ["f", "b", "\x7f", "\r"] {
+      press_with_alt(program, key)
+      expect screen(program).contains("Name       Cy")
+    }
+
+    program.type_text("\x1b")
+    expect becomes_true(100ms, () => not screen(program).contains("Cy"))
+    expect listed() == both_waiting
+  })
+}
+
+test "with no form open, Alt and a key isn't a command" with scenarios {
+  scenarios.run(main, autostart: false, () => {
+    program = open()
+    press(program, "aAnn\r\rheaps\raBo\r\rgit\r", "from Bo")
+    for key in ["w", "f", "\r", "a"] { press_with_alt(program, key) }
+    expect listed() == both_waiting and not screen(program).contains("A student arrives")
+    expect not screen(program).contains("now Ann")
+  })
+}
+
 test "the terminal is put back after a quit or SIGTERM" with scenarios {
   scenarios.run(main, autostart: false, () => {
     program = open()
