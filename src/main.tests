@@ -7,11 +7,13 @@ import server/scenarios {
 
 const ann_and_bo = "aAnn\r\rheaps\raBo\r+30\rtries\r"
 
-fn screen(program: HostProcess) -> Text {
+fn frame(program: HostProcess) -> tui.Frame {
   var pane = tui.Pane.new(80, 24, 0)
   _ = pane.push(program.terminal_output().bytes)
-  pane.frame(0).text()
+  pane.frame(0)
 }
+
+fn screen(program: HostProcess) -> Text { frame(program).text() }
 
 // The line and the merges, without the clock above them or the notice below.
 fn boxes(program: HostProcess) -> Text {
@@ -181,6 +183,54 @@ test "with no form open, Alt and a key isn't a command" with scenarios {
     for key in ["w", "f", "\r", "a"] { press_with_alt(program, key) }
     expect listed() == both_waiting and not screen(program).contains("A student arrives")
     expect not screen(program).contains("now Ann")
+  })
+}
+
+// The text below the clock, the selected row and the cursor.
+fn appearance(program: HostProcess) -> (Text, Text, (Int, Int)?) {
+  drawn = frame(program)
+  (drawn.text().lines()[1..].join("\n"), ui.highlighted_text(drawn), drawn.cursor)
+}
+
+table Scene | keys: Str        | sign: Str               | is_typing: Bool {
+  line      | "\r"             | "Calling Ann"           | false
+  carrying  | " "              | "Picked up"             | false
+  form      | "aDi\r\rteh one" | "teh one"               | true
+  checkbox  | "cteh one\t\t"   | "teh one"               | false
+  stop_box  | "t3 pm"          | "3 pm"                  | true
+  going_on  | "["              | "go ahead"              | false
+  override  | "["              | "override the limit"    | false
+  quitting  | "q"              | "End office hours?"     | false
+  ended     | "qe"             | "Office hours are over" | false
+}
+
+test "on every screen, a key with Alt does nothing but move over or rub out a word" with scenarios {
+  scenarios.run(main, autostart: false, () => {
+    scene = each(Scene.all)
+    program = open("thursday --limit {if scene is :override { 0 } else { 3 }}")
+    press(program, "aAnn\r\rheaps\raBo\r+10\rgit\raCy\r\rheaps\r{scene.keys}", scene.sign)
+    (before, saved) = (appearance(program), read_file("thursday/office.json"))
+
+    // Terminals have two ways to send Alt with a key such as an arrow.
+    var keys = List.filled_by(128, byte => "{Char(u8(byte))}") + ["é", "\x1b[Z"]
+    for last in ["A", "B", "C", "D", "F", "H"] { keys.extend(["\x1b[{last}", "[1;3{last}"]) }
+    for number in 2..=6 { keys.extend(["\x1b[{number}~", "[{number};3~"]) }
+    word_keys = keys.filter(
+      key => scene.is_typing
+        and ["b", "f", "d", "\x7f", "\x1b[C", "\x1b[D", "[1;3C", "[1;3D"].has(key)
+    )
+
+    for key in keys.filter(key => not word_keys.has(key)) {
+      press_with_alt(program, key)
+      expect (key, appearance(program)) == (key, before)
+    }
+
+    for key in word_keys {
+      press_with_alt(program, key)
+      expect screen(program).contains("Esc cancel")
+    }
+
+    expect read_file("thursday/office.json") == saved and program.wait_for_exit(1s) is none
   })
 }
 
