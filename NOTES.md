@@ -23,6 +23,7 @@ None.
     professor has been shown my name and has agreed. Undo is the one exception.
 12. Joining the turn that's in brings in just the questions that were picked up, and sends nobody out.
 13. If I'm still waiting after others join it, I keep my order, and stay with the rest of my huddle.
+14. No key pressed with Alt changes the line or closes a form.
 
 ## Other rules
 - A question takes 5 minutes unless the professor says otherwise. A huddle takes as long as its longest
@@ -60,6 +61,7 @@ None.
   If it's taller than the window, Page Down shows the rest.
 - A question whose turn would end in time after a move loses no minutes, even if it had more before,
   as part of a long huddle.
+- Alt+Esc is a key with Alt like any other, so it cancels nothing. None of them clears a notice.
 - The box for the stop opens empty, so Enter alone removes the stop. Giving the stop that's already
   set isn't a change, and leaves nothing to undo.
 - A stop that has gone by stays until it's removed. Every waiting question is then past it, so none

@@ -54,6 +54,11 @@ for each session. The screen is laid out for at least 80 columns and 24 rows.
 | `u` | Undo, back to the latest question that was entered. Edit or withdraw one that was a mistake |
 | `q` | Then `e` ends office hours and shows the follow-up list, or `q` quits for now |
 
+Esc cancels a form, a box or a dialog, or puts down what's been picked up. A key with Alt is never a
+command. Where you're typing, Alt+B and Alt+F move over a word, and Alt+Backspace and Alt+D rub one
+out. A terminal can't always tell Alt from Esc with another key an instant later, so a key that comes
+within about 50 ms of Esc is taken as Alt and that key, and the Esc cancels nothing.
+
 A change hurts a question if its turn would then end after its student leaves, and either it would
 have ended in time, or they would now get fewer of its minutes. It also hurts a question if it puts
 it past the stop, unless its student would have got no minutes of that turn anyway. No proposal does
@@ -148,6 +153,8 @@ The proofs are about calls that finish. They don't rule out a panic, which undoe
 ## What's only tested
 - Drawing the screen, including the follow-up list, the dialog's list of who would be hurt and the
   selection's full text, and that a key acts on the row that's shown as selected.
+- That no key with Alt changes the line or closes a form. Every ASCII key and each that moves the
+  cursor is tried, on every screen.
 - That a move doesn't ask about someone who would lose no minutes.
 - Working out the new order from a move's keys. That's tried for every line of four questions.
 - That any merges are found, that their questions are alike, and that the huddle shown is the one made.

@@ -39,6 +39,8 @@ pub type App {
   pub selected: Size = 0,
   pub mode: Mode = :browsing,
   pub notice: Notice? = none,
+  // Whether an Esc is waiting to see if another key came with it.
+  pub is_escape_held: Bool = false,
 }
   // What's on the screen is never left over from an earlier line, or an earlier minute.
   claim every proposal in @proposals { proposal.is_fair(@office, @clock.now) }

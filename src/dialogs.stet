@@ -34,7 +34,6 @@ fn form_dialog(edit app: App, purpose: Purpose) {
       }
     }
 
-    if ui.is_pressed(:escape) { app.mode = :browsing }
     goes_on = ui.has_focus(Field.name.name) or ui.has_focus(Field.leaves_at.name)
     enter = if goes_on { "Enter goes on" } else { "Enter saves" }
     ui.label("{enter} · Tab next field · Space ticks the box · Esc cancel", style: Style {
@@ -81,7 +80,6 @@ fn stop_dialog(edit app: App) {
     }
 
     if is_entered { app.submit_stop() }
-    if ui.is_pressed(:escape) { app.mode = :browsing }
     ui.label("Enter saves · An empty box removes the stop · Esc cancel", style: Style { dim: true })
   })
 }
@@ -120,8 +118,7 @@ fn confirm_dialog(edit app: App, trial: Trial) {
       app.override_limit()
     }
 
-    if ui.is_pressed(:escape, help: "leave the line as it is") { app.mode = :browsing }
-    ui.key_help()
+    key_help(escape: "leave the line as it is")
   })
 }
 
@@ -133,7 +130,12 @@ fn quit_dialog(edit app: App) {
     )
     if ui.is_pressed(:char('e'), help: "end") { app.end() }
     if ui.is_pressed(:char('q'), help: "quit, and carry on later") { ui.quit() }
-    if ui.is_pressed(:escape, help: "go back") { app.mode = :browsing }
-    ui.key_help()
+    key_help(escape: "go back")
   })
+}
+
+// Lists the dialog's keys, and then Esc, which view.stet handles.
+fn key_help(escape: Str) {
+  _ = ui.is_pressed(:escape, help: escape)
+  ui.key_help()
 }

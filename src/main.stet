@@ -83,10 +83,8 @@ fn autosave(edit state: State) {
 
 // Takes over the terminal, runs the view until it ends, and then puts the terminal back.
 fn run_on_screen(edit state: State) -> ui.Ending {
-  // Esc and a quick second key are two keys, since nothing here uses Alt.
-  options = ui.Options { uses_alt: false }
   (ending, received) = terminal.full_screen(time_to_stop, screen => with ScreenIo = screen.io() {
-    ui.run(edit state, options, (edit draft, edit provider) => with ui.View = edit provider {
+    ui.run(edit state, (edit draft, edit provider) => with ui.View = edit provider {
       // The warning goes on the top row, which is the last to be cut off. The view runs again after
       // any change, so that's still saved before it's drawn.
       autosave(edit draft)

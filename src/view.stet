@@ -36,6 +36,8 @@ pub fn show(edit app: App, now: Moment) {
 
   if ui.every("clock", 1s) { app.set_time(now) }
 
+  alt_and_escape(edit app)
+
   // A notice lasts until the next key.
   ui.intercept_keys(_ => {
     app.notice = none
@@ -55,6 +57,26 @@ pub fn show(edit app: App, now: Moment) {
   }
 
   dialogs.show(edit app)
+}
+
+// Esc alone closes whatever is open, and a key with Alt only reaches a field, to work on a word.
+//
+// The library reports Alt+Esc as two presses of Esc, so the first is held for an instant.
+fn alt_and_escape(edit app: App) {
+  ui.intercept_keys(event => {
+    if replace(edit app.is_escape_held, false) { return true }
+    app.is_escape_held = event is :key(:escape, :plain)
+    match event {
+      :key(:char('b' | 'f' | 'd') | :backspace | :left | :right, :alt) =>
+        app.mode is not :filling(_) | :setting_stop(_)
+      :key(_, mods) => mods.has_alt or app.is_escape_held
+      else => false
+    }
+  })
+
+  if app.is_escape_held and ui.every("escape", 1ms) {
+    (app.is_escape_held, app.mode, app.notice) = (false, :browsing, none)
+  }
 }
 
 fn summary_line(app: App) {
@@ -206,7 +228,6 @@ fn help_row(keys: [(Str, Str)], gap: Size = 2) {
 fn carrying_keys(edit app: App, carried: Turn) {
   if ui.is_pressed(:char(' ')) { app.nest(carried) }
   if ui.is_pressed(:char('b')) { app.put_before(carried) }
-  if ui.is_pressed(:escape) { app.mode = :browsing }
   help_row([("↑ ↓", "select a turn"), ("esc", "put down")])
   help_row([("space", "huddle with that turn"), ("b", "put before that turn")])
 }

@@ -13,10 +13,13 @@ fn Desk.new(entries: [Str] = [], limit: Size = 3) -> Desk {
   Desk { app: App.new(office_of(entries, limit), afternoon()), session: ui.Session.new((80, 24)) }
 }
 
-// Types the keys, and returns the text on the screen with one space between words.
+// Types the keys, and returns the text on the screen with one space between words. Before another
+// key, Esc stands for Alt.
 fn Desk.press(edit self, keys: Str) -> Text {
-  @session.send_keys(keys, uses_alt: false)
-  @frame().text().lines().map(line => line.words().list().join(" ")).join("\n")
+  @session.send_keys(keys)
+  drawn = @frame()
+  if @app.is_escape_held { return @wait(1ms) }
+  drawn.text().lines().map(line => line.words().list().join(" ")).join("\n")
 }
 
 fn Desk.frame(edit self) -> tui.Frame {
@@ -42,6 +45,12 @@ test "a form with a blank stays open at that field" {
   expect desk.press("a \r\rrecursion\r").contains("Enter a name.")
   expect desk.session.focused_name() == "name" and desk.app.office.students.is_empty()
   expect desk.press("\x1b").contains("Nobody is waiting")
+}
+
+test "in a field, Alt moves over words and rubs them out" {
+  var desk = Desk.new()
+  _ = desk.press(each("a", "a\t\t", "t"))
+  expect desk.press("teh{escape}\x7fone three{escape}btwo {escape}f?").contains(" one two three? │")
 }
 
 test "the form says that Enter at the question saves it" {
@@ -256,7 +265,8 @@ test "a student's second question joins the back, and can be private from the st
 test "two students in line can't share a name, but one can come back" {
   var desk = Desk.new(three)
   expect desk.press("aann\r\rsets\r").contains("ann is already in line")
-  expect desk.press("{escape}wa Ann \r\rsets\r").contains("3 Ann sets")
+  _ = desk.press(escape)
+  expect desk.press("wa Ann \r\rsets\r").contains("3 Ann sets")
 }
 
 test "editing keeps a question's place, and whatever wasn't retyped" {
@@ -327,7 +337,8 @@ test "a bad stop is refused, Esc keeps the stop, and an empty box removes it" {
   var desk = Desk.new(three)
   expect desk.press("t+10\rtsoon\r").contains("Enter a time such as")
   expect desk.app.mode is :setting_stop(_) and desk.app.office.stops_at == two_pm + 10m
-  expect desk.press("{escape}t+20{escape}").contains("stop at 2:10pm")
+  _ = desk.press(escape)
+  expect desk.press("t+20{escape}").contains("stop at 2:10pm")
   expect not desk.press("t{each("", "  ")}\r").contains("stop at")
   expect desk.press("t\r").contains("That wouldn't change the stop.")
   expect desk.press("u").contains("stop at 2:10pm")
@@ -350,7 +361,8 @@ test "those who are past the stop are marked and counted" {
   expect screen.contains("2 Bo tries 5 5m 0/3") and screen.contains("3 Cy git 5 *10m 0/3")
   expect not screen.contains("!") and not screen.contains("press a number")
   expect desk.press("tsoon\r").contains("Enter a time such as")
-  expect not desk.press("{escape}t+11\r").contains("*")
+  _ = desk.press(escape)
+  expect not desk.press("t+11\r").contains("*")
   expect desk.press("u").contains("3 Cy git 5 *10m 0/3")
 }
 
@@ -737,7 +749,8 @@ test "140 columns are shown in full under a warning, however badly the words wra
     desk.check_selection(name, question, seat)
 
     // So does the stop.
-    _ = desk.press("{escape}t+900\r")
+    _ = desk.press(escape)
+    _ = desk.press("t+900\r")
     desk.check_selection(name, question, seat)
   }
 }
@@ -776,7 +789,7 @@ test "any keys and clicks can be used, on a screen of any size" (
   desk.session.resize((Int(columns), Int(rows) / 4))
   _ = desk.press("")
   for choice in choices {
-    events = desk.session.active_events()
+    events = desk.session.active_events() + [:key(:escape, :plain)]
     desk.session.send_event(events[choice % events.size])
     _ = desk.press("")
     expect desk.app.selected < max(desk.app.rows.size, 1)
