@@ -48,6 +48,32 @@ test "the follow-up list is printed at the end, and can be listed later" with sc
   })
 }
 
+test "a question that's withdrawn by a slip is printed at the end" with scenarios {
+  scenarios.run(main, autostart: false, () => {
+    program = open()
+    program.type_text("aAnn\r\rheaps\raBo\r\rgit\rEdward\r\rgit rebase\rqeq")
+    expect program.wait_for_exit(5s) == 0
+    expect screen(program).contains("Withdrawn:\n- Bo: git")
+    expect listed()
+      == "Office hours: 0 answered, 1 withdrawn, 2 to follow up.\n- Ann: heaps\n- rd: git rebase\n"
+        + "Withdrawn:\n- Bo: git\n"
+  })
+}
+
+test "withdrawn questions are listed last, in the order that they were entered" with scenarios {
+  scenarios.run(main, autostart: false, () => {
+    program = open()
+    press(program, "aAnn\r\rheaps\raBo\r\rmy grade\rpaCy\r\rgit\rww", "Withdrawn by Bo.")
+    expect listed()
+      == "Office hours: 0 answered, 2 withdrawn, 0 to follow up.\nStill open:\n- Ann: heaps\n"
+        + "Withdrawn:\n- Bo: [private] my grade\n- Cy: git\n"
+    press(program, "uu", "Undone: Withdrawn by Cy.")
+    expect listed()
+      == "Office hours: 0 answered, 0 withdrawn, 0 to follow up.\nStill open:\n- Ann: heaps\n"
+        + "- Bo: [private] my grade\n- Cy: git\n"
+  })
+}
+
 test "however it's stopped, the line carries on with its passes and its limit" with scenarios {
   scenarios.run(main, autostart: false, () => {
     first = open("thursday --limit 1")
@@ -321,9 +347,10 @@ test "a line that can't be saved at the end is printed" with scenarios {
   scenarios.run(main, autostart: false, () => {
     program = open()
     main_host().edit_disk(disk => disk.free_bytes = 0)
-    program.type_text("{ann_and_bo}qq")
+    program.type_text("{ann_and_bo}wqq")
     expect program.wait_for_exit(5s) == 1
     expect screen(program).contains("- Ann: heaps") and screen(program).contains("can't save")
+    expect screen(program).contains("Withdrawn:\n- Bo: tries")
   })
 }
 
