@@ -361,6 +361,10 @@ test "the rules hold all afternoon" (limit: SmallLimit, steps: Plays) {
   ended.end()
   expect report.follow_up_lines(ended.office) == room.observer.follow_up_list()
 
+  // What's printed goes on with the withdrawn ones.
+  expect report.lines(ended.office)[1..]
+    == room.observer.follow_up_list() + room.observer.withdrawn_list()
+
   // Serving the rest instead gives each student just the passes that the screen showed.
   shown = List.filled_by(room.observer.visitors.size, student => room.app.office.passes(student))
   while not room.app.rows.is_empty() {

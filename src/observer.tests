@@ -167,14 +167,23 @@ fn Observer.minutes_for(self, turn: Turn) -> Int {
 
 pub fn Observer.follow_up_list(self) -> List<Text> {
   var list = List<Text>()
-  for student, visitor in @visitors {
+  for student in 0..@visitors.size {
     for note in @notes {
       if note.student != student or note.fate is :answered | :withdrawn { continue }
-      list.push("- {visitor.name}: {if note.is_private { "[private] " } else { "" }}{note.text}")
+      list.push(@entry(note))
     }
   }
 
   list
+}
+
+pub fn Observer.withdrawn_list(self) -> List<Text> {
+  entries = @whose_fate_is(:withdrawn).map(id => @entry(@notes[id]))
+  if entries.is_empty() { [] } else { ["Withdrawn:"] + entries }
+}
+
+fn Observer.entry(self, note: Note) -> Text {
+  "- {@visitors[note.student].name}: {if note.is_private { "[private] " } else { "" }}{note.text}"
 }
 
 table fate_of(status: Status) -> Fate {

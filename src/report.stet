@@ -60,26 +60,70 @@ fn describe(office: Office, id: QuestionId) -> Text {
   "- {office.asker(id).name}: {if question.is_private { "[private] " } else { "" }}{question.text}"
 }
 
-// Every question that hasn't been answered or withdrawn.
-pub fn lines(office: Office) -> List<Text> {
+fn still_open(office: Office) -> List<QuestionId> {
+  claim every id in result {
+    id < office.questions.size and office.questions[id].status is :waiting(_) | :being_helped
+  }
+
   claim every id, question in office.questions {
-    question.status is :answered | :withdrawn or mentions(result, office, id)
+    if question.status is :waiting(_) | :being_helped { result.has(id) }
   }
 
-  // The follow-up list comes whole, even where two of its lines read the same.
-  claim result.size > 0 and follow_up_lines(office).is_prefix_of(result[1..])
+  claim every a in 0..result.size {
+    every b in a + 1..result.size { result[a] < result[b] }
+  }
 
-  var still_open = List<Text>()
+  var found = List<QuestionId>()
   for id, question in office.questions {
-    invariant every earlier in 0..id {
-      if office.questions[earlier].status is :waiting(_) | :being_helped {
-        mentions(still_open, office, earlier)
-      }
-    }
-
-    if question.status.is_open() { still_open.push(describe(office, id)) }
+    if question.status.is_open() { found.push(id) }
   }
 
-  if not still_open.is_empty() { still_open.insert(0, "Still open:") }
-  ["Office hours: {tally(office)}."] + follow_up_lines(office) + still_open
+  found
+}
+
+spec fn section_size(ids: [QuestionId]) -> Int {
+  if ids.size == 0 { 0 } else { 1 + ids.size }
+}
+
+// Whether the heading is at `start`, and then a line for each question, unless there are none.
+spec fn has_section(
+  list: [Text],
+  start: Int,
+  office: Office,
+  heading: Str,
+  ids: [QuestionId],
+) -> Bool {
+  ids.size == 0
+    or (0 <= start < list.size - ids.size
+      and list[start] == heading
+      and every at, id in ids { describes(list[start + 1 + at], office, id) })
+}
+
+fn section(office: Office, heading: Str, ids: [QuestionId]) -> List<Text> {
+  claim result.size == section_size(ids) and has_section(result, 0, office, heading, ids)
+
+  if ids.is_empty() { return [] }
+  ["{heading}"] + ids.map(id => describe(office, id))
+}
+
+pub fn lines(office: Office) -> List<Text> {
+  // **Every question that wasn't answered is printed.**
+  claim every id, question in office.questions {
+    question.status is :answered or mentions(result, office, id)
+  }
+
+  // Each has just one line, even where two read the same. After the tally come the follow-up list,
+  // the open questions and the withdrawn ones, and nothing else.
+  spec open = still_open(office)
+  spec withdrawn = office.questions_that_are(:withdrawn)
+  spec open_at = 1 + follow_up_lines(office).size
+  spec withdrawn_at = open_at + section_size(open)
+  claim result.size > 0 and follow_up_lines(office).is_prefix_of(result[1..])
+  claim has_section(result, open_at, office, "Still open:", open)
+  claim has_section(result, withdrawn_at, office, "Withdrawn:", withdrawn)
+  claim result.size == withdrawn_at + section_size(withdrawn)
+
+  ["Office hours: {tally(office)}."]
+    + follow_up_lines(office)
+    + section(office, "Still open:", still_open(office))
 }
