@@ -24,6 +24,7 @@ None.
 12. Joining the turn that's in brings in just the questions that were picked up, and sends nobody out.
 13. If I'm still waiting after others join it, I keep my order, and stay with the rest of my huddle.
 14. No key pressed with Alt changes the line or closes a form.
+15. If my question wasn't answered, it's in what's printed, exactly once, even if it was withdrawn.
 
 ## Other rules
 - A question takes 5 minutes unless the professor says otherwise. A huddle takes as long as its longest

@@ -36,6 +36,10 @@ private mark. At 80 by 24 there's always room for 140 columns of them, and usual
 Each change is saved in the folder `thursday`, and nothing is saved before the first. Use a new folder
 for each session. The screen is laid out for at least 80 columns and 24 rows.
 
+What's printed at the end, by `--list` or after a failed save has the follow-up list, then any
+questions that are "Still open:", and last any that were "Withdrawn:", in the order that they were
+entered.
+
 | Key | What it does |
 |-|-|
 | ↑ ↓ | Select a question, or a huddle's heading |
@@ -113,8 +117,9 @@ src/view.stet.
   Enter after a call answers it, and only its own form rewords it. Ending puts every open question
   on the follow-up list.
 - **The follow-up list** has each of its questions once, with the student's name, the words and any
-  private mark, and has no others. What's printed at the end, or by `--list`, has that whole list
-  and any question that's still open.
+  private mark, and has no others. What's printed at the end, or by `--list`, has every question that
+  wasn't answered, exactly once: that whole list, the open ones, and then the withdrawn ones in the
+  order that they were entered.
 - **The order.** A new order puts each question in the turn that it was given, with or without an
   override. A call brings in the whole front turn, and nobody else.
 - **Joining** brings in just the questions that were picked up, and sends nobody out. Every other

@@ -126,4 +126,5 @@ pub fn lines(office: Office) -> List<Text> {
   ["Office hours: {tally(office)}."]
     + follow_up_lines(office)
     + section(office, "Still open:", still_open(office))
+    + section(office, "Withdrawn:", office.questions_that_are(:withdrawn))
 }

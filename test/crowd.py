@@ -64,7 +64,9 @@ program.kill()
 program.wait()
 
 answered, withdrawn = int(before[0].split()[2]), int(before[0].split()[4])
-still_open = before[2:]
+split = before.index("Withdrawn:")
+still_open, dropped = before[2:split], before[split + 1:]
+assert len(dropped) == withdrawn
 assert answered > 0 and before[1] == "Still open:", before[:2]
 assert answered + withdrawn + len(still_open) == 2 * STUDENTS
 with open("crowd/office.json") as file:
@@ -80,4 +82,4 @@ assert stat.S_IMODE(os.stat("crowd/office.json").st_mode) == 0o600
 assert start_and_type("qeq").wait() == 0
 after = listed()
 assert after[0].endswith(f" {len(still_open)} to follow up."), after[0]
-assert after[1:] == still_open and "[private]" in after[-1]
+assert after[1:] == still_open + before[split:] and "[private]" in still_open[-1]
