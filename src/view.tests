@@ -301,6 +301,17 @@ test "a proposed huddle drops behind someone who is a minute short" {
   expect merged.contains("2 Huddle of 2 9 5m") and merged.contains("· Ann heaps 5 1/3")
 }
 
+test "a proposed merge says so if it sends one of its own students back" {
+  (di_leaves, row, huddle) = each(
+    ("+20", "1 saves 4m heaps Ann, Ed 15m later for Ann │", "4 Huddle of 2 6 15m"),
+    ("", "1 saves 4m heaps Ann, Ed │", "1 Huddle of 2 6 0m"),
+  )
+
+  var desk = Desk.new(["Ann: heaps", "Bo: git", "Cy: tries"])
+  expect desk.press("aDi\r{di_leaves}\rmalloc\raEd\r\rheaps\r").contains(row)
+  expect desk.press("1").contains(huddle)
+}
+
 test "different problems aren't proposed as a huddle, but can be made one by hand" {
   var desk = Desk.new(["Ann: Q2 base case", "Bo: question 3 base case"])
   expect not desk.press("").contains("saves")
