@@ -312,6 +312,60 @@ test "a proposed merge says so if it sends one of its own students back" {
   expect desk.press("1").contains(huddle)
 }
 
+// Accepts the first merge that's shown, and expects its row to have said who would lose most by it.
+fn Desk.check_merge_row(edit self) {
+  rank = @app.proposals.find_where(proposal => proposal is :merge(_)) else return
+  :merge(merge) = copy @app.proposals[rank] else return
+  row = @press("").lines().first_where(line => line.starts_with("│ {rank + 1} saves"))
+    else panic("the merge has no row")
+
+  before = copy @app.forecast.slots
+  _ = @press("{rank + 1}")
+  var warning = "", most = 0s
+  for id in merge.huddle.sorted() {
+    longer = @app.forecast.slots[id].starts - before[id].starts
+    if longer > most {
+      (warning, most) = (" {clock.format_span(longer)} later for {@app.names([id])} │", longer)
+    }
+  }
+
+  expect row.ends_with(warning) and row.contains("later") == (most > 0s)
+}
+
+test "whoever is in a hurry, a merge's row names the question whose wait grows most" {
+  start =
+    office_of(["Ann: heaps", "Bo: git", "Cy: heaps", "Di: make", "Ed: heaps", "Flo: heaps"], 9)
+  line: List<Turn> = each(
+    [[0], [1], [2], [3], [4], [5]],
+    [[2], [0], [1], [3], [4], [5]],
+    [[0, 2], [1], [3], [4], [5]],
+    [[1], [4], [2], [3], [0, 5]],
+  )
+
+  (hurried, is_one_in) = (each(0..6), each(false, true))
+  for patience in 0..=30 {
+    var office = copy start
+    office.rearrange(line)
+    office.correct_student(hurried, "Hurried", two_pm + 1m * patience)
+    if is_one_in { _ = office.call_next(two_pm - 2m) }
+    var desk = Desk { app: App.new(office, afternoon()), session: ui.Session.new((80, 24)) }
+    desk.check_merge_row()
+  }
+}
+
+test "however long the names and the question are, the row has room for the minutes" {
+  (minutes, wait) = each((5, "5m"), (65, "1h05"), (1440, "24h00"))
+  letter = each("x", "語")
+  for width in [0, 8, 20, 100] {
+    filler = letter.repeat(width)
+    var desk = Desk.new(["Ann{filler}: heaps {filler}"])
+    screen = desk.press("aBo\r+{minutes + 5}\rgit\t{minutes}\raCy{filler}\r\rheaps {filler}\r")
+    expect screen.lines().any(
+      line => line.starts_with("│ 1 saves 4m heaps") and line.contains(" {wait} later for Ann")
+    )
+  }
+}
+
 test "different problems aren't proposed as a huddle, but can be made one by hand" {
   var desk = Desk.new(["Ann: Q2 base case", "Bo: question 3 base case"])
   expect not desk.press("").contains("saves")
