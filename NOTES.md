@@ -25,6 +25,7 @@ None.
 13. If I'm still waiting after others join it, I keep my order, and stay with the rest of my huddle.
 14. No key pressed with Alt changes the line or closes a form.
 15. If my question wasn't answered, it's in what's printed, exactly once, even if it was withdrawn.
+16. No proposed merge makes one of its own questions wait longer without saying so.
 
 ## Other rules
 - A question takes 5 minutes unless the professor says otherwise. A huddle takes as long as its longest
@@ -81,6 +82,8 @@ None.
   professor's account can read the saved file.
 - Merges are proposed between questions where more than half of the shorter one's keywords are in the
   other. The filler words that are ignored are English. The professor can huddle any others by hand.
+- A merge's delay is written as a wait is, so 65 minutes is "1h05 later". It takes up to a third of
+  the row, from the huddle's names.
 - For problem numbers, a word is a run of letters, so "hw3q2" names 2. Any spaces may follow it, but no
   punctuation. The digits are 0 to 9, and "Q02" is "Q2".
 - If clashing questions were huddled by hand, a proposal may add one that clashes with none of them.

@@ -86,6 +86,10 @@ no override is proposed, above the merges. The student who leaves soonest comes 
 stay come last, and ties go to the question that was entered first. Two that make the same move are
 shown once. There are three proposals at most, and the best merge always keeps a row.
 
+**Merges.** A proposed huddle drops back behind anyone whom it would hurt. If one of its own questions
+would then wait longer, the row says so, as in "15m later for Ann". That's the question whose wait
+grows most, and a tie goes to the one that was entered first.
+
 **Problem numbers** keep different problems out of one proposal. A problem number is the digits that
 follow the word Q, question, problem or exercise, in any case, with or without a space. So "Q2", "q2b"
 and "Problem 2" all name 2, and "returns 0" and "seq2seq" name nothing. Two questions clash if each

@@ -1,5 +1,5 @@
 // Finds huddles that would save time and hurt nobody.
-import ./forecast
+import ./forecast { Forecast }
 import ./office { Office, QuestionId, Turn }
 import ./plans
 import ./topic { Topic }
@@ -11,7 +11,11 @@ pub data Merge {
   plan: List<Turn>,
   // How much sooner the line would clear.
   saved: Duration,
+  // The most that any of the huddle's own questions would be put back.
+  delay: Delay? = none,
 }
+
+pub data Delay { question: QuestionId, span: Duration }
 
 // **A proposal saves the time that it says, needs no override, and hurts nobody.**
 pub spec fn is_fair(office: Office, merge: Merge, now: Moment) -> Bool {
@@ -114,7 +118,10 @@ fn grown(office: Office, merge: Merge, turn: Turn, now: Moment) -> Merge? {
   for position in first + 1..=last {
     plan = plans.put_before(merge.plan, huddle, position)
     tried = trial.of(office, plan, now) catch _ { panic("private questions were left out") }
-    if tried.hurts_nobody() { return Merge { huddle, plan, saved: tried.saved } }
+    if tried.hurts_nobody() {
+      delay = longest_delay(huddle, forecast.of(office, now), tried.estimates)
+      return Merge { huddle, plan, saved: tried.saved, delay }
+    }
 
     // Further back would only be worse for those who are in the huddle already.
     is_too_far = merge.huddle.any(
@@ -127,4 +134,12 @@ fn grown(office: Office, merge: Merge, turn: Turn, now: Moment) -> Merge? {
   }
 
   none
+}
+
+// A tie goes to the question that was entered first.
+fn longest_delay(huddle: [QuestionId], before: Forecast, after: Forecast) -> Delay? {
+  huddle
+    .map(id => Delay { question: id, span: after.slots[id].starts - before.slots[id].starts })
+    .filter(delay => delay.span > 0s)
+    .min_by(delay => (-delay.span.ms(), delay.question))
 }

@@ -1,5 +1,5 @@
 // Tries a plan on a copy of the office, to see whom it would hurt.
-import ./forecast
+import ./forecast { Forecast }
 import ./office {
   Office, OverLimit, Overrun, QuestionId, Turn, is_allowed, is_joined, is_rearranged, may_join,
 }
@@ -15,6 +15,8 @@ pub data Trial {
   past_stop: List<QuestionId>,
   // How much sooner the line would clear.
   saved: Duration,
+  // The estimates as they would then be.
+  estimates: Forecast,
 }
 
 pub fn Trial.hurts_nobody(self) -> Bool {
@@ -141,5 +143,12 @@ fn compare(office: Office, outcome: Office, take overruns: List<Overrun>, now: M
       and not before.is_past_stop(office, id)
       and before.time_given(office, id) > 0s
   )
-  Trial { overruns, stranded, shortened, past_stop, saved: before.clears - after.clears }
+  Trial {
+    overruns,
+    stranded,
+    shortened,
+    past_stop,
+    saved: before.clears - after.clears,
+    estimates: after,
+  }
 }

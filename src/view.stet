@@ -7,7 +7,7 @@ import ./board
 import ./clock
 import ./dialogs
 import ./form { Form, StopBox }
-import ./merges { Merge }
+import ./merges { Delay, Merge }
 import ./office { Turn }
 import ./report
 import ./rescues { Rescue }
@@ -127,7 +127,13 @@ fn proposals_panel(edit app: App) {
         :merge(merge) => merge_runs(app, merge)
       }
 
-      ui.styled_text([Run { text: "{key} ", style: Style { bold: true } }] + runs, wraps: false)
+      ui.with_size(height: :fixed(1), (width, _) => ui.row(gap: 2, () => {
+        number = Run { text: "{key} ", style: Style { bold: true } }
+        ui.styled_text([number] + runs, wraps: false, width: :fill)
+        if app.proposals[rank] is :merge(merge) and merge.delay is some(delay) {
+          delay_label(app, delay, width / 3)
+        }
+      }))
     }
   })
 
@@ -158,6 +164,12 @@ fn merge_runs(app: App, merge: Merge) -> List<Run> {
     Run { text: unicode.fit(text, 26), style: Style { color: :cyan } },
     Run { text: " {app.names(merge.huddle)}" },
   ]
+}
+
+// This takes its room from the huddle's names. Its own name comes last, since it may be cut.
+fn delay_label(app: App, delay: Delay, most_columns: Size) {
+  text = "{clock.format_span(delay.span)} later for {app.names([delay.question])}"
+  ui.label(text, style: Style { color: :yellow, bold: true }, width: :at_most(most_columns))
 }
 
 fn notice_line(app: App) {

@@ -295,7 +295,8 @@ test "a proposed huddle drops behind someone who is a minute short" {
   var desk = Desk.new()
   screen = desk.press("aAnn\r\rheaps\raBo\r+9\rtries\raCy\r\rheaps\t8\r")
   expect screen.contains("1 rescue, to wait 0m Bo: tries │")
-  expect screen.contains("2 saves 4m heaps Ann, Cy │") and desk.app.proposals.size == 2
+  expect screen.contains("2 saves 4m heaps Ann, Cy 5m later for Ann │")
+    and desk.app.proposals.size == 2
   merged = desk.press("2")
   expect merged.contains("1 Bo tries 5 0m 2:09pm") and not merged.contains("!")
   expect merged.contains("2 Huddle of 2 9 5m") and merged.contains("· Ann heaps 5 1/3")
@@ -575,7 +576,7 @@ test "the most urgent rescues come first, and the best merge keeps a row" {
   )
 
   expect desk.press("1")
-    .contains("│ 1 rescue, to wait 15m Cy: git │\n│ 2 saves 9m heaps Ann, Bo │\n╰")
+    .contains("│ 1 rescue, to wait 15m Cy: git │\n│ 2 saves 9m heaps Ann, Bo 5m later for Ann │\n╰")
 }
 
 test "with no merge, rescues take all three rows, and those who can stay come last" {
