@@ -313,6 +313,19 @@ test "a proposed merge says so if it sends one of its own students back" {
   expect desk.press("1").contains(huddle)
 }
 
+test "a huddle is proposed behind another question of a student who has reached the limit" {
+  limit = each(0, 1, 3)
+  var desk = Desk.new([], limit)
+  _ = desk.press("aAnn\r\rheaps\rcgit rebase\r")
+  for _ in 0..limit { _ = desk.press("aCy\r\rtries\r[[\r\r") }
+  screen = desk.press("aBo\r\rheaps\r")
+  expect screen.contains("1 Ann heaps 5 0m {limit}/{limit}")
+  expect screen.contains("1 saves 4m heaps Ann, Bo 5m later for Ann")
+  merged = desk.press("1")
+  expect merged.contains("1 Ann git rebase 5 0m") and merged.contains("2 Huddle of 2 6 5m")
+  expect merged.contains("clears at 2:11pm (11m)")
+}
+
 // Accepts the first merge that's shown, and expects its row to have said who would lose most by it.
 fn Desk.check_merge_row(edit self) {
   rank = @app.proposals.find_where(proposal => proposal is :merge(_)) else return
