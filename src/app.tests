@@ -306,6 +306,8 @@ fn Room.check_estimates_and_proposals(self) {
     expect @is_harmless(line)
   }
 
+  if found.is_empty() { expect not @has_harmless_merge() }
+
   var wanted = @harmless_rescues().map(rescue => Proposal.rescue(rescue))
   if not found.is_empty() { wanted.truncate(2) }
   wanted.extend(found.map(merge => Proposal.merge(merge)))
@@ -319,6 +321,28 @@ fn Room.check_estimates_and_proposals(self) {
         :merge(merge) => merge.plan
       }
   }
+}
+
+// Whether two alike turns could be huddled to save time, at the place of either or anywhere
+// between. The questions here are alike just if they're the same word.
+fn Room.has_harmless_merge(self) -> Bool {
+  Observer { line, notes, .. } = @observer
+  (minutes, _) = @observer.walk_through(line, @app.clock.now)
+  for last, turn in line {
+    for first, earlier in line[..last] {
+      huddle = earlier + turn
+      is_alike = earlier.any(one => turn.any(other => notes[one].text == notes[other].text))
+      if not is_alike or huddle.any(id => notes[id].is_private) { continue }
+      for position in first..last {
+        var merged = line.filter(other => other != earlier and other != turn)
+        merged.insert(position, huddle)
+        (merged_minutes, _) = @observer.walk_through(merged, @app.clock.now)
+        if merged_minutes < minutes and @is_harmless(merged) { return true }
+      }
+    }
+  }
+
+  false
 }
 
 // All of them, in the order that they should be listed.
@@ -382,6 +406,28 @@ test "whenever a student leaves, no merge takes their minutes, and a move asks j
     start.correct_question(2, "heaps", 8)
     start.correct_student(student, "Hurried", afternoon().now + 1m * patience)
     try_every_move(start)
+  }
+}
+
+// An afternoon seldom has just one merge, with a student in it who is at the limit.
+test "whoever asked each of five questions, a merge is proposed if one is harmless" {
+  (limit, pair) = (each(0, 1), each([0, 2], [0, 3], [0, 4], [1, 4]))
+  for code in 0..243 {
+    entries = List.filled_by(
+      5,
+      id => "S{code / 3.pow(id) % 3}: {if pair.has(id) { "heaps" } else { "topic{id}" }}",
+    )
+
+    start = office_of(entries.map(entry => entry[..]), limit)
+    for hurried in 0..=start.students.size {
+      var office = copy start
+      if hurried < start.students.size {
+        office.correct_student(hurried, "Hurried", afternoon().now + 15m)
+      }
+
+      room = Room { app: App.new(office, afternoon()), observer: Observer(office) }
+      room.check_estimates_and_proposals()
+    }
   }
 }
 
