@@ -26,6 +26,8 @@ None.
 14. No key pressed with Alt changes the line or closes a form.
 15. If my question wasn't answered, it's in what's printed, exactly once, even if it was withdrawn.
 16. No proposed merge makes one of its own questions wait longer without saying so.
+17. If two waiting turns are alike and don't clash, and putting either into the other by hand would
+    save time with no dialog, the screen proposes at least one merge.
 
 ## Other rules
 - A question takes 5 minutes unless the professor says otherwise. A huddle takes as long as its longest

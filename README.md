@@ -88,7 +88,9 @@ shown once. There are three proposals at most, and the best merge always keeps a
 
 **Merges.** A proposed huddle drops back behind anyone whom it would hurt. If one of its own questions
 would then wait longer, the row says so, as in "15m later for Ann". That's the question whose wait
-grows most, and a tie goes to the one that was entered first.
+grows most, and a tie goes to the one that was entered first. Whenever two waiting turns are alike and
+don't clash, and putting either into the other by hand would save time with no dialog, at least one
+merge is proposed.
 
 **Problem numbers** keep different problems out of one proposal. A problem number is the digits that
 follow the word Q, question, problem or exercise, in any case, with or without a space. So "Q2", "q2b"
@@ -166,8 +168,8 @@ The proofs are about calls that finish. They don't rule out a panic, which undoe
   cursor is tried, on every screen.
 - That a move doesn't ask about someone who would lose no minutes.
 - Working out the new order from a move's keys. That's tried for every line of four questions.
-- That any merges are found, that their questions are alike, and that the huddle shown is the one made.
-  Not every harmless merge is found.
+- That a merge is proposed whenever one could be made by hand, that its questions are alike, and that
+  the huddle shown is the one made. Not every harmless merge is shown.
 - That the screen's clock keeps time.
 - The order of the proposals, that no move is shown twice, and that the best merge keeps a row.
 - That `r` makes the selected question's rescue, or says why it can't.

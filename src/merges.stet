@@ -1,6 +1,6 @@
 // Finds huddles that would save time and hurt nobody.
 import ./forecast { Forecast }
-import ./office { Office, QuestionId, Turn }
+import ./office { Office, Overrun, QuestionId, StudentId, Turn }
 import ./plans
 import ./topic { Topic }
 import ./trial
@@ -115,7 +115,8 @@ fn grown(office: Office, merge: Merge, turn: Turn, now: Moment) -> Merge? {
 
   first = merge.plan.find(merge.huddle) else panic("a merge's plan holds its huddle")
   last = merge.plan.find(turn) else panic("an unclaimed turn is still in the plan")
-  for position in first + 1..=last {
+  var position = first + 1
+  while position <= last {
     plan = plans.put_before(merge.plan, huddle, position)
     tried = trial.of(office, plan, now) catch _ { panic("private questions were left out") }
     if tried.hurts_nobody() {
@@ -123,17 +124,32 @@ fn grown(office: Office, merge: Merge, turn: Turn, now: Moment) -> Merge? {
       return Merge { huddle, plan, saved: tried.saved, delay }
     }
 
-    // Further back would only be worse for those who are in the huddle already.
+    // Further back would only take more time from those who are in the huddle already.
     is_too_far = merge.huddle.any(
-      id => tried.stranded.has(id)
-        or tried.shortened.has(id)
-        or tried.past_stop.has(id)
-        or tried.overruns.any(overrun => overrun.student == office.questions[id].student)
+      id => tried.stranded.has(id) or tried.shortened.has(id) or tried.past_stop.has(id)
     )
     if is_too_far { break }
+    position += try turns_to_drop(office, huddle, merge.plan[position..], tried.overruns)
   }
 
   none
+}
+
+// How many of these turns a huddle has to drop behind before it's worth trying again, or none if it
+// never is. Dropping back only takes a pass away once the huddle no longer passes that student.
+fn turns_to_drop(office: Office, huddle: Turn, behind: [Turn], overruns: [Overrun]) -> Size? {
+  var to_clear = Map<StudentId, Size>()
+  for at, turn in behind {
+    for own in turn {
+      student = office.questions[own].student
+      is_passed = huddle.any(id => id > own and office.questions[id].student != student)
+      if is_passed and not huddle.has(own) { to_clear[student] = at + 1 }
+    }
+  }
+
+  var count = 1
+  for overrun in overruns { count = max(count, try to_clear.get(overrun.student)) }
+  count
 }
 
 // A tie goes to the question that was entered first.
