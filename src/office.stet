@@ -486,15 +486,32 @@ spec fn is_arrangement(before: [Question], line: [Turn], after: [Question]) -> B
   }
 }
 
+spec fn are_places_in(line: [Turn], places: [Place?]) -> Bool {
+  every id in 0..places.size {
+    if places[id] is some(place) { place < line.size and line[place].has(id) }
+  }
+}
+
 // Returns the questions as they would stand in this line, which has to hold all that are waiting.
 fn arranged(questions: [Question], line: [Turn]) -> List<Question> {
   claim is_arrangement(questions, line, result)
 
+  // The search for merges calls this for every place that it tries, so it reads the line only once.
+  var places = List<Place?>.filled(questions.size, none)
+  for place, turn in line {
+    invariant are_places_in(line, places)
+
+    for id in turn {
+      invariant are_places_in(line, places)
+
+      places[id] = place
+    }
+  }
+
   var moved = copy questions
   for id, edit question in moved {
     if question.status is :waiting(_) {
-      place = line.find_where(turn => turn.has(id)) else panic("a plan keeps each waiting question")
-      question.status = :waiting(place)
+      question.status = :waiting(places[id] else panic("a plan keeps each waiting question"))
     }
   }
 
