@@ -727,7 +727,7 @@ test "a join that's over the limit waits for o" {
 
 test "a join that would hurt someone asks first, even if they're in the turn" {
   (keys, reason) = each(
-    ("e\r+5\r\r", "No longer reached before they must leave: Ann."),
+    ("e\r+5\r\r", "Already in, but must leave before the turn ends: Ann."),
     ("{down}e\r+10\r\r", "No longer reached before they must leave: Bo."),
     ("{down}e\r+8\r\r", "less of their turn before they must leave: Bo."),
     ("t+6\r", "Would be past the stop: Bo."),
@@ -739,6 +739,27 @@ test "a join that would hurt someone asks first, even if they're in the turn" {
   expect desk.app.office.line() == [[1], [2]]
   expect desk.press("{end} {up}{up} y").contains("Cy joined the turn.")
   expect desk.app.office.line() == [[1]]
+}
+
+test "the dialog has other words for someone who's already in" {
+  var desk = Desk.new()
+  screen = desk.press("aAnn\r+5\rheaps\raCy\r+10\rgit\raBo\r\rheaps\r\r{end} {up}{up} ")
+  expect screen.contains("Already in, but must leave before the turn ends: Ann.")
+  expect screen.contains("No longer reached before they must leave: Cy.")
+  expect desk.press("{escape}y") == screen and desk.app.office.line() == [[1], [2]]
+  _ = desk.press("y")
+  expect desk.app.office.questions_that_are(:being_helped) == [0, 2]
+}
+
+const tick_private = "e\t\t\t\t \r"
+
+test "p and the form say why a huddle that's been called in can't have a private question" {
+  var desk = Desk.new(two_alike)
+  _ = desk.press("\r{down} {up} ")
+  joined = copy desk.app.office
+  screen = desk.press(each("p", tick_private))
+  expect screen.contains("A huddle that's been called in can't have a private question.")
+  expect desk.app.office == joined
 }
 
 test "u takes back one change at a time, even the end" {
