@@ -1,5 +1,6 @@
 // A Session runs the view with no terminal.
 import extra/tui
+import ./office { Office, QuestionId }
 import ./samples { afternoon, office_of, two_pm }
 
 const escape = "\x1b"
@@ -9,8 +10,10 @@ const end = "\x1b[F"
 
 type Desk { app: App, session: ui.Session, now: Moment = two_pm }
 
-fn Desk.new(entries: [Str] = [], limit: Size = 3) -> Desk {
-  Desk { app: App.new(office_of(entries, limit), afternoon()), session: ui.Session.new((80, 24)) }
+fn Desk.new(entries: [Str] = [], limit: Size = 3) -> Desk { Desk.of(office_of(entries, limit)) }
+
+fn Desk.of(take office: Office) -> Desk {
+  Desk { app: App.new(office, afternoon()), session: ui.Session.new((80, 24)) }
 }
 
 // Types the keys, and returns the text on the screen with one space between words. Before another
@@ -362,7 +365,7 @@ test "whoever is in a hurry, a merge's row names the question whose wait grows m
     office.rearrange(line)
     office.correct_student(hurried, "Hurried", two_pm + 1m * patience)
     if is_one_in { _ = office.call_next(two_pm - 2m) }
-    var desk = Desk { app: App.new(office, afternoon()), session: ui.Session.new((80, 24)) }
+    var desk = Desk.of(office)
     desk.check_merge_row()
   }
 }
@@ -751,6 +754,42 @@ test "the dialog has other words for someone who's already in" {
   expect desk.app.office.questions_that_are(:being_helped) == [0, 2]
 }
 
+// The names that the dialog gives for this reason.
+fn named_for(screen: Str, reason: Str) -> Text {
+  (_, some(rest)) = screen.cut_text("{reason}: ") else return ""
+  rest.cut('.').0
+}
+
+test "whenever two students leave, a join names each question by whether it's in or waiting" {
+  // Ann and Bo are in, and Di is to join them. Ann is also waiting, behind Cy.
+  start = office_of(["Ann: heaps", "Bo: heaps", "Cy: git", "Ann: tries", "Di: heaps"])
+  (one, other) = each((0, 1), (0, 2), (1, 2), (1, 3))
+  gap = each(0m, 5m)
+  for patience in 0..=18 {
+    var office = copy start
+    office.correct_question(4, "heaps", 20)
+    office.rearrange([[0, 1], [2], [3], [4]])
+    _ = office.call_next(two_pm)
+    leaves_at = two_pm + 1m * patience
+    office.correct_student(one, start.students[one].name, leaves_at)
+    office.correct_student(other, start.students[other].name, leaves_at + gap)
+
+    var desk = Desk.of(office)
+    before = copy desk.app.forecast
+    screen = desk.press("{end} {up.repeat(4)} ")
+    _ = desk.press("y")
+    for (reason, ids) in [
+      ("Already in, but must leave before the turn ends", [0, 1]),
+      ("No longer reached before they must leave", [2, 3]),
+    ] {
+      late = ids.filter(
+        id => desk.app.forecast.is_too_late(office, id) and not before.is_too_late(office, id)
+      )
+      expect named_for(screen, reason) == desk.app.names(late.map(id => QuestionId(id)))
+    }
+  }
+}
+
 const tick_private = "e\t\t\t\t \r"
 
 test "p and the form say why a huddle that's been called in can't have a private question" {
@@ -760,6 +799,19 @@ test "p and the form say why a huddle that's been called in can't have a private
   screen = desk.press(each("p", tick_private))
   expect screen.contains("A huddle that's been called in can't have a private question.")
   expect desk.app.office == joined
+}
+
+test "a refusal says to take a question out of its huddle just if x can" {
+  var desk = Desk.new(["Ann: a", "Bo: b", "Cy: c", "Di: d", "Ed: e", "Flo: f"])
+  _ = desk.press(" {down} {end} {up} {"\r".repeat(each(0..6))}")
+  desk.app.selected = each(0..desk.app.rows.size)
+  if desk.app.selected_row()?.kind is some(:heading) { return }
+  screen = desk.press(each("p", tick_private))
+  _ = desk.press(escape)
+  is_member = desk.app.selected_row()?.kind is some(:member)
+  can_leave = desk.press("x").contains("out of the huddle.")
+  expect screen.contains("Take it out") == (is_member and can_leave)
+  expect screen.contains("A huddle that's been called in") == (is_member and not can_leave)
 }
 
 test "u takes back one change at a time, even the end" {
