@@ -59,10 +59,12 @@ None.
   is a new arrival, and starts from none.
 - Two students in the line can't have the same name.
 - The limit is 3 unless `--limit` sets it at the start. It can't change once anything has been saved.
-- A question has to leave its huddle before it can be made private. No override changes that.
+- A question has to leave its huddle before it can be made private. No override changes that. It
+  can't leave one that's been called in, and the refusal then doesn't tell it to.
 - A dialog that asks about a move keeps up with the clock, and stays open until it's answered.
   It names those who would lose time or be put past the stop first, under each reason that applies.
-  If it's taller than the window, Page Down shows the rest.
+  A question that's already in has a reason of its own, so a student with another that's waiting
+  may be named twice. If the dialog is taller than the window, Page Down shows the rest.
 - A question whose turn would end in time after a move loses no minutes, even if it had more before,
   as part of a long huddle.
 - Alt+Esc is a key with Alt like any other, so it cancels nothing. None of them clears a notice.

@@ -4,7 +4,7 @@ part arranging
 import unicode
 import ./clock { WallClock }
 import ./forecast { Forecast }
-import ./form { Form, StopBox, leave_time }
+import ./form { Form, StopBox, leave_time, why_not_private }
 import ./moves { Move }
 import ./office { Office, QuestionId, Turn, Unanswered }
 import ./plans

@@ -186,7 +186,7 @@ pub fn App.toggle_private(edit self) {
   var next = copy @office
   is_private = not @office.questions[id].is_private
   next.set_private(id, is_private) catch _ {
-    return @refuse("A question in a huddle can't be private. Take it out with x first.")
+    return @refuse(why_not_private(@office, id, "Take it out with x first."))
   }
 
   @commit(

@@ -88,8 +88,14 @@ fn stop_dialog(edit app: App) {
 fn confirm_dialog(edit app: App, trial: Trial) {
   ui.dialog("confirm", "This pushes students back", width: width, gap: 1, () => {
     // These come first, since a long list of overruns runs off the screen.
-    if not trial.stranded.is_empty() {
-      ui.text("No longer reached before they must leave: {app.names(trial.stranded)}.")
+    already_in = trial.stranded.filter(id => app.office.questions[id].status is :being_helped)
+    if not already_in.is_empty() {
+      ui.text("Already in, but must leave before the turn ends: {app.names(already_in)}.")
+    }
+
+    waiting = trial.stranded.filter(id => not already_in.has(id))
+    if not waiting.is_empty() {
+      ui.text("No longer reached before they must leave: {app.names(waiting)}.")
     }
 
     if not trial.shortened.is_empty() {

@@ -118,13 +118,19 @@ pub fn Form.submit(self, edit office: Office, clock: WallClock) -> QuestionId {
   }
 
   office.set_private(id, @is_private) catch _ {
-    fail Mistake {
-      field: :private,
-      message: "A question in a huddle can't be private. Take it out first.",
-    }
+    fail Mistake { field: :private, message: why_not_private(office, id, "Take it out first.") }
   }
 
   id
+}
+
+// The advice is left out if the huddle has been called in, since it can't be split.
+pub fn why_not_private(office: Office, id: QuestionId, advice: Str) -> Text {
+  if office.questions[id].status is :being_helped {
+    "A huddle that's been called in can't have a private question."
+  } else {
+    "A question in a huddle can't be private. {advice}"
+  }
 }
 
 fn Form.correct(self, edit office: Office, id: QuestionId, clock: WallClock) {
