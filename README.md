@@ -141,8 +141,10 @@ src/view.stet.
   puts it past the stop, and no move does until `y` or `o` is pressed. That the dialog names the
   student is only tested. The stop changes only by its own box, which changes no question.
 - **Merges.** By those estimates, each proposed merge saves the time that it says, needs no override,
-  and makes nobody miss a turn. That's for the line as it stands, in the minute that it's shown. Only
-  the timer moves the clock, so a key doesn't change the proposals before it accepts one.
+  and makes nobody miss a turn. If one of its own questions would wait longer, it holds the one whose
+  wait grows most and by how much, and otherwise it holds none. That its row shows this is only
+  tested. All that is for the line as it stands, in the minute that it's shown. Only the timer moves
+  the clock, so a key doesn't change the proposals before it accepts one.
 - **Rescues.** In the same way, each proposed rescue takes its question out of risk, by moving its
   turn to the last place that will do. The turn then begins when the proposal says. It hurts nobody,
   needs no override and changes no huddle. If any question has such a rescue, the first proposal is

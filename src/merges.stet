@@ -1,6 +1,6 @@
 // Finds huddles that would save time and hurt nobody.
 import ./forecast { Forecast }
-import ./office { Office, Overrun, QuestionId, StudentId, Turn }
+import ./office { Office, Overrun, QuestionId, StudentId, Turn, is_rearranged }
 import ./plans
 import ./topic { Topic }
 import ./trial
@@ -17,12 +17,39 @@ pub data Merge {
 
 pub data Delay { question: QuestionId, span: Duration }
 
-// **A proposal saves the time that it says, needs no override, and hurts nobody.**
+// **A proposal saves the time that it says, needs no override, hurts nobody, and says so if one of
+// its own questions would wait longer.**
 pub spec fn is_fair(office: Office, merge: Merge, now: Moment) -> Bool {
   opaque
   merge.saved > 0s
     and trial.saves(office, merge.plan, now, merge.saved)
     and trial.is_harmless(office, merge.plan, now)
+    and every after: Office {
+      if is_rearranged(office, merge.plan, after) {
+        is_longest(merge.delay, merge.huddle, forecast.of(office, now), forecast.of(after, now))
+      }
+    }
+}
+
+// Whether the delay is a real one of the huddle's, and every other is shorter or was entered later.
+// If there's none, nobody in the huddle waits longer.
+spec fn is_longest(delay: Delay?, huddle: [QuestionId], before: Forecast, after: Forecast) -> Bool {
+  match delay {
+    none => every id in huddle { put_back(before, after, id) <= 0s }
+    some(Delay { question, span }) => huddle.has(question)
+      and span == put_back(before, after, question)
+      and span > 0s
+      and every id in huddle {
+        put_back(before, after, id) < span
+          or (put_back(before, after, id) == span and id >= question)
+      }
+  }
+}
+
+spec fn put_back(before: Forecast, after: Forecast, id: QuestionId) -> Duration {
+  was = before.slots.get(id) else return 0s
+  slot = after.slots.get(id) else return 0s
+  slot.starts - was.starts
 }
 
 // **A proposal brings no two problems together.** Any that share a turn did so already.
@@ -118,6 +145,12 @@ fn grown(office: Office, merge: Merge, turn: Turn, now: Moment) -> Merge? {
   var position = first + 1
   while position <= last {
     plan = plans.put_before(merge.plan, huddle, position)
+    prove if keeps_problems_apart(office, merge.plan)
+        and can_mix(office, merge.huddle, turn)
+        and can_mix(office, turn, merge.huddle) {
+      keeps_problems_apart(office, plan)
+    }
+
     tried = trial.of(office, plan, now) catch _ { panic("private questions were left out") }
     if tried.hurts_nobody() {
       delay = longest_delay(huddle, forecast.of(office, now), tried.estimates)
@@ -154,8 +187,10 @@ fn turns_to_drop(office: Office, huddle: Turn, behind: [Turn], overruns: [Overru
 
 // A tie goes to the question that was entered first.
 fn longest_delay(huddle: [QuestionId], before: Forecast, after: Forecast) -> Delay? {
+  claim is_longest(result, huddle, before, after)
+
   huddle
     .map(id => Delay { question: id, span: after.slots[id].starts - before.slots[id].starts })
     .filter(delay => delay.span > 0s)
-    .min_by(delay => (-delay.span.ms(), delay.question))
+    .min_by(delay => (-delay.span.micros(), delay.question))
 }

@@ -96,6 +96,11 @@ pub fn of(office: Office, plan: [Turn], now: Moment) -> Trial {
   claim if succeeds { result.overruns.is_empty() == is_allowed(office, plan) }
   claim if succeeds { result.hurts_nobody() == is_harmless(office, plan, now) }
   claim if succeeds { saves(office, plan, now, result.saved) }
+  claim if succeeds {
+    every after: Office {
+      if is_rearranged(office, plan, after) { identical(result.estimates, forecast.of(after, now)) }
+    }
+  }
 
   var outcome = copy office, overruns = List<Overrun>()
   outcome.rearrange(plan) catch OverLimit(refusal) {
