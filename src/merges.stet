@@ -81,6 +81,7 @@ pub fn propose(office: Office, now: Moment) -> List<Merge> {
   var unclaimed = line.filter(turn => turn.all(id => not office.questions[id].is_private))
   var found = List<Merge>()
   while not unclaimed.is_empty() {
+    // Each merge is for the line as it stands, so those that were found earlier stay good.
     invariant every merge in found { is_fair(office, merge, now) }
     invariant every merge in found { keeps_problems_apart(office, merge.plan) }
 

@@ -501,11 +501,7 @@ fn arranged(questions: [Question], line: [Turn]) -> List<Question> {
   for place, turn in line {
     invariant are_places_in(line, places)
 
-    for id in turn {
-      invariant are_places_in(line, places)
-
-      places[id] = place
-    }
+    for id in turn { places[id] = place }
   }
 
   var moved = copy questions
