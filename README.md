@@ -102,6 +102,15 @@ That rule is all that the program knows about problems. "Q2a" and "Q2b" don't cl
 "Q2.3", or the Q2s of two assignments. "Problem #3", "ex. 3" and "question three" name nothing, and
 "Q2 and 3" names only 2. So different problems that are worded in those ways can still be proposed.
 
+## Take care
+- **A proposal's number can change with the clock.** The proposals are worked out again each minute, so
+  if you've looked away, read the row again before you press its number.
+- **Joins can keep delaying a student who can stay.** A turn is one pass however many join it, and
+  someone with no time to leave isn't hurt by waiting, so nothing asks unless it puts them past the
+  stop.
+- **Anyone at your screen can read a private question.** The mark keeps it out of huddles, but its
+  words and its student's name are shown like any others, and are printed even if it's withdrawn.
+
 ## What's proved
 These rules hold for every change to the line except undo. Undo takes `u`, and is proved to bring back
 just the line as it was before the last change, even if that line was overridden. It never removes a
@@ -141,8 +150,8 @@ src/view.stet.
   puts it past the stop, and no move does until `y` or `o` is pressed. That the dialog names the
   student is only tested. The stop changes only by its own box, which changes no question.
 - **Merges.** By those estimates, each proposed merge saves the time that it says, needs no override,
-  and makes nobody miss a turn. If one of its own questions would wait longer, it holds the one whose
-  wait grows most and by how much, and otherwise it holds none. That its row shows this is only
+  and makes nobody miss a turn. It comes with a warning just if one of its own questions would wait
+  longer, and that gives the one whose wait grows most, and by how much. Drawing the warning is only
   tested. All that is for the line as it stands, in the minute that it's shown. Only the timer moves
   the clock, so a key doesn't change the proposals before it accepts one.
 - **Rescues.** In the same way, each proposed rescue takes its question out of risk, by moving its
@@ -175,6 +184,7 @@ The proofs are about calls that finish. They don't rule out a panic, which undoe
 - That the screen's clock keeps time.
 - The order of the proposals, that no move is shown twice, and that the best merge keeps a row.
 - That `r` makes the selected question's rescue, or says why it can't.
+- The words that the dialog and the refusals use for the turn that's in.
 - That a join which would hurt someone opens the dialog, that the screen says who joined, and that
   the selection follows them.
 - The stop's marks and count, and the notice about a new question.
@@ -190,4 +200,5 @@ finds the rescues for itself (src/observer.tests).
 
 A change takes about 3 ms with 20 students and two questions each, 0.15 s with 100 students, and
 about 1 s with 200. If nobody has a minute to spare, those last two are 0.5 s and 6 s. Most of that
-is the search for merges.
+is the search for merges, which is slowest when everyone has several questions and is at the limit:
+100 such students take 0.5 s with two questions each, and up to 15 s with five.
