@@ -7,6 +7,8 @@ pub const two_pm = Moment.from_ms(1_799_330_400_000)
 
 pub fn afternoon() -> WallClock { WallClock.new(Zone.new_utc(), two_pm) }
 
+pub const three_students: List<Str> = ["Ann: heaps", "Bo: tries", "Cy: git"]
+
 // Each entry is a five-minute question, such as "Ann: heaps". Entries with one name belong to one
 // student.
 pub fn office_of(entries: [Str], limit: Size = 3) -> Office {

@@ -1,40 +1,7 @@
-// A Session runs the view with no terminal.
 import extra/tui
-import ./office { Office, QuestionId }
-import ./samples { afternoon, office_of, two_pm }
-
-const escape = "\x1b"
-const up = "\x1b[A"
-const down = "\x1b[B"
-const end = "\x1b[F"
-
-type Desk { app: App, session: ui.Session, now: Moment = two_pm }
-
-fn Desk.new(entries: [Str] = [], limit: Size = 3) -> Desk { Desk.of(office_of(entries, limit)) }
-
-fn Desk.of(take office: Office) -> Desk {
-  Desk { app: App.new(office, afternoon()), session: ui.Session.new((80, 24)) }
-}
-
-// Types the keys, and returns the text on the screen with one space between words. Before another
-// key, Esc stands for Alt.
-fn Desk.press(edit self, keys: Str) -> Text {
-  @session.send_keys(keys)
-  drawn = @frame()
-  if @app.is_escape_held { return @wait(1ms) }
-  drawn.text().lines().map(line => line.words().list().join(" ")).join("\n")
-}
-
-fn Desk.frame(edit self) -> tui.Frame {
-  @session.render((edit provider) => with ui.View = edit provider { show(edit @app, @now) })
-}
-
-// Lets time go by with no key pressed, and returns the screen.
-fn Desk.wait(edit self, span: Duration) -> Text {
-  @now += span
-  @session.advance(span)
-  @press("")
-}
+import ./features/desk { Desk, down, end, escape, up }
+import ./office { QuestionId }
+import ./samples { office_of, three_students, two_pm }
 
 test "students join the line in the order that they're entered" {
   var desk = Desk.new()
@@ -47,7 +14,7 @@ test "a form with a blank stays open at that field" {
   var desk = Desk.new()
   expect desk.press("a \r\rrecursion\r").contains("Enter a name.")
   expect desk.session.focused_name() == "name" and desk.app.office.students.is_empty()
-  expect desk.press("\x1b").contains("Nobody is waiting")
+  expect desk.press(escape).contains("Nobody is waiting")
 }
 
 test "in a field, Alt moves over words and rubs them out" {
@@ -126,13 +93,11 @@ test "a time or an estimate that can't be read is refused" {
   expect desk.session.focused_name() == "minutes" and desk.app.office.students.is_empty()
 }
 
-const three: List<Str> = ["Ann: heaps", "Bo: tries", "Cy: stacks"]
-
 test "Space picks a question up and nests it, and x takes it out again" {
-  var desk = Desk.new(three)
+  var desk = Desk.new(three_students)
   expect desk.press("{down}{down} ").contains("Picked up Cy.")
   screen = desk.press("{up}{up} ")
-  expect screen.contains("1 Huddle of 2 6 0m") and screen.contains("· Cy stacks 5 0/3")
+  expect screen.contains("1 Huddle of 2 6 0m") and screen.contains("· Cy git 5 0/3")
   expect screen.contains("2 Bo tries 5 6m 1/3")
   expect desk.press("x").contains("2 Bo tries 5 5m 0/3")
     and desk.app.office.line() == [[0], [1], [2]]
@@ -146,7 +111,7 @@ test "leaving a huddle doesn't jump the line when an urgent student is at the fr
 }
 
 test "a turn moves a step at a time, or straight to a place" {
-  var desk = Desk.new(three)
+  var desk = Desk.new(three_students)
   expect desk.press("[").contains("can't go any earlier")
   _ = desk.press("]]")
   expect desk.app.office.line() == [[1], [2], [0]]
@@ -155,13 +120,13 @@ test "a turn moves a step at a time, or straight to a place" {
 }
 
 test "a turn that has been called in can't be picked up, moved, split or overtaken" {
-  var desk = Desk.new(three)
+  var desk = Desk.new(three_students)
   expect desk.press("\r{each("]", " ", "x", "{down} {up}b")}").contains("already been called in")
   expect desk.app.office.line() == [[1], [2]]
 }
 
 test "the screen says why a private question can't be in a huddle" {
-  var desk = Desk.new(three)
+  var desk = Desk.new(three_students)
   expect desk.press("p").contains("Ann [private] heaps")
   expect desk.press("{down} {up} ").contains("Ann's question is private")
   expect desk.press("{down}{down} p").contains("A question in a huddle can't be private.")
@@ -169,7 +134,7 @@ test "the screen says why a private question can't be in a huddle" {
 }
 
 test "going over the limit takes the override key, each time" {
-  var desk = Desk.new(three, 0)
+  var desk = Desk.new(three_students, 0)
   expect desk.press("]").contains("Passed more often than the limit of 0: Ann (1).")
   _ = desk.press("y\r ]{escape}")
   expect desk.app.office.line() == [[0], [1], [2]]
@@ -252,21 +217,21 @@ test "while a change waits for the professor's word, no other key changes the li
 }
 
 test "undo takes back an override, and the move then needs a new one" {
-  var desk = Desk.new(three, 0)
+  var desk = Desk.new(three_students, 0)
   expect desk.press("]ou").contains("1 Ann heaps 5 0m 0/0")
   expect desk.press("o]").contains("limit of 0: Ann (1).")
   expect desk.app.office.line() == [[0], [1], [2]]
 }
 
 test "a student's second question joins the back, and can be private from the start" {
-  var desk = Desk.new(three)
+  var desk = Desk.new(three_students)
   expect desk.press("c").contains("Another question from Ann")
   expect desk.press("my grade\t9\t \r").contains("4 Ann [private] my grade 9 15m")
   expect desk.app.office.students.size == 3
 }
 
 test "two students in line can't share a name, but one can come back" {
-  var desk = Desk.new(three)
+  var desk = Desk.new(three_students)
   expect desk.press("aann\r\rsets\r").contains("ann is already in line")
   _ = desk.press(escape)
   expect desk.press("wa Ann \r\rsets\r").contains("3 Ann sets")
@@ -281,7 +246,7 @@ test "editing keeps a question's place, and whatever wasn't retyped" {
 }
 
 test "an edit that would make a huddled question private changes nothing" {
-  var desk = Desk.new(three)
+  var desk = Desk.new(three_students)
   expect desk.press(" {down} ee\t\t\t\t \r").contains("A question in a huddle can't be private")
   expect desk.app.office.students[0].name == "Ann" and not desk.app.office.questions[0].is_private
 }
@@ -408,7 +373,7 @@ test "a number accepts the merge that was drawn, even as the minute turns" {
 }
 
 test "t sets the stop, which is typed as a time to leave is" {
-  var desk = Desk.new(three)
+  var desk = Desk.new(three_students)
   expect not desk.press("").contains("stop at")
   screen = desk.press("t{each("+45", "2:45", " 2:45PM ", "14:45")}\r")
   expect screen.contains("stop at 2:45pm") and desk.app.office.stops_at == two_pm + 45m
@@ -416,7 +381,7 @@ test "t sets the stop, which is typed as a time to leave is" {
 }
 
 test "a bad stop is refused, Esc keeps the stop, and an empty box removes it" {
-  var desk = Desk.new(three)
+  var desk = Desk.new(three_students)
   expect desk.press("t+10\rtsoon\r").contains("Enter a time such as")
   expect desk.app.mode is :setting_stop(_) and desk.app.office.stops_at == two_pm + 10m
   _ = desk.press(escape)
@@ -434,10 +399,8 @@ test "what's typed in the stop's box does nothing to the line" {
   expect desk.app.office == start and desk.app.mode is :browsing
 }
 
-const ann_bo_and_cy: List<Str> = ["Ann: heaps", "Bo: tries", "Cy: git"]
-
 test "those who are past the stop are marked and counted" {
-  var desk = Desk.new(ann_bo_and_cy)
+  var desk = Desk.new(three_students)
   screen = desk.press("t+10\r")
   expect screen.contains("stop at 2:10pm 1 past the stop (*)")
   expect screen.contains("2 Bo tries 5 5m 0/3") and screen.contains("3 Cy git 5 *10m 0/3")
@@ -449,7 +412,7 @@ test "those who are past the stop are marked and counted" {
 }
 
 test "each row of a huddle is marked, and a mark cuts no wait short" {
-  var desk = Desk.new(ann_bo_and_cy)
+  var desk = Desk.new(three_students)
   screen = desk.press("e\t\t\t\x15605\r{down} {down} t+1\r")
   expect screen.contains("2 Huddle of 2 6 *10h05") and screen.contains("2 past the stop")
   expect screen.contains("· Bo tries 5 * 0/3") and screen.contains("· Cy git 5 * 0/3")
@@ -464,7 +427,7 @@ test "a question that's past the stop is announced as it's entered, and no other
 }
 
 test "nothing happens at the stop, and Enter still calls the next turn" {
-  var desk = Desk.new(ann_bo_and_cy)
+  var desk = Desk.new(three_students)
   _ = desk.press("t+10\r")
   before = copy desk.app.office
   expect desk.wait(5m).contains("2 past the stop") and desk.wait(5m).contains("3 past the stop")
@@ -474,7 +437,7 @@ test "nothing happens at the stop, and Enter still calls the next turn" {
 }
 
 test "a move that would put someone past the stop asks first, until the stop is removed" {
-  var desk = Desk.new(ann_bo_and_cy)
+  var desk = Desk.new(three_students)
   expect desk.press("t+10\r{end}[").contains("Would be past the stop: Bo.")
   _ = desk.press(escape)
   expect desk.app.office.line() == [[0], [1], [2]]
@@ -487,7 +450,7 @@ test "a move that would put someone past the stop asks first, until the stop is 
 
 test "it waits for y, or for o if it's also over the limit" {
   (limit, word, other) = each((3, "y", "o"), (0, "o", "y"))
-  var desk = Desk.new(ann_bo_and_cy, limit)
+  var desk = Desk.new(three_students, limit)
   expect desk.press("t+10\r{end}[{other}").contains("Would be past the stop: Bo.")
   expect desk.app.office.line() == [[0], [1], [2]]
   expect desk.press(word).contains("3 Bo tries 5 *10m")
@@ -502,7 +465,7 @@ test "someone who would have got no minutes anyway isn't hurt by the stop" {
 }
 
 test "an open dialog names whoever the change would put past the stop by now" {
-  var desk = Desk.new(ann_bo_and_cy + ["Di: make"])
+  var desk = Desk.new(three_students + ["Di: make"])
   expect desk.press("t+12\r{end} {up}{up}{up}b").contains("Would be past the stop: Cy.")
   expect desk.wait(2m).contains("Would be past the stop: Bo.")
   expect desk.wait(5m).contains("Would be past the stop: Ann.")
@@ -529,7 +492,7 @@ test "a proposed huddle drops behind someone whom it would put past the stop" {
 }
 
 test "r makes a harmless rescue at once, and u takes it back" {
-  var desk = Desk.new(["Ann: heaps", "Bo: tries", "Cy: git"])
+  var desk = Desk.new(three_students)
   screen = desk.press("aDi\r+12\rmake\rr")
   expect screen.contains("Moved Di's turn up.") and screen.contains("2 Di make 5 5m 2:12pm")
   expect desk.app.office.line() == [[0], [3], [1], [2]] and desk.app.selected == 1
@@ -548,7 +511,7 @@ test "a rescue that would hurt someone asks first" {
 }
 
 test "a rescue that's over the limit waits for o" {
-  var desk = Desk.new(ann_bo_and_cy, 0)
+  var desk = Desk.new(three_students, 0)
   expect not desk.press("aDi\r+12\rmake\r").contains("press a number")
   expect desk.press("ry").contains("Passed more often than the limit of 0: Bo (1), Cy (1).")
   expect desk.app.office.line() == [[0], [1], [2], [3]]
@@ -634,7 +597,7 @@ test "rescues keep up with the clock, and a long name doesn't hide the wait" {
 }
 
 test "every key is in two rows of help at 80 by 24" {
-  var desk = Desk.new(three)
+  var desk = Desk.new(three_students)
   expect desk.press("").ends_with(
     "╯\n\nenter call next a add student c add question e edit t stop u undo q quit\n"
       + "space huddle x split [ ] move r rescue p private w withdraw f follow up l left"
@@ -686,11 +649,9 @@ test "one of a huddle joins alone, and the next can join by any row of the turn"
   expect desk.app.office == at_once.app.office
 }
 
-const two_alike: List<Str> = ["Ann: heaps", "Bo: heaps", "Cy: git"]
-
 test "a turn that's joined still runs from when it was called in" {
   (later, before, after) = each((3m, "7m", "3m"), (20m, "5m", "0m"))
-  var desk = Desk.new(two_alike)
+  var desk = Desk.new(three_students)
   _ = desk.press("\r")
   expect desk.wait(later).contains("2 Cy git 5 {before}")
   expect desk.press("{down} {up} ").contains("1 Cy git 5 {after}")
@@ -698,13 +659,13 @@ test "a turn that's joined still runs from when it was called in" {
 
 test "w, f and l work on someone who joined" {
   (key, tally) = each(("w", "1 withdrawn, 0"), ("f", "0 withdrawn, 1"), ("l", "0 withdrawn, 1"))
-  var desk = Desk.new(two_alike)
+  var desk = Desk.new(three_students)
   expect desk.press("\r{down} {up} {key}").contains("now Ann heaps 5")
   expect desk.press("\r").contains("1 answered, {tally} to follow up")
 }
 
 test "someone who joined can't be picked up, moved, split off or overtaken" {
-  var desk = Desk.new(two_alike)
+  var desk = Desk.new(three_students)
   _ = desk.press("\r{down} {up} ")
   joined = copy desk.app.office
   expect desk.press(each(" ", "x", "]", "[", "{down} {up}b")).contains("already been called in")
@@ -713,7 +674,7 @@ test "someone who joined can't be picked up, moved, split off or overtaken" {
 
 test "the screen says why a private question can't join the turn, or be joined" {
   (keys, name) = each(("p{down}", "Ann"), ("{down}p", "Bo"))
-  var desk = Desk.new(two_alike)
+  var desk = Desk.new(three_students)
   expect desk.press("\r{keys} {up} ").contains("{name}'s question is private")
   expect desk.app.office.line() == [[1], [2]]
 }
@@ -793,7 +754,7 @@ test "whenever two students leave, a join names each question by whether it's in
 const tick_private = "e\t\t\t\t \r"
 
 test "p and the form say why a huddle that's been called in can't have a private question" {
-  var desk = Desk.new(two_alike)
+  var desk = Desk.new(three_students)
   _ = desk.press("\r{down} {up} ")
   joined = copy desk.app.office
   screen = desk.press(each("p", tick_private))
@@ -815,7 +776,7 @@ test "a refusal says to take a question out of its huddle just if x can" {
 }
 
 test "u takes back one change at a time, even the end" {
-  var desk = Desk.new(three)
+  var desk = Desk.new(three_students)
   start = copy desk.app.office
   expect desk.press("]\rwqeu").contains("Undone: Ended office hours.")
   expect desk.press("u").contains("now Bo tries")
@@ -824,7 +785,7 @@ test "u takes back one change at a time, even the end" {
 }
 
 test "undo stops at the latest question that was entered, and says what to do instead" {
-  var desk = Desk.new(three)
+  var desk = Desk.new(three_students)
   _ = desk.press("]{each("aDi\r\rsets\r", "csets\r")}")
   entered = copy desk.app.office
   expect desk.press("wu").contains("Undone: Withdrawn")
