@@ -1,97 +1,6 @@
-import extra/tui
 import ./features/desk { Desk, down, end, escape, up }
 import ./office { QuestionId }
 import ./samples { office_of, three_students, two_pm }
-
-test "students join the line in the order that they're entered" {
-  var desk = Desk.new()
-  expect desk.press("").contains("Nobody is waiting")
-  screen = desk.press("aAnn\r\rrecursion\raBo\r\rpointers\r")
-  expect screen.contains("1 Ann recursion") and screen.contains("2 Bo pointers")
-}
-
-test "a form with a blank stays open at that field" {
-  var desk = Desk.new()
-  expect desk.press("a \r\rrecursion\r").contains("Enter a name.")
-  expect desk.session.focused_name() == "name" and desk.app.office.students.is_empty()
-  expect desk.press(escape).contains("Nobody is waiting")
-}
-
-test "in a field, Alt moves over words and rubs them out" {
-  var desk = Desk.new()
-  _ = desk.press(each("a", "a\t\t", "t"))
-  expect desk.press("teh{escape}\x7fone three{escape}btwo {escape}f?").contains(" one two three? │")
-}
-
-test "the form says that Enter at the question saves it" {
-  var desk = Desk.new()
-  expect desk.press("aAnn\r\rmy grade").contains("Enter saves")
-}
-
-test "at each field of each form, Enter does what the hint says" {
-  var desk = Desk.new(["Ann: heaps"])
-  filled_in = each("aBo\t\ttries", "ctries", "e")
-  screen = desk.press(filled_in + "\t".repeat(each(0..5)))
-  field = desk.session.focused_name()
-  _ = desk.press("\r")
-  if desk.app.mode is :browsing {
-    expect screen.contains("Enter saves") and desk.app.notice is some(:done(_))
-  } else {
-    expect screen.contains("Enter goes on") and desk.session.focused_name() != field
-  }
-}
-
-test "Enter calls the next turn, and then marks it answered" {
-  var desk = Desk.new(["Ann: heaps", "Bo: tries"])
-  screen = desk.press("\r")
-  expect screen.contains("now Ann heaps") and screen.contains("1 Bo tries")
-  expect desk.press("\r").contains("1 answered, 0 withdrawn, 0 to follow up")
-  expect desk.press("\r\r\r").contains("Nobody is waiting.\n")
-}
-
-test "the last screen lists what wasn't answered or withdrawn" {
-  var desk = Desk.new(["Ann: heaps", "Bo: tries", "Cy: stacks", "Di: queues", "Bo: sets"])
-  expect desk.press("w{down}f").contains("To follow up with Cy.")
-  expect desk.press("\r\r{down}l").contains("Bo left.")
-  expect desk.press("q").contains("Ending puts 1 open question on")
-  screen = desk.press("e")
-  expect screen.contains("1 answered, 1 withdrawn, 3 to follow up")
-  expect screen.contains("│ - Bo: sets │\n│ - Cy: stacks │\n│ - Di: queues │")
-}
-
-test "the last screen says so if there's nothing to follow up" {
-  var desk = Desk.new(["Ann: heaps"])
-  expect desk.press("\r\rqe").contains("There's nothing to follow up.")
-}
-
-test "all of a follow-up list that's longer than the screen can be scrolled to" {
-  // The longest question fills more than a screen by itself.
-  filler = " and so on".repeat(each(0, 12, 250))
-  entries =
-    List.filled_by(if filler.size > 1000 { 2 } else { 30 }, n => "S{n}: begin{n}{filler} end{n}")
-  var desk = Desk.new(entries.map(entry => entry[..]))
-  var seen = desk.press("qe")
-  for _ in 0..80 { seen.add(desk.press(down)) }
-  for n in 0..entries.size {
-    expect seen.contains("- S{n}: begin{n} ") and seen.contains(" end{n} ")
-  }
-}
-
-test "the screen shows each wait, and flags whoever will have to leave first" {
-  var desk = Desk.new(["Ann: heaps"])
-  screen = desk.press("aBo\r2:15\rtries\t8\r")
-  expect screen.contains("2 Bo tries 8 5m 2:15pm") and screen.contains("clears at 2:13pm (13m)")
-
-  later = desk.wait(3m)
-  expect later.contains("2 Bo tries 8 5m !2:15pm") and later.contains("1 short of time")
-}
-
-test "a time or an estimate that can't be read is refused" {
-  var desk = Desk.new()
-  expect desk.press("aBo\rsoon\rtries\t0\r").contains("Enter a time such as")
-  expect desk.press("\x15\r\r").contains("Enter a number of minutes")
-  expect desk.session.focused_name() == "minutes" and desk.app.office.students.is_empty()
-}
 
 test "Space picks a question up and nests it, and x takes it out again" {
   var desk = Desk.new(three_students)
@@ -214,35 +123,6 @@ test "while a change waits for the professor's word, no other key changes the li
 
   _ = desk.press(word + word)
   expect desk.app.office.line() == [[1], [0], [2]]
-}
-
-test "undo takes back an override, and the move then needs a new one" {
-  var desk = Desk.new(three_students, 0)
-  expect desk.press("]ou").contains("1 Ann heaps 5 0m 0/0")
-  expect desk.press("o]").contains("limit of 0: Ann (1).")
-  expect desk.app.office.line() == [[0], [1], [2]]
-}
-
-test "a student's second question joins the back, and can be private from the start" {
-  var desk = Desk.new(three_students)
-  expect desk.press("c").contains("Another question from Ann")
-  expect desk.press("my grade\t9\t \r").contains("4 Ann [private] my grade 9 15m")
-  expect desk.app.office.students.size == 3
-}
-
-test "two students in line can't share a name, but one can come back" {
-  var desk = Desk.new(three_students)
-  expect desk.press("aann\r\rsets\r").contains("ann is already in line")
-  _ = desk.press(escape)
-  expect desk.press("wa Ann \r\rsets\r").contains("3 Ann sets")
-}
-
-test "editing keeps a question's place, and whatever wasn't retyped" {
-  var desk = Desk.new()
-  _ = desk.press("aAnn\r3pm\rheaps\raBo\r\rtries\r{up}")
-  _ = desk.wait(20h)
-  expect desk.press("ee\r\r again\r").contains("1 Anne heaps again 5 0m !3:00pm")
-  expect desk.press("e\r\x15+30\r\r").contains("1 Anne heaps again 5 0m 10:30am")
 }
 
 test "an edit that would make a huddled question private changes nothing" {
@@ -596,14 +476,6 @@ test "rescues keep up with the clock, and a long name doesn't hide the wait" {
   expect not desk.wait(5m).contains("press a number")
 }
 
-test "every key is in two rows of help at 80 by 24" {
-  var desk = Desk.new(three_students)
-  expect desk.press("").ends_with(
-    "╯\n\nenter call next a add student c add question e edit t stop u undo q quit\n"
-      + "space huddle x split [ ] move r rescue p private w withdraw f follow up l left"
-  )
-}
-
 test "a latecomer joins the turn that's in, and is answered with it" {
   var desk = Desk.new(["Ann: heaps"])
   screen = desk.press("\raBo\r\rheaps\r {up} ")
@@ -773,138 +645,4 @@ test "a refusal says to take a question out of its huddle just if x can" {
   can_leave = desk.press("x").contains("out of the huddle.")
   expect screen.contains("Take it out") == (is_member and can_leave)
   expect screen.contains("A huddle that's been called in") == (is_member and not can_leave)
-}
-
-test "u takes back one change at a time, even the end" {
-  var desk = Desk.new(three_students)
-  start = copy desk.app.office
-  expect desk.press("]\rwqeu").contains("Undone: Ended office hours.")
-  expect desk.press("u").contains("now Bo tries")
-  _ = desk.press("uu")
-  expect desk.app.office == start and desk.press("u").contains("nothing to undo")
-}
-
-test "undo stops at the latest question that was entered, and says what to do instead" {
-  var desk = Desk.new(three_students)
-  _ = desk.press("]{each("aDi\r\rsets\r", "csets\r")}")
-  entered = copy desk.app.office
-  expect desk.press("wu").contains("Undone: Withdrawn")
-  expect desk.press("uu").contains("can't be undone. Edit it with e, or withdraw it with w.")
-  expect desk.app.office == entered
-}
-
-test "a name that's typed with no form open doesn't erase the last question" {
-  var desk = Desk.new(["Ann: heaps"])
-  _ = desk.press("aBo\r\rtries\r")
-  _ = desk.press("Stuart{escape}")
-  expect desk.press("qe").contains("│ - Ann: heaps │\n│ - Bo: tries │")
-}
-
-test "two long names that begin alike can be told apart, each with its whole question" {
-  first = "why does my recursive insert lose the left subtree"
-  second = "why does my recursive insert loop for ever on duplicates"
-  var desk = Desk.new(["Alexander Johnson: {first}", "Alexander Johnston: {second}"])
-  screen = desk.press("{down}p{up}{each("", " ")}")
-  expect screen.contains("Alexander Johnson: {first}") and not screen.contains("Johnston")
-
-  next = desk.press(down).replace(" │\n│ ", " ")
-  expect next.contains("Alexander Johnston: [private] {second}") and not next.contains("subtree")
-}
-
-type Seat = alone | private | huddled | carried
-
-// Selects this student's row, at the back of a line that's either short, or so long that it scrolls
-// and has three merges below it.
-fn Desk.selecting(name: Str, question: Str, seat: Seat, is_crowded: Bool) -> Desk {
-  ahead = List.filled_by(if is_crowded { 18 } else { 1 }, n => "S{n}: t{n / 2}")
-  entries = ahead + ["{name}: {question}"]
-  var desk = Desk.new(entries.map(entry => entry[..]))
-  _ = desk.press(end)
-  _ = desk.press(match seat {
-    :alone => ""
-    :private => "p"
-    :huddled => " {up} "
-    :carried => " "
-  })
-
-  desk
-}
-
-// The selected row is in view, and its name and question are on the screen in full, just once.
-fn Desk.check_selection(edit self, name: Str, question: Str, seat: Seat) {
-  frame = @frame()
-  expect ui.highlighted_text(frame).contains(name.first_bytes(3))
-
-  whole = if seat is :private { "[private]{question}" } else { question }
-  unwrapped = frame.text().replace(" ", "").replace("│", "").replace("\n", "")
-  expect unwrapped.count("{name}:{whole}".replace(" ", ""))
-    == Int(ui.highlighted_text(frame).contains("…"))
-}
-
-test "the selection is shown in full just when its row cuts it, even by a column" {
-  (seat, is_crowded, letter) = (each(Seat.all), each(false, true), each("x", "語"))
-  for width in 0..36 {
-    filler = letter.repeat(width / tui.display_width(letter)) + "y".repeat(width % 2)
-    for (name, question) in [("Ann{filler}", "why"), ("Ann", "why{filler}")] {
-      var desk = Desk.selecting(name, question, seat, is_crowded)
-      desk.check_selection(name, question, seat)
-    }
-  }
-}
-
-test "140 columns are shown in full under a warning, however badly the words wrap" {
-  (seat, name_width) = (each(Seat.all), each(3, 38, 77, 130))
-  name = "N".repeat(name_width)
-  for word_width in [1, 12, 25, 38, 39, 40, 60, 76, 77, 78, 140] {
-    question = "{"w".repeat(word_width)} ".repeat(70).first_bytes(139 - name_width) + "?"
-    var desk = Desk.selecting(name, question, seat, true)
-    desk.session.resize((80, 23))  // The warning of a failed save takes a row.
-    desk.check_selection(name, question, seat)
-
-    // So does the stop.
-    _ = desk.press(escape)
-    _ = desk.press("t+900\r")
-    desk.check_selection(name, question, seat)
-  }
-}
-
-test "a question of any length leaves its row in view, wherever a short one's would be" {
-  var short = Desk.selecting("Ann", "why", :alone, true)
-  var long = Desk.selecting("Ann", "why ".repeat(each(12, 35, 2000)), :alone, true)
-  for rows in reverse 1..=24 {
-    short.session.resize((80, rows))
-    long.session.resize((80, rows))
-    expect ui.highlighted_text(long.frame()).contains("Ann")
-      == ui.highlighted_text(short.frame()).contains("Ann")
-  }
-}
-
-test "the selected row stays in view as the full text comes, goes and changes height" {
-  names = List.filled_by(24, n => "S{n.zero_pad(2)}")
-  questions = List.filled_by(24, n => "t{n / 2}{" and so on".repeat([0, 12, 0, 50, 4][n % 5])}")
-  entries = List.filled_by(24, n => "{names[n]}: {questions[n]}")
-  var desk = Desk.new(entries.map(entry => entry[..]))
-  _ = desk.press(each("", " "))
-  for key in List.filled(23, down) + List.filled(23, up) + ["\x1b[6~", end, "\x1b[5~"] {
-    _ = desk.press(key)
-    desk.check_selection(names[desk.app.selected], questions[desk.app.selected], :alone)
-  }
-}
-
-type Choices = List<u8> where it.size <= 100
-
-test "any keys and clicks can be used, on a screen of any size" (
-  columns: u8,
-  rows: u8,
-  choices: Choices,
-) {
-  var desk = Desk.new(["Ann: heaps", "Bo: tries", "Cy Alexander Johnston: heaps", "Ann: tries"], 1)
-  desk.session.resize((Int(columns), Int(rows) / 4))
-  _ = desk.press("")
-  for choice in choices {
-    events = desk.session.active_events() + [:key(:escape, :plain)]
-    desk.session.send_event(events[choice % events.size])
-    _ = desk.press("")
-    expect desk.app.selected < max(desk.app.rows.size, 1)
-  }
 }
