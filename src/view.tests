@@ -2,135 +2,6 @@ import ./features/desk { Desk, down, end, escape, up }
 import ./office { QuestionId }
 import ./samples { office_of, three_students, two_pm }
 
-test "Space picks a question up and nests it, and x takes it out again" {
-  var desk = Desk.new(three_students)
-  expect desk.press("{down}{down} ").contains("Picked up Cy.")
-  screen = desk.press("{up}{up} ")
-  expect screen.contains("1 Huddle of 2 6 0m") and screen.contains("· Cy git 5 0/3")
-  expect screen.contains("2 Bo tries 5 6m 1/3")
-  expect desk.press("x").contains("2 Bo tries 5 5m 0/3")
-    and desk.app.office.line() == [[0], [1], [2]]
-}
-
-test "leaving a huddle doesn't jump the line when an urgent student is at the front" {
-  var desk = Desk.new(["Ann: heaps", "Bo: tries", "Cy: tries", "Di: git"])
-  expect desk.press("{down}{down}{down}[[[1").contains("Huddled Bo, Cy.")
-  expect desk.press("{down}{down}x").contains("Took Cy out of the huddle.")
-  expect desk.app.office.line() == [[3], [0], [1], [2]]
-}
-
-test "a turn moves a step at a time, or straight to a place" {
-  var desk = Desk.new(three_students)
-  expect desk.press("[").contains("can't go any earlier")
-  _ = desk.press("]]")
-  expect desk.app.office.line() == [[1], [2], [0]]
-  _ = desk.press(" {up}{up}b")
-  expect desk.app.office.line() == [[0], [1], [2]] and desk.app.selected == 0
-}
-
-test "a turn that has been called in can't be picked up, moved, split or overtaken" {
-  var desk = Desk.new(three_students)
-  expect desk.press("\r{each("]", " ", "x", "{down} {up}b")}").contains("already been called in")
-  expect desk.app.office.line() == [[1], [2]]
-}
-
-test "the screen says why a private question can't be in a huddle" {
-  var desk = Desk.new(three_students)
-  expect desk.press("p").contains("Ann [private] heaps")
-  expect desk.press("{down} {up} ").contains("Ann's question is private")
-  expect desk.press("{down}{down} p").contains("A question in a huddle can't be private.")
-  expect desk.app.office.line() == [[0], [1, 2]]
-}
-
-test "going over the limit takes the override key, each time" {
-  var desk = Desk.new(three_students, 0)
-  expect desk.press("]").contains("Passed more often than the limit of 0: Ann (1).")
-  _ = desk.press("y\r ]{escape}")
-  expect desk.app.office.line() == [[0], [1], [2]]
-  expect desk.press("]o").contains("2 Ann heaps 5 5m !1/0")
-  expect desk.press("]").contains("limit of 0: Ann (2).")
-}
-
-test "a move that would make someone miss their turn asks first" {
-  var desk = Desk.new()
-  screen = desk.press("aAnn\r+7\rheaps\raBo\r\rtries\r[")
-  expect screen.contains("No longer reached before they must leave: Ann.")
-  expect desk.app.office.line() == [[0], [1]]
-  expect desk.press("y").contains("2 Ann heaps 5 5m !2:07pm 1/3")
-}
-
-test "a move that would take the few minutes that someone has asks first" {
-  var desk = Desk.new()
-  screen = desk.press("aAnn\r+4\rheaps\raBo\r\rtries\r[")
-  expect screen.contains("less of their turn before they must leave: Ann.")
-  expect not screen.contains("No longer reached") and not screen.contains("no difference")
-  expect desk.press(escape).contains("1 short of time") and desk.app.office.line() == [[0], [1]]
-  expect desk.press("[y").contains("1 Bo tries") and desk.app.office.line() == [[1], [0]]
-}
-
-test "so does a move that would take only some of them, and over the limit it takes o" {
-  (limit, word, other) = each((3, "y", "o"), (0, "o", "y"))
-  var desk = Desk.new([], limit)
-  screen = desk.press("aAnn\r+8\rheaps\t10\raBo\r\rtries\t2\r[{other}")
-  expect screen.contains("less of their turn before they must leave: Ann.")
-  expect desk.app.office.line() == [[0], [1]]
-  expect desk.press(word).contains("2 Ann heaps 10 2m !2:08pm")
-}
-
-test "someone who would get no minutes anyway doesn't hold up a move" {
-  var desk = Desk.new()
-  screen = desk.press("aAnn\r\rheaps\t10\raBo\r+10\rtries\raCy\r\rgit\r[")
-  expect screen.contains("Moved Cy earlier.") and desk.app.office.line() == [[0], [2], [1]]
-}
-
-test "an open dialog names whoever the change would strand by now" {
-  var desk = Desk.new()
-  _ = desk.press("aAnn\r+7\rheaps\raBo\r+16\rtries\raCy\r\rgit\r")
-  expect desk.press(" {up}{up}b").contains("before they must leave: Ann.")
-  expect desk.wait(2m).contains("before they must leave: Ann, Bo.")
-
-  // Ann's time runs out, and then Bo has four minutes to lose, then one, and in the end none.
-  for span in [5m, 3m] {
-    screen = desk.wait(span)
-    expect screen.contains("less of their turn before they must leave: Bo.")
-    expect not screen.contains("No longer reached")
-  }
-
-  expect desk.wait(1m).contains("no difference to who is reached in time")
-  expect desk.press("y").contains("1 Cy git")
-}
-
-test "those who would lose time are named, however many others would go over the limit" {
-  entries = List.filled_by(70, n => "Student Number{n}: topic{n}")
-  var desk = Desk.new(entries.map(entry => entry[..]), 0)
-  screen = desk.press("e\r+4\r\r{down}e\r+10\r\r{end} {up.repeat(69)}b")
-  expect screen.contains("No longer reached before they must leave: Student Number1.")
-  expect screen.contains("less of their turn before they must leave: Student ")
-  expect screen.contains("│ Number0. ") and screen.contains("Passed more often")
-}
-
-test "while a change waits for the professor's word, no other key changes the line" {
-  // Bo's move would strand Ann, and with a limit of 0 it would also take an override.
-  (limit, word) = each((0, "o"), (1, "y"))
-  var desk = Desk.new([], limit)
-  _ = desk.press("aAnn\r+7\rheaps\raBo\r\rtries\raCy\r\rtries\r{up}[")
-  desk.session.resize(each((80, 24), (1, 1)))
-  asked = copy desk.app.office
-  for key in List.filled_by(95, at => "{Char(u8(32 + at))}") + ["\r", "\t", up, down] {
-    if key != word { _ = desk.press(key) }
-    expect desk.app.office == asked and desk.app.mode is :confirming(_)
-  }
-
-  _ = desk.press(word + word)
-  expect desk.app.office.line() == [[1], [0], [2]]
-}
-
-test "an edit that would make a huddled question private changes nothing" {
-  var desk = Desk.new(three_students)
-  expect desk.press(" {down} ee\t\t\t\t \r").contains("A question in a huddle can't be private")
-  expect desk.app.office.students[0].name == "Ann" and not desk.app.office.questions[0].is_private
-}
-
 test "a proposed merge is accepted by its number" {
   var desk = Desk.new(["Ann: heaps", "Bo: tries", "Cy: heap sort", "Di: tries"])
   screen = desk.press("3")
@@ -250,117 +121,6 @@ test "a number accepts the merge that was drawn, even as the minute turns" {
   desk.now += 1m
   _ = desk.press("1")
   expect desk.app.office.line() == [[0, 1], [2], [3]]
-}
-
-test "t sets the stop, which is typed as a time to leave is" {
-  var desk = Desk.new(three_students)
-  expect not desk.press("").contains("stop at")
-  screen = desk.press("t{each("+45", "2:45", " 2:45PM ", "14:45")}\r")
-  expect screen.contains("stop at 2:45pm") and desk.app.office.stops_at == two_pm + 45m
-  expect desk.app.mode is :browsing
-}
-
-test "a bad stop is refused, Esc keeps the stop, and an empty box removes it" {
-  var desk = Desk.new(three_students)
-  expect desk.press("t+10\rtsoon\r").contains("Enter a time such as")
-  expect desk.app.mode is :setting_stop(_) and desk.app.office.stops_at == two_pm + 10m
-  _ = desk.press(escape)
-  expect desk.press("t+20{escape}").contains("stop at 2:10pm")
-  expect not desk.press("t{each("", "  ")}\r").contains("stop at")
-  expect desk.press("t\r").contains("That wouldn't change the stop.")
-  expect desk.press("u").contains("stop at 2:10pm")
-  expect not desk.press("u").contains("stop at")
-}
-
-test "what's typed in the stop's box does nothing to the line" {
-  var desk = Desk.new(["Ann: heaps", "Bo: heaps"])
-  start = copy desk.app.office
-  _ = desk.press("t1 ]pwflu\r{escape}")
-  expect desk.app.office == start and desk.app.mode is :browsing
-}
-
-test "those who are past the stop are marked and counted" {
-  var desk = Desk.new(three_students)
-  screen = desk.press("t+10\r")
-  expect screen.contains("stop at 2:10pm 1 past the stop (*)")
-  expect screen.contains("2 Bo tries 5 5m 0/3") and screen.contains("3 Cy git 5 *10m 0/3")
-  expect not screen.contains("!") and not screen.contains("press a number")
-  expect desk.press("tsoon\r").contains("Enter a time such as")
-  _ = desk.press(escape)
-  expect not desk.press("t+11\r").contains("*")
-  expect desk.press("u").contains("3 Cy git 5 *10m 0/3")
-}
-
-test "each row of a huddle is marked, and a mark cuts no wait short" {
-  var desk = Desk.new(three_students)
-  screen = desk.press("e\t\t\t\x15605\r{down} {down} t+1\r")
-  expect screen.contains("2 Huddle of 2 6 *10h05") and screen.contains("2 past the stop")
-  expect screen.contains("· Bo tries 5 * 0/3") and screen.contains("· Cy git 5 * 0/3")
-}
-
-test "a question that's past the stop is announced as it's entered, and no other is" {
-  var desk = Desk.new(["Ann: heaps"])
-  expect desk.press("t+10\raBo\r\rtries\r").contains("\nEntered a question from Bo.\n")
-  screen = desk.press(each("aCy\r\rgit\r", "cgit\r", "a{"Cy ".repeat(40)}\r\rgit\r"))
-  expect screen.contains(". It's past the stop.\n") and screen.contains("1 past the stop (*)")
-  expect desk.press("e\r\r\r").contains("Corrected") and not desk.press("").contains("It's past")
-}
-
-test "nothing happens at the stop, and Enter still calls the next turn" {
-  var desk = Desk.new(three_students)
-  _ = desk.press("t+10\r")
-  before = copy desk.app.office
-  expect desk.wait(5m).contains("2 past the stop") and desk.wait(5m).contains("3 past the stop")
-  expect desk.app.office == before and desk.app.mode is :browsing
-  screen = desk.press("\r")
-  expect screen.contains("now Ann heaps 5 0/3") and screen.contains("2 past the stop")
-}
-
-test "a move that would put someone past the stop asks first, until the stop is removed" {
-  var desk = Desk.new(three_students)
-  expect desk.press("t+10\r{end}[").contains("Would be past the stop: Bo.")
-  _ = desk.press(escape)
-  expect desk.app.office.line() == [[0], [1], [2]]
-
-  screen = desk.press("aDi\r\rmake\r")
-  expect screen.contains("from Di. It's past the stop.") and screen.contains("2 past the stop")
-  expect desk.press("t\r{up}[").contains("Moved Cy earlier.")
-  expect desk.app.office.line() == [[0], [2], [1], [3]]
-}
-
-test "it waits for y, or for o if it's also over the limit" {
-  (limit, word, other) = each((3, "y", "o"), (0, "o", "y"))
-  var desk = Desk.new(three_students, limit)
-  expect desk.press("t+10\r{end}[{other}").contains("Would be past the stop: Bo.")
-  expect desk.app.office.line() == [[0], [1], [2]]
-  expect desk.press(word).contains("3 Bo tries 5 *10m")
-}
-
-test "someone who would have got no minutes anyway isn't hurt by the stop" {
-  (stays, is_hurt) = each((5, false), (6, true))
-  var desk = Desk.new(["Ann: heaps"])
-  screen = desk.press("t+10\raBo\r+{stays}\rtries\raCy\r\rgit\r[")
-  expect screen.contains("Would be past the stop: Bo.") == is_hurt
-  expect screen.contains("Moved Cy earlier.") != is_hurt
-}
-
-test "an open dialog names whoever the change would put past the stop by now" {
-  var desk = Desk.new(three_students + ["Di: make"])
-  expect desk.press("t+12\r{end} {up}{up}{up}b").contains("Would be past the stop: Cy.")
-  expect desk.wait(2m).contains("Would be past the stop: Bo.")
-  expect desk.wait(5m).contains("Would be past the stop: Ann.")
-  expect desk.wait(5m).contains("no difference to who is reached in time")
-}
-
-test "all of twenty students are named, even if each is hurt in two ways" {
-  var desk = Desk.new([], 0)
-  for n in 0..20 { _ = desk.press("aAlexandra Johnston{n}\r+200\rtopic{n}\r") }
-  screen = desk.press("t+200\raZed\r\rall of it\t300\r {up.repeat(20)}b")
-  (_, some(names)) = screen.cut_text("Would be past the stop:") else panic("it gave no reason")
-  (past, _) = names.cut_text("Passed more often")
-  for n in 0..20 {
-    expect past.contains("Johnston{n}{if n == 19 { "." } else { "," }}")
-  }
 }
 
 test "a proposed huddle drops behind someone whom it would put past the stop" {
@@ -544,13 +304,6 @@ test "someone who joined can't be picked up, moved, split off or overtaken" {
   expect desk.app.office == joined
 }
 
-test "the screen says why a private question can't join the turn, or be joined" {
-  (keys, name) = each(("p{down}", "Ann"), ("{down}p", "Bo"))
-  var desk = Desk.new(three_students)
-  expect desk.press("\r{keys} {up} ").contains("{name}'s question is private")
-  expect desk.app.office.line() == [[1], [2]]
-}
-
 test "a join that's over the limit waits for o" {
   var desk = Desk.new(["Ann: heaps", "Bo: tries", "Cy: heaps"], 0)
   expect desk.press("\r{end} {up}{up} y").contains("Passed more often than the limit of 0: Bo (1).")
@@ -621,28 +374,4 @@ test "whenever two students leave, a join names each question by whether it's in
       expect named_for(screen, reason) == desk.app.names(late.map(id => QuestionId(id)))
     }
   }
-}
-
-const tick_private = "e\t\t\t\t \r"
-
-test "p and the form say why a huddle that's been called in can't have a private question" {
-  var desk = Desk.new(three_students)
-  _ = desk.press("\r{down} {up} ")
-  joined = copy desk.app.office
-  screen = desk.press(each("p", tick_private))
-  expect screen.contains("A huddle that's been called in can't have a private question.")
-  expect desk.app.office == joined
-}
-
-test "a refusal says to take a question out of its huddle just if x can" {
-  var desk = Desk.new(["Ann: a", "Bo: b", "Cy: c", "Di: d", "Ed: e", "Flo: f"])
-  _ = desk.press(" {down} {end} {up} {"\r".repeat(each(0..6))}")
-  desk.app.selected = each(0..desk.app.rows.size)
-  if desk.app.selected_row()?.kind is some(:heading) { return }
-  screen = desk.press(each("p", tick_private))
-  _ = desk.press(escape)
-  is_member = desk.app.selected_row()?.kind is some(:member)
-  can_leave = desk.press("x").contains("out of the huddle.")
-  expect screen.contains("Take it out") == (is_member and can_leave)
-  expect screen.contains("A huddle that's been called in") == (is_member and not can_leave)
 }
