@@ -1,4 +1,5 @@
-// These tests run the real main on a simulated machine, so waiting takes no time.
+// These tests run the real main on a simulated machine, so waiting takes no time. Those that need
+// no disk or terminal are in src/features.
 import tasks
 import extra/tui
 import server/scenarios {
@@ -37,6 +38,56 @@ fn open(arguments: Str = "thursday") -> HostProcess {
 
 fn listed() -> Text { run_command("thursday --list").stdout }
 
+// **Starting, running and quitting**
+
+test "it says so if there's no terminal, or nothing to list" with scenarios {
+  scenarios.run(main, autostart: false, () => {
+    unattended = run_command("thursday")
+    expect unattended.exit_code == 1 and unattended.stderr.contains("can't use the terminal")
+    empty = run_command("thursday --list")
+    expect empty.exit_code == 1 and empty.stderr.contains("no saved line")
+  })
+}
+
+test "of two windows that open one line at once, only one gets it" with scenarios {
+  scenarios.run(main, autostart: false, () => {
+    windows = List.filled_by(2, _ => start_command("thursday", has_terminal: true))
+    expect windows.count(window => shows(window, "already open in another window")) == 1
+    expect windows.count(window => shows(window, "Nobody is waiting")) == 1
+  })
+}
+
+test "the agreed limit can't be changed by starting again" with scenarios {
+  scenarios.run(main, autostart: false, () => {
+    program = open()
+    program.type_text("{ann_and_bo}qq")
+    expect program.wait_for_exit(5s) == 0
+    refused = run_command("thursday --limit 9")
+    expect refused.exit_code == 1 and refused.stderr.contains("began with a limit of 3")
+  })
+}
+
+test "the clock goes on with no key pressed" with scenarios {
+  scenarios.run(main, autostart: false, () => {
+    program = open()
+    press(program, "aAnn\r+6\rheaps\r", "from Ann")
+    expect not screen(program).contains("short of time")
+    expect becomes_true(3m, () => screen(program).contains("1 short of time"))
+  })
+}
+
+test "the terminal is put back after a quit or SIGTERM" with scenarios {
+  scenarios.run(main, autostart: false, () => {
+    program = open()
+    is_signaled = each(false, true)
+    if is_signaled { program.signal(:term) } else { program.type_text("qq") }
+    expect program.wait_for_exit(10s) == if is_signaled { 143 } else { 0 }
+    expect not screen(program).contains("Nobody is waiting")
+  })
+}
+
+// **What's printed**
+
 test "the follow-up list is printed at the end, and can be listed later" with scenarios {
   scenarios.run(main, autostart: false, () => {
     program = open()
@@ -73,6 +124,8 @@ test "withdrawn questions are listed last, in the order that they were entered" 
         + "- Bo: [private] my grade\n- Cy: git\n"
   })
 }
+
+// **Carrying on from a saved line**
 
 test "however it's stopped, the line carries on with its passes and its limit" with scenarios {
   scenarios.run(main, autostart: false, () => {
@@ -169,125 +222,6 @@ test "a folder from before there was a stop opens with none" with scenarios {
   })
 }
 
-test "the clock goes on with no key pressed" with scenarios {
-  scenarios.run(main, autostart: false, () => {
-    program = open()
-    press(program, "aAnn\r+6\rheaps\r", "from Ann")
-    expect not screen(program).contains("short of time")
-    expect becomes_true(3m, () => screen(program).contains("1 short of time"))
-  })
-}
-
-// A terminal sends Alt and a key as Esc and that key, together.
-fn press_with_alt(program: HostProcess, key: Str) {
-  program.type_text("\x1b{key}")
-  _ = tasks.sleep(100ms)
-}
-
-const both_waiting =
-  "Office hours: 0 answered, 0 withdrawn, 0 to follow up.\nStill open:\n- Ann: heaps\n- Bo: git\n"
-
-test "Alt and a key leaves a form open, and Esc alone closes it" with scenarios {
-  scenarios.run(main, autostart: false, () => {
-    program = open()
-    press(program, "aAnn\r\rheaps\raBo\r\rgit\raCy\r\rteh", "teh")
-    for key in ["f", "b", "\x7f", "\r"] {
-      press_with_alt(program, key)
-      expect screen(program).contains("Name       Cy")
-    }
-
-    program.type_text("\x1b")
-    expect becomes_true(100ms, () => not screen(program).contains("Cy"))
-    expect listed() == both_waiting
-  })
-}
-
-test "with no form open, Alt and a key isn't a command" with scenarios {
-  scenarios.run(main, autostart: false, () => {
-    program = open()
-    press(program, "aAnn\r\rheaps\raBo\r\rgit\r", "from Bo")
-    for key in ["w", "f", "\r", "a"] { press_with_alt(program, key) }
-    expect listed() == both_waiting and not screen(program).contains("A student arrives")
-    expect not screen(program).contains("now Ann")
-  })
-}
-
-// The text below the clock, the selected row and the cursor.
-fn appearance(program: HostProcess) -> (Text, Text, (Int, Int)?) {
-  drawn = frame(program)
-  (drawn.text().lines()[1..].join("\n"), ui.highlighted_text(drawn), drawn.cursor)
-}
-
-table Scene | keys: Str        | sign: Str               | is_typing: Bool {
-  line      | "\r"             | "Calling Ann"           | false
-  carrying  | " "              | "Picked up"             | false
-  form      | "aDi\r\rteh one" | "teh one"               | true
-  checkbox  | "cteh one\t\t"   | "teh one"               | false
-  stop_box  | "t3 pm"          | "3 pm"                  | true
-  going_on  | "["              | "go ahead"              | false
-  override  | "["              | "override the limit"    | false
-  quitting  | "q"              | "End office hours?"     | false
-  ended     | "qe"             | "Office hours are over" | false
-}
-
-test "on every screen, a key with Alt does nothing but move over or rub out a word" with scenarios {
-  scenarios.run(main, autostart: false, () => {
-    scene = each(Scene.all)
-    program = open("thursday --limit {if scene is :override { 0 } else { 3 }}")
-    press(program, "aAnn\r\rheaps\raBo\r+10\rgit\raCy\r\rheaps\r{scene.keys}", scene.sign)
-    (before, saved) = (appearance(program), read_file("thursday/office.json"))
-
-    // Terminals have two ways to send Alt with a key such as an arrow.
-    var keys = List.filled_by(128, byte => "{Char(u8(byte))}") + ["é", "\x1b[Z"]
-    for last in ["A", "B", "C", "D", "F", "H"] { keys.extend(["\x1b[{last}", "[1;3{last}"]) }
-    for number in 2..=6 { keys.extend(["\x1b[{number}~", "[{number};3~"]) }
-    word_keys = keys.filter(
-      key => scene.is_typing
-        and ["b", "f", "d", "\x7f", "\x1b[C", "\x1b[D", "[1;3C", "[1;3D"].has(key)
-    )
-
-    for key in keys.filter(key => not word_keys.has(key)) {
-      press_with_alt(program, key)
-      expect (key, appearance(program)) == (key, before)
-    }
-
-    for key in word_keys {
-      press_with_alt(program, key)
-      expect screen(program).contains("Esc cancel")
-    }
-
-    expect read_file("thursday/office.json") == saved and program.wait_for_exit(1s) is none
-  })
-}
-
-test "the terminal is put back after a quit or SIGTERM" with scenarios {
-  scenarios.run(main, autostart: false, () => {
-    program = open()
-    is_signaled = each(false, true)
-    if is_signaled { program.signal(:term) } else { program.type_text("qq") }
-    expect program.wait_for_exit(10s) == if is_signaled { 143 } else { 0 }
-    expect not screen(program).contains("Nobody is waiting")
-  })
-}
-
-test "the agreed limit can't be changed by starting again" with scenarios {
-  scenarios.run(main, autostart: false, () => {
-    program = open()
-    program.type_text("{ann_and_bo}qq")
-    expect program.wait_for_exit(5s) == 0
-    refused = run_command("thursday --limit 9")
-    expect refused.exit_code == 1 and refused.stderr.contains("began with a limit of 3")
-  })
-}
-
-test "of two windows that open one line at once, only one gets it" with scenarios {
-  scenarios.run(main, autostart: false, () => {
-    windows = List.filled_by(2, _ => start_command("thursday", has_terminal: true))
-    expect windows.count(window => shows(window, "already open in another window")) == 1
-    expect windows.count(window => shows(window, "Nobody is waiting")) == 1
-  })
-}
-
 test "a file that's damaged, or that breaks a rule, is refused and left alone" with scenarios {
   scenarios.run(main, autostart: false, () => {
     program = open()
@@ -307,6 +241,8 @@ test "a file that's damaged, or that breaks a rule, is refused and left alone" w
     expect read_file("thursday/office.json") == damaged
   })
 }
+
+// **When saving fails**
 
 test "with a full disk the line goes on, and is saved once there's room" with scenarios {
   scenarios.run(main, autostart: false, () => {
@@ -369,11 +305,86 @@ test "whatever fails, a question that was shown as saved is still there" with sc
   })
 }
 
-test "it says so if there's no terminal, or nothing to list" with scenarios {
+// **Keys with Alt**
+
+// A terminal sends Alt and a key as Esc and that key, together.
+fn press_with_alt(program: HostProcess, key: Str) {
+  program.type_text("\x1b{key}")
+  _ = tasks.sleep(100ms)
+}
+
+// The text below the clock, the selected row and the cursor.
+fn appearance(program: HostProcess) -> (Text, Text, (Int, Int)?) {
+  drawn = frame(program)
+  (drawn.text().lines()[1..].join("\n"), ui.highlighted_text(drawn), drawn.cursor)
+}
+
+const both_waiting =
+  "Office hours: 0 answered, 0 withdrawn, 0 to follow up.\nStill open:\n- Ann: heaps\n- Bo: git\n"
+
+table Scene | keys: Str        | sign: Str               | is_typing: Bool {
+  line      | "\r"             | "Calling Ann"           | false
+  carrying  | " "              | "Picked up"             | false
+  form      | "aDi\r\rteh one" | "teh one"               | true
+  checkbox  | "cteh one\t\t"   | "teh one"               | false
+  stop_box  | "t3 pm"          | "3 pm"                  | true
+  going_on  | "["              | "go ahead"              | false
+  override  | "["              | "override the limit"    | false
+  quitting  | "q"              | "End office hours?"     | false
+  ended     | "qe"             | "Office hours are over" | false
+}
+
+test "Alt and a key leaves a form open, and Esc alone closes it" with scenarios {
   scenarios.run(main, autostart: false, () => {
-    unattended = run_command("thursday")
-    expect unattended.exit_code == 1 and unattended.stderr.contains("can't use the terminal")
-    empty = run_command("thursday --list")
-    expect empty.exit_code == 1 and empty.stderr.contains("no saved line")
+    program = open()
+    press(program, "aAnn\r\rheaps\raBo\r\rgit\raCy\r\rteh", "teh")
+    for key in ["f", "b", "\x7f", "\r"] {
+      press_with_alt(program, key)
+      expect screen(program).contains("Name       Cy")
+    }
+
+    program.type_text("\x1b")
+    expect becomes_true(100ms, () => not screen(program).contains("Cy"))
+    expect listed() == both_waiting
+  })
+}
+
+test "with no form open, Alt and a key isn't a command" with scenarios {
+  scenarios.run(main, autostart: false, () => {
+    program = open()
+    press(program, "aAnn\r\rheaps\raBo\r\rgit\r", "from Bo")
+    for key in ["w", "f", "\r", "a"] { press_with_alt(program, key) }
+    expect listed() == both_waiting and not screen(program).contains("A student arrives")
+    expect not screen(program).contains("now Ann")
+  })
+}
+
+test "on every screen, a key with Alt does nothing but move over or rub out a word" with scenarios {
+  scenarios.run(main, autostart: false, () => {
+    scene = each(Scene.all)
+    program = open("thursday --limit {if scene is :override { 0 } else { 3 }}")
+    press(program, "aAnn\r\rheaps\raBo\r+10\rgit\raCy\r\rheaps\r{scene.keys}", scene.sign)
+    (before, saved) = (appearance(program), read_file("thursday/office.json"))
+
+    // Terminals have two ways to send Alt with a key such as an arrow.
+    var keys = List.filled_by(128, byte => "{Char(u8(byte))}") + ["é", "\x1b[Z"]
+    for last in ["A", "B", "C", "D", "F", "H"] { keys.extend(["\x1b[{last}", "[1;3{last}"]) }
+    for number in 2..=6 { keys.extend(["\x1b[{number}~", "[{number};3~"]) }
+    word_keys = keys.filter(
+      key => scene.is_typing
+        and ["b", "f", "d", "\x7f", "\x1b[C", "\x1b[D", "[1;3C", "[1;3D"].has(key)
+    )
+
+    for key in keys.filter(key => not word_keys.has(key)) {
+      press_with_alt(program, key)
+      expect (key, appearance(program)) == (key, before)
+    }
+
+    for key in word_keys {
+      press_with_alt(program, key)
+      expect screen(program).contains("Esc cancel")
+    }
+
+    expect read_file("thursday/office.json") == saved and program.wait_for_exit(1s) is none
   })
 }
