@@ -4,7 +4,7 @@ import system { FakeDisk }
 import ./merges
 import ./observer { Fate, Note, Observer, Visitor }
 import ./report
-import ./samples { afternoon, office_of }
+import ./samples { afternoon, office_of, two_pm }
 import ./storage { Storage }
 
 type Subject = heaps | tries | git
@@ -41,6 +41,10 @@ type Room {
   observer: Observer,
   // The observer's notes from before each change that can be undone.
   earlier: List<Observer> = [],
+}
+
+fn Room.of(office: Office) -> Room {
+  Room { app: App.new(office, afternoon()), observer: Observer(office) }
 }
 
 fn App.go_to(edit self, row: Few) { @selected = row % max(@rows.size, 1) }
@@ -88,6 +92,10 @@ fn Room.play(edit self, step: Play) {
   if step.action is not :undo and @app.notice is some(:done(_)) { @earlier.push(before) }
   if @observer.notes.size > before.notes.size { @earlier.clear() }
   @observer.judge(@app.office)
+}
+
+fn Room.act(edit self, action: Action, row: Few = 0) {
+  @play(Play { row, action, thinks: 0, insists: true })
 }
 
 fn Room.restart(edit self) {
@@ -362,6 +370,30 @@ fn Room.harmless_rescues(self) -> List<Rescue> {
   harmless
 }
 
+fn try_every_move(start: Office) {
+  room = Room.of(start)
+  room.check_estimates_and_proposals()
+  for row in 0..4 {
+    var rescued = copy room
+    rescued.play(Play { row, action: :rescue, thinks: 2, insists: true })
+    for target in 0..4 {
+      for action in [Action.nest(target), Action.put_before(target)] {
+        var moved = copy room
+        moved.play(Play { row, action, thinks: 2, insists: true })
+        moved.play(Play { row: target, action: :separate, thinks: 0, insists: true })
+      }
+    }
+  }
+}
+
+// Two pairs who ask the same thing, with each pair split by the other. Cy's question is the
+// longest.
+fn two_pairs() -> Office {
+  var office = office_of(["Ann: heaps", "Bo: tries", "Cy: heaps", "Di: tries"])
+  office.correct_question(2, "heaps", 8)
+  office
+}
+
 type SmallLimit = Int where 0 <= it <= 2
 
 // Every proposal is tried after every step, so a longer list is too slow. test/crowd.py has a large
@@ -374,7 +406,7 @@ test "the rules hold all afternoon" (limit: SmallLimit, steps: Plays) {
   io.make_folders("thursday")
   start =
     office_of(["Ann: heaps", "Ann: git", "Bo: tries", "Cy: git", "Di: heaps", "Ed: tries"], limit)
-  var room = Room { app: App.new(start, afternoon()), observer: Observer(start) }
+  var room = Room.of(start)
   for step in steps {
     room.play(step)
     room.check_estimates_and_proposals()
@@ -402,32 +434,9 @@ test "the rules hold all afternoon" (limit: SmallLimit, steps: Plays) {
 test "whenever a student leaves, no merge takes their minutes, and a move asks just if it would" {
   student = each(0..4)
   for patience in 0..=24 {
-    var start = office_of(["Ann: heaps", "Bo: tries", "Cy: heaps", "Di: tries"])
-    start.correct_question(2, "heaps", 8)
-    start.correct_student(student, "Hurried", afternoon().now + 1m * patience)
+    var start = two_pairs()
+    start.correct_student(student, "Hurried", two_pm + 1m * patience)
     try_every_move(start)
-  }
-}
-
-// An afternoon seldom has just one merge, with a student in it who is at the limit.
-test "whoever asked each of five questions, a merge is proposed if one is harmless" {
-  (limit, pair) = (each(0, 1), each([0, 2], [0, 3], [0, 4], [1, 4]))
-  for code in 0..243 {
-    entries = List.filled_by(
-      5,
-      id => "S{code / 3.pow(id) % 3}: {if pair.has(id) { "heaps" } else { "topic{id}" }}",
-    )
-
-    start = office_of(entries.map(entry => entry[..]), limit)
-    for hurried in 0..=start.students.size {
-      var office = copy start
-      if hurried < start.students.size {
-        office.correct_student(hurried, "Hurried", afternoon().now + 15m)
-      }
-
-      room = Room { app: App.new(office, afternoon()), observer: Observer(office) }
-      room.check_estimates_and_proposals()
-    }
   }
 }
 
@@ -435,10 +444,9 @@ test "wherever the stop is, no merge puts anyone past it, and a move asks just i
   // Cy's turn begins at 10 minutes, so she has all of it, one minute or none.
   patience = each(60m, 11m, 10m)
   for stop in 0..=24 {
-    var start = office_of(["Ann: heaps", "Bo: tries", "Cy: heaps", "Di: tries"])
-    start.correct_question(2, "heaps", 8)
-    start.correct_student(2, "Cy", afternoon().now + patience)
-    start.set_stop(afternoon().now + 1m * stop)
+    var start = two_pairs()
+    start.correct_student(2, "Cy", two_pm + patience)
+    start.set_stop(two_pm + 1m * stop)
     try_every_move(start)
   }
 }
@@ -447,11 +455,10 @@ test "whenever a student leaves or the stop is, a join asks just if it would hur
   // The last choice stands for the stop.
   (who, turn_has_run) = (each(0..=4), each(0, 3, 7))
   for minutes in 0..=24 {
-    var start = office_of(["Ann: heaps", "Bo: tries", "Cy: heaps", "Di: tries"])
-    start.correct_question(2, "heaps", 8)
-    time = afternoon().now + 1m * minutes
+    var start = two_pairs()
+    time = two_pm + 1m * minutes
     if who == 4 { start.set_stop(time) } else { start.correct_student(who, "Hurried", time) }
-    var room = Room { app: App.new(start, afternoon()), observer: Observer(start) }
+    var room = Room.of(start)
     room.act(:advance)
     room.act(:wait(turn_has_run))
     for row in 1..4 {
@@ -467,7 +474,7 @@ test "whenever a student leaves or the stop is, a join asks just if it would hur
 test "a turn is one pass, whoever joins it or leaves it, and across a restart" {
   io.make_folders("thursday")
   start = office_of(["Ann: a", "Bo: b", "Cy: c", "Bo: d", "Di: e"], each(0, 1))
-  var room = Room { app: App.new(start, afternoon()), observer: Observer(start) }
+  var room = Room.of(start)
   room.act(each(Action.put_before(0), Action.nest(0), Action.nest(1)), each(1..5))
   room.act(:advance)
   for first in 1..6 {
@@ -485,22 +492,21 @@ test "a turn is one pass, whoever joins it or leaves it, and across a restart" {
   }
 }
 
-fn Room.act(edit self, action: Action, row: Few = 0) {
-  @play(Play { row, action, thinks: 0, insists: true })
-}
+// An afternoon seldom has just one merge, with a student in it who is at the limit.
+test "whoever asked each of five questions, a merge is proposed if one is harmless" {
+  (limit, pair) = (each(0, 1), each([0, 2], [0, 3], [0, 4], [1, 4]))
+  for code in 0..243 {
+    entries = List.filled_by(
+      5,
+      id => "S{code / 3.pow(id) % 3}: {if pair.has(id) { "heaps" } else { "topic{id}" }}",
+    )
 
-fn try_every_move(start: Office) {
-  room = Room { app: App.new(start, afternoon()), observer: Observer(start) }
-  room.check_estimates_and_proposals()
-  for row in 0..4 {
-    var rescued = copy room
-    rescued.play(Play { row, action: :rescue, thinks: 2, insists: true })
-    for target in 0..4 {
-      for action in [Action.nest(target), Action.put_before(target)] {
-        var moved = copy room
-        moved.play(Play { row, action, thinks: 2, insists: true })
-        moved.play(Play { row: target, action: :separate, thinks: 0, insists: true })
-      }
+    start = office_of(entries.map(entry => entry[..]), limit)
+    for hurried in 0..=start.students.size {
+      var office = copy start
+      if hurried < start.students.size { office.correct_student(hurried, "Hurried", two_pm + 15m) }
+
+      Room.of(office).check_estimates_and_proposals()
     }
   }
 }
