@@ -99,6 +99,23 @@ test "the follow-up list is printed at the end, and can be listed later" with sc
   })
 }
 
+test "open questions are listed as they were entered, and follow-ups by student" with scenarios {
+  scenarios.run(main, autostart: false, () => {
+    first = open()
+    first.type_text("aAnn\r\rheaps\raBo\r\rgit\r\x1b[Actries\rqq")
+    expect first.wait_for_exit(5s) == 0
+    expect screen(first).contains("Office hours aren't over. Run the same command to carry on.")
+    expect listed().ends_with("\nStill open:\n- Ann: heaps\n- Bo: git\n- Ann: tries\n")
+
+    second = open()
+    second.type_text("qeq")
+    expect second.wait_for_exit(5s) == 0
+    expect screen(second).trim()
+      == "Office hours: 0 answered, 0 withdrawn, 3 to follow up.\n"
+        + "- Ann: heaps\n- Ann: tries\n- Bo: git"
+  })
+}
+
 test "a question that's withdrawn by a slip is printed at the end" with scenarios {
   scenarios.run(main, autostart: false, () => {
     program = open()

@@ -48,6 +48,12 @@ test "in a field, Alt moves over words and rubs them out" {
   expect desk.press("teh{escape}\x7fone three{escape}btwo {escape}f?").contains(" one two three? │")
 }
 
+test "in a field, Alt+D rubs out the word after the cursor" {
+  var desk = Desk.new()
+  _ = desk.press("aAnn\r\rone two three{escape}b{escape}b{escape}d2\r")
+  expect desk.app.office.questions[0].text == "one 2 three"
+}
+
 test "a form with a blank stays open at that field" {
   var desk = Desk.new()
   expect desk.press("a \r\rrecursion\r").contains("Enter a name.")
@@ -60,6 +66,13 @@ test "a time or an estimate that can't be read is refused" {
   expect desk.press("aBo\rsoon\rtries\t0\r").contains("Enter a time such as")
   expect desk.press("\x15\r\r").contains("Enter a number of minutes")
   expect desk.session.focused_name() == "minutes" and desk.app.office.students.is_empty()
+}
+
+test "a form needs a question, which may take a day and no more" {
+  var desk = Desk.new()
+  expect desk.press("aAnn\r\r\r").contains("Enter a question.")
+  expect desk.press("heaps\t1441\r").contains("Enter a number of minutes from 1 to 1440.")
+  expect desk.press("\x151440\r").contains("clears at 2:00pm (24h00)")
 }
 
 test "two students in line can't share a name, but one can come back" {

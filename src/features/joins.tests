@@ -104,6 +104,13 @@ test "a join that would hurt someone asks first, even if they're in the turn" {
   expect desk.app.office.line() == [[1]]
 }
 
+test "a join doesn't ask about someone who's late already, and keeps all their minutes" {
+  var desk = Desk.new()
+  expect desk.press("aAnn\r+3\rheaps\r\r").contains("now Ann heaps 5 !2:03pm")
+  screen = desk.press("aBo\r\rheaps\t8\r {up} ")
+  expect screen.contains("now Huddle of 2 9 │") and screen.contains("\nBo joined the turn.\n")
+}
+
 test "the dialog has other words for someone who's already in" {
   var desk = Desk.new()
   screen = desk.press("aAnn\r+5\rheaps\raCy\r+10\rgit\raBo\r\rheaps\r\r{end} {up}{up} ")

@@ -28,6 +28,17 @@ test "a turn moves a step at a time, or straight to a place" {
   expect desk.app.office.line() == [[0], [1], [2]] and desk.app.selected == 0
 }
 
+test "a move that would change nothing is refused, and what was picked up stays picked up" {
+  var desk = Desk.new(three_students)
+  expect desk.press("{end}x").contains("That question isn't in a huddle.")
+  expect desk.press("]").contains("That turn can't go any later.")
+  expect desk.press("  ").contains("That wouldn't change the line.")
+  screen = desk.press("w")
+  expect screen.contains("Picked up Cy.") and screen.contains("0 withdrawn")
+  _ = desk.press(escape)
+  expect desk.press("w").contains("Withdrawn by Cy.")
+}
+
 test "a turn that has been called in can't be picked up, moved, split or overtaken" {
   var desk = Desk.new(three_students)
   expect desk.press("\r{each("]", " ", "x", "{down} {up}b")}").contains("already been called in")
@@ -90,6 +101,21 @@ test "an open dialog names whoever the change would strand by now" {
 
   expect desk.wait(1m).contains("no difference to who is reached in time")
   expect desk.press("y").contains("1 Cy git")
+}
+
+test "the dialog gives each kind of harm in order, and the limit last" {
+  var desk = Desk.new([], 0)
+  _ = desk.press("aAnn\r+5\rheaps\raBo\r+8\rgit\raCy\r\rtries\rt+8\r")
+  screen = desk.press(" {up}{up}b")
+  positions = [
+    "No longer reached before they must leave: Ann.",
+    "Would have less of their turn before they must leave: Bo.",
+    "Would be past the stop: Bo.",
+    "Passed more often than the limit of 0: Ann (1), Bo (1).",
+  ].map(reason => screen.find_bytes(reason) else panic("{screen} doesn't have {reason}"))
+
+  expect positions.is_sorted()
+  expect desk.press("o").contains("\nMoved Cy. The limit was overridden.\n")
 }
 
 test "those who would lose time are named, however many others would go over the limit" {

@@ -25,6 +25,13 @@ test "an edit that would make a huddled question private changes nothing" {
   expect desk.app.office.students[0].name == "Ann" and not desk.app.office.questions[0].is_private
 }
 
+test "p and the form each say to take a question out of its waiting huddle first" {
+  (keys, advice) = each(("p", "Take it out with x first."), (tick_private, "Take it out first."))
+  var desk = Desk.new(["Ann: heaps", "Bo: git", "Cy: heaps"])
+  screen = desk.press("1{down}{down}{keys}")
+  expect screen.contains("A question in a huddle can't be private. {advice}")
+}
+
 test "p and the form say why a huddle that's been called in can't have a private question" {
   var desk = Desk.new(three_students)
   _ = desk.press("\r{down} {up} ")

@@ -56,6 +56,19 @@ test "a private question's rescue is proposed, and is accepted by its number" {
   expect rescued.contains("3 Bo tries 10 7m 1/3")
 }
 
+test "a rescue is proposed above a merge, and the title says which kinds there are" {
+  var desk = Desk.new()
+  screen = desk.press("aAnn\r\rheaps\t10\raBo\r\rheaps\t10\raCy\r+15\rgit\t\t \r")
+  expect screen.contains("╭ Rescues, and merges that save time · press a number")
+  expect screen.contains(
+    "│ 1 rescue, to wait 10m Cy: [private] git │\n│ 2 saves 9m heaps Ann, Bo │\n╰"
+  )
+
+  rescued = desk.press("1")
+  expect rescued.contains("╭ Merges that save time · press a number")
+  expect rescued.contains("╮\n│ 1 saves 9m heaps Ann, Bo 5m later for Ann │\n╰")
+}
+
 test "the most urgent rescues come first, and the best merge keeps a row" {
   var desk = Desk.new()
   _ = desk.press("aAnn\r\rheaps\t10\raBo\r\rheaps\t10\r")

@@ -18,6 +18,13 @@ test "the screen shows each wait, and flags whoever will have to leave first" {
   expect later.contains("2 Bo tries 8 5m !2:15pm") and later.contains("1 short of time")
 }
 
+test "on a huddle's heading, w withdraws them all, and keys for one question are refused" {
+  var desk = Desk.new(["Ann: heaps", "Bo: git", "Cy: heaps"])
+  screen = desk.press("1{each("c", "e", "p", "l")}")
+  expect screen.contains("Select one of the huddle's questions first.")
+  expect desk.press("w").contains("Withdrawn by Ann, Cy.") and desk.app.office.line() == [[1]]
+}
+
 test "the last screen lists what wasn't answered or withdrawn" {
   var desk = Desk.new(["Ann: heaps", "Bo: tries", "Cy: stacks", "Di: queues", "Bo: sets"])
   expect desk.press("w{down}f").contains("To follow up with Cy.")
