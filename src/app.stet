@@ -5,8 +5,7 @@ import unicode
 import ./clock { WallClock }
 import ./forecast { Forecast }
 import ./form { Form, StopBox, leave_time, why_not_private }
-import ./moves { Move }
-import ./office { Office, QuestionId, Turn, Unanswered }
+import ./office { Move, Office, QuestionId, Turn, Unanswered }
 import ./plans
 import ./proposals { Proposal }
 import ./rescues { Rescue }

@@ -6,12 +6,12 @@ pub data Pending { move: Move, moved: Turn, message: Text }
 
 // Whom the change would hurt if it were made now. This isn't kept, since it changes with the clock.
 pub fn App.trial_of(self, pending: Pending) -> Trial {
-  pending.move.trial(@office, @clock.now) catch _ { panic("the move was tried on this line") }
+  trial.of(@office, pending.move, @clock.now) catch _ { panic("the move was tried on this line") }
 }
 
 fn App.attempt(edit self, take move: Move, moved: Turn, message: Str) {
   // A move that hurts nobody is made at once, and no other is.
-  claim if move.changes(old @office) and move.is_harmless(old @office, old @clock.now) {
+  claim if move.changes(old @office) and trial.is_harmless(old @office, move, old @clock.now) {
     move.is_made(old @office, @office) and @mode is :browsing
   } else {
     @office == old @office
@@ -19,7 +19,7 @@ fn App.attempt(edit self, take move: Move, moved: Turn, message: Str) {
   }
 
   if not move.changes(@office) { return @refuse("That wouldn't change the line.") }
-  tried = move.trial(@office, @clock.now) catch refusal {
+  tried = trial.of(@office, move, @clock.now) catch refusal {
     return @refuse(
       "{@names([refusal.question])}'s question is private, so it can't be in a huddle."
     )
@@ -33,7 +33,7 @@ fn App.apply(edit self, take pending: Pending) {
   claim pending.move.is_made(old @office, @office) and @mode is :browsing
 
   var next = copy @office
-  pending.move.make(edit next) catch _ { panic("the move was tried on this line") }
+  next.make(pending.move) catch _ { panic("the move was tried on this line") }
   @commit(next, pending.message)
   @select(pending.moved)
 }
@@ -59,7 +59,7 @@ pub fn App.override_limit(edit self) {
 
   :confirming(pending) = copy @mode else return
   var next = copy @office
-  pending.move.make_over_limit(edit next) catch _ { panic("the move was tried on this line") }
+  next.make_over_limit(pending.move) catch _ { panic("the move was tried on this line") }
   @commit(next, "{pending.message} The limit was overridden.")
   @select(pending.moved)
 }
@@ -88,8 +88,8 @@ pub fn App.nest(edit self, carried: Turn) {
   // Those who join are the ones that were carried, at once if that's harmless, or else after
   // asking.
   claim if (old self).selected_row() is some(row) and row.position is none {
-    if trial.is_harmless_to_join(old @office, carried, old @clock.now) {
-      office.is_joined(old @office, carried, @office)
+    if trial.is_harmless(old @office, :join(carried), old @clock.now) {
+      Move.join(carried).is_made(old @office, @office)
     } else {
       @office == old @office
         and (@mode == old @mode
@@ -123,7 +123,7 @@ pub fn App.accept(edit self, rank: Size) {
     office.is_rearranged(old @office, (old @proposals)[rank].plan(), @office) and @mode is :browsing
   }
 
-  prove trial.is_harmless(@office, @proposals[rank].plan(), @clock.now)
+  prove trial.is_harmless(@office, :reorder(@proposals[rank].plan()), @clock.now)
   match copy @proposals[rank] {
     :rescue(rescue) => @attempt_rescue(rescue)
     :merge(merge) => @attempt(:reorder(merge.plan), merge.huddle, "Huddled {@names(merge.huddle)}.")

@@ -35,7 +35,7 @@ test "a student is given the part of their turn that comes before they leave" {
 test "a huddle takes its longest question's time, and a minute for each other" {
   var office = office_of(["Ann: heaps", "Bo: tries", "Cy: heaps"])
   _ = office.ask(office.arrive("Di", none), "heaps", 9)
-  office.rearrange([[0, 2, 3], [1]])
+  office.make(:reorder([[0, 2, 3], [1]]))
   expect waits(office, two_pm) == [0m, 0m, 0m, 11m]
 }
 

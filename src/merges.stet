@@ -22,8 +22,8 @@ pub data Delay { question: QuestionId, span: Duration }
 pub spec fn is_fair(office: Office, merge: Merge, now: Moment) -> Bool {
   opaque
   merge.saved > 0s
-    and trial.saves(office, merge.plan, now, merge.saved)
-    and trial.is_harmless(office, merge.plan, now)
+    and trial.saves(office, :reorder(merge.plan), now, merge.saved)
+    and trial.is_harmless(office, :reorder(merge.plan), now)
     and every after: Office {
       if is_rearranged(office, merge.plan, after) {
         is_longest(merge.delay, merge.huddle, forecast.of(office, now), forecast.of(after, now))
@@ -152,7 +152,10 @@ fn grown(office: Office, merge: Merge, turn: Turn, now: Moment) -> Merge? {
       keeps_problems_apart(office, plan)
     }
 
-    tried = trial.of(office, plan, now) catch _ { panic("private questions were left out") }
+    tried = trial.of(office, :reorder(plan), now) catch _ {
+      panic("private questions were left out")
+    }
+
     if tried.hurts_nobody() {
       delay = longest_delay(huddle, forecast.of(office, now), tried.estimates)
       return Merge { huddle, plan, saved: tried.saved, delay }

@@ -15,7 +15,7 @@ test "all who have the same question are gathered, and the largest saving comes 
 
 test "a huddle that's already there can grow" {
   var office = office_of(["Ann: heaps", "Bo: priority queue", "Cy: queues"])
-  office.rearrange([[0, 1], [2]])
+  office.make(:reorder([[0, 1], [2]]))
   expect plans_for(office) == [[[0, 1, 2]]]
 }
 
@@ -80,7 +80,7 @@ test "in any line of four, proposals keep different problems apart, and gather a
     wordings = List.filled_by(4, id => Wording.all[code / 5.pow(id) % 5])
     var office = office_of([])
     for wording in wordings { _ = office.ask(office.arrive("Ann", none), wording.text, 5) }
-    office.rearrange(by_hand)
+    office.make(:reorder(by_hand))
 
     var ungathered = copy by_hand, huddles = List<Turn>()
     for merge in propose(office, two_pm) {

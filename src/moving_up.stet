@@ -32,7 +32,7 @@ pub proof fn after_moving_up(
   id: QuestionId,
   from: Size,
   to: Size,
-  plan: [Turn],
+  plan: List<Turn>,
   after: Office,
   now: Moment,
 ) {

@@ -1,6 +1,6 @@
 // One afternoon's office hours: who came, what they asked, and where each question stands. This
 // module knows nothing about the screen, and every change to the line goes through it.
-part joining, order, passing
+part joining, moves, order, passing
 
 import json { Json }
 
@@ -84,7 +84,7 @@ pub type Office {
   claim every method except [correct_student] { keeps_students(old @students, @students) }
 
   // **The limit holds.** Only an override takes a student over it, or further over it.
-  claim every method except [override_limit, join_over_limit] {
+  claim every method except [make_over_limit] {
     keeps_limit(@pass_limit, old @students, old @questions, @students, @questions)
   }
 
@@ -94,12 +94,12 @@ pub type Office {
   }
 
   // Nor by calling someone in without recording whom that passes.
-  claim every method except [call_next, join, join_over_limit] {
+  claim every method except [call_next, make, make_over_limit] {
     adds_none(:being_helped, old @questions, @questions)
   }
 
   // Whom the turn that's in has passed is remembered until the next is called.
-  claim every method except [call_next, join, join_over_limit] {
+  claim every method except [call_next, make, make_over_limit] {
     every id, was in old @students { @students[id].is_passed_by_latest == was.is_passed_by_latest }
   }
 
@@ -472,105 +472,12 @@ pub fn Office.set_private(edit self, id: QuestionId, is_private: Bool) {
   @questions[id].is_private = is_private
 }
 
-// Each waiting question takes the place of the turn that it was put in, and nothing else changes.
-spec fn is_arrangement(before: [Question], line: [Turn], after: [Question]) -> Bool {
-  after.size == before.size and every id, was in before {
-    if was.status is :waiting(_) {
-      after[id].status is :waiting(place)
-        and place < line.size
-        and line[place].has(id)
-        and after[id] == Question { ..was, status: :waiting(place) }
-    } else {
-      after[id] == was
-    }
-  }
-}
-
-spec fn are_places_in(line: [Turn], places: [Place?]) -> Bool {
-  every id in 0..places.size {
-    if places[id] is some(place) { place < line.size and line[place].has(id) }
-  }
-}
-
-// Returns the questions as they would stand in this line, which has to hold all that are waiting.
-fn arranged(questions: [Question], line: [Turn]) -> List<Question> {
-  claim is_arrangement(questions, line, result)
-
-  // The search for merges calls this for every place that it tries, so it reads the line only once.
-  var places = List<Place?>.filled(questions.size, none)
-  for place, turn in line {
-    invariant are_places_in(line, places)
-
-    for id in turn { places[id] = place }
-  }
-
-  var moved = copy questions
-  for id, edit question in moved {
-    if question.status is :waiting(_) {
-      question.status = :waiting(places[id] else panic("a plan keeps each waiting question"))
-    }
-  }
-
-  moved
-}
-
 fn check_privacy(questions: [Question]) {
   claim succeeds == keeps_privacy(questions)
 
   for id, question in questions {
     if question.is_private and has_company(questions, id) { fail PrivateInHuddle { question: id } }
   }
-}
-
-// Whether the line has been replaced with this one, and nothing else has changed.
-pub spec fn is_rearranged(before: Office, line: [Turn], after: Office) -> Bool {
-  after.questions == arranged(before.questions, line)
-    and is_arrangement(before.questions, line, after.questions)
-    and after.students == before.students
-    and after.pass_limit == before.pass_limit
-    and after.called_at == before.called_at
-    and after.stops_at == before.stops_at
-    and after.is_over == before.is_over
-}
-
-// Whether this line can replace the office's with no override.
-pub spec fn is_allowed(office: Office, line: [Turn]) -> Bool {
-  moved = arranged(office.questions, line)
-  keeps_privacy(moved)
-    and keeps_limit(office.pass_limit, office.students, office.questions, office.students, moved)
-}
-
-// Replaces the line. This is how huddles are made and broken up, and how turns are moved.
-pub fn Office.rearrange(edit self, line: [Turn]) {
-  require line.size <= @questions.size
-  claim if fails { identical(self, old self) } else { is_rearranged(old self, line, self) }
-
-  // A change that breaks neither rule is never refused.
-  claim succeeds == is_allowed(old self, line)
-
-  // A refusal names just the students whom an override would take over the limit.
-  claim if fails OverLimit(refusal) {
-    not refusal.overruns.is_empty()
-      and are_overruns(refusal.overruns, self, @students, arranged(@questions, line))
-  }
-
-  moved = arranged(@questions, line)
-  check_privacy(moved)
-  overruns = @overruns(@students, moved)
-  if not overruns.is_empty() { fail OverLimit { overruns } }
-  @questions = moved
-}
-
-// Like `rearrange`, on the professor's word that students may go over the limit this once. Nothing
-// overrides privacy.
-pub fn Office.override_limit(edit self, line: [Turn]) {
-  require line.size <= @questions.size
-  claim if fails { identical(self, old self) } else { is_rearranged(old self, line, self) }
-  claim succeeds == keeps_privacy(arranged(old @questions, line))
-
-  moved = arranged(@questions, line)
-  check_privacy(moved)
-  @questions = moved
 }
 
 spec fn is_overrun(office: Office, students: [Student], moved: [Question], student: Int) -> Bool {
@@ -595,14 +502,16 @@ spec fn are_overruns(
     }
 }
 
-// A student who is over the limit from an earlier override only counts if this makes it worse.
-fn Office.overruns(self, students: [Student], moved: [Question]) -> List<Overrun> {
-  claim result.is_empty() == keeps_limit(@pass_limit, @students, @questions, students, moved)
-  claim are_overruns(result, self, students, moved)
+// The students whom a change to `after` would take over the limit. One who is over it from an
+// earlier override only counts if this makes it worse.
+pub fn Office.overruns(self, after: Office) -> List<Overrun> {
+  claim result.is_empty()
+    == keeps_limit(@pass_limit, @students, @questions, after.students, after.questions)
+  claim are_overruns(result, self, after.students, after.questions)
 
   var found = List<Overrun>()
-  for student in 0..students.size {
-    passes = count_passes(students, moved, student)
+  for student in 0..after.students.size {
+    passes = after.passes(student)
     if passes > @pass_limit and passes > @passes(student) {
       found.push(Overrun { student, passes })
     }

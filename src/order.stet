@@ -85,7 +85,7 @@ proof fn moved_up_is_line(
 }
 
 // After a turn is moved up, the line is the plan, and the turn that's been called in is as it was.
-pub proof fn line_is_plan(before: Office, from: Int, to: Int, plan: [Turn], after: Office) {
+pub proof fn line_is_plan(before: Office, from: Int, to: Int, plan: List<Turn>, after: Office) {
   require is_moved_up(before.line(), from, to, plan), is_rearranged(before, plan, after)
   claim after.line() == plan and keeps_huddles(before.questions, after.questions)
   claim after.questions_that_are(:being_helped) == before.questions_that_are(:being_helped)

@@ -66,25 +66,18 @@ fn passing_places(questions: [Question], student: StudentId) -> List<Bool> {
   is_passing
 }
 
-fn count_passes(students: [Student], questions: [Question], student: StudentId) -> Int {
-  require student < students.size
-  claim result == total_passes(students, questions, student)
-
-  is_passing = passing_places(questions, student)
-  var count = 0
-  for passes in is_passing {
-    if passes { count += 1 }
-  }
-
-  students[student].times_passed + count
-}
-
 // How often the student will have been passed, in all, if the line is served as it stands.
 pub fn Office.passes(self, student: StudentId) -> Int {
   require student < @students.size
   claim result == total_passes(@students, @questions, student)
 
-  count_passes(@students, @questions, student)
+  is_passing = passing_places(@questions, student)
+  var count = 0
+  for passes in is_passing {
+    if passes { count += 1 }
+  }
+
+  @students[student].times_passed + count
 }
 
 fn record_passes(edit students: List<Student>, questions: [Question], place: Place) {

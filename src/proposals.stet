@@ -5,7 +5,7 @@ import ./rescues { Rescue }
 
 pub type Proposal = rescue(Rescue) | merge(Merge)
 
-pub spec fn Proposal.plan(self) -> [Turn] {
+pub spec fn Proposal.plan(self) -> List<Turn> {
   match self {
     :rescue(rescue) => rescue.plan
     :merge(merge) => merge.plan

@@ -65,13 +65,13 @@ pub spec fn works(office: Office, rescue: Rescue, now: Moment) -> Bool {
 pub spec fn is_fair(office: Office, rescue: Rescue, now: Moment) -> Bool {
   is_rescue(office, rescue.question, rescue.plan, now)
     and works(office, rescue, now)
-    and trial.is_harmless(office, rescue.plan, now)
+    and trial.is_harmless(office, :reorder(rescue.plan), now)
 }
 
 pub spec fn has_harmless_rescue(office: Office, id: QuestionId, now: Moment) -> Bool {
   opaque
   any plan: List<Turn> {
-    is_rescue(office, id, plan, now) and trial.is_harmless(office, plan, now)
+    is_rescue(office, id, plan, now) and trial.is_harmless(office, :reorder(plan), now)
   }
 }
 
@@ -146,7 +146,10 @@ pub fn propose(office: Office, now: Moment, most: Size) -> List<Rescue> {
     if found.size == most { break }
     rescue = of(office, id, now) else continue
     if found.any(earlier => earlier.plan == rescue.plan) { continue }
-    tried = trial.of(office, rescue.plan, now) catch _ { panic("a rescue changes no huddle") }
+    tried = trial.of(office, :reorder(rescue.plan), now) catch _ {
+      panic("a rescue changes no huddle")
+    }
+
     if tried.hurts_nobody() { found.push(rescue) }
   }
 

@@ -1,11 +1,9 @@
-// Tries a plan on a copy of the office, to see whom it would hurt.
+// Tries a move on a copy of the office, to see whom it would hurt.
 import ./forecast { Forecast }
-import ./office {
-  Office, OverLimit, Overrun, QuestionId, Turn, is_allowed, is_joined, is_rearranged, may_join,
-}
+import ./office { Move, Office, Overrun, QuestionId }
 
 pub data Trial {
-  // If there are any, the plan takes an override.
+  // If there are any, the move takes an override.
   overruns: List<Overrun>,
   // The questions that would no longer be reached before their students must leave.
   stranded: List<QuestionId>,
@@ -41,16 +39,10 @@ spec fn spares_everyone(before: Office, after: Office, now: Moment) -> Bool {
     }
 }
 
-// Whether the plan needs no override, and would spare everyone.
-pub spec fn is_harmless(office: Office, plan: [Turn], now: Moment) -> Bool {
-  is_allowed(office, plan) and every after: Office {
-    if is_rearranged(office, plan, after) { spares_everyone(office, after, now) }
-  }
-}
-
-pub spec fn is_harmless_to_join(office: Office, joining: [QuestionId], now: Moment) -> Bool {
-  may_join(office, joining) and every after: Office {
-    if is_joined(office, joining, after) { spares_everyone(office, after, now) }
+// Whether the move needs no override, and would spare everyone.
+pub spec fn is_harmless(office: Office, move: Move, now: Moment) -> Bool {
+  move.is_allowed(office) and every after: Office {
+    if move.is_made(office, after) { spares_everyone(office, after, now) }
   }
 }
 
@@ -81,59 +73,38 @@ pub spec fn puts_none_past_stop(before: Office, after: Office, now: Moment) -> B
   }
 }
 
-pub spec fn saves(office: Office, plan: [Turn], now: Moment, saved: Duration) -> Bool {
+pub spec fn saves(office: Office, move: Move, now: Moment, saved: Duration) -> Bool {
   every after: Office {
-    if is_rearranged(office, plan, after) {
+    if move.is_made(office, after) {
       forecast.of(office, now).clears - forecast.of(after, now).clears == saved
     }
   }
 }
 
-// Fails if the plan puts a private question in a huddle. The copy may have been overridden without
-// the professor's word, so it never leaves this function.
-pub fn of(office: Office, plan: [Turn], now: Moment) -> Trial {
-  claim if is_allowed(office, plan) { succeeds }
-  claim if succeeds { result.overruns.is_empty() == is_allowed(office, plan) }
-  claim if succeeds { result.hurts_nobody() == is_harmless(office, plan, now) }
-  claim if succeeds { saves(office, plan, now, result.saved) }
+// Fails if the move puts a private question in a huddle. The copy is overridden without the
+// professor's word, so it never leaves this function.
+pub fn of(office: Office, move: Move, now: Moment) -> Trial {
+  claim if move.is_allowed(office) { succeeds }
+  claim if succeeds { result.overruns.is_empty() == move.is_allowed(office) }
+  claim if succeeds { result.hurts_nobody() == is_harmless(office, move, now) }
+  claim if succeeds { saves(office, move, now, result.saved) }
   claim if succeeds {
     every after: Office {
-      if is_rearranged(office, plan, after) { identical(result.estimates, forecast.of(after, now)) }
+      if move.is_made(office, after) { identical(result.estimates, forecast.of(after, now)) }
     }
   }
 
-  var outcome = copy office, overruns = List<Overrun>()
-  outcome.rearrange(plan) catch OverLimit(refusal) {
-    overruns = refusal.overruns
-    outcome.override_limit(plan)
-  }
-
-  compare(office, outcome, overruns, now)
-}
-
-// The same, for questions that would join the turn that's in.
-pub fn of_joining(office: Office, joining: [QuestionId], now: Moment) -> Trial {
-  claim if may_join(office, joining) { succeeds }
-  claim if succeeds { result.overruns.is_empty() == may_join(office, joining) }
-  claim if succeeds {
-    result.hurts_nobody() == is_harmless_to_join(office, joining, now)
-  }
-
-  var outcome = copy office, overruns = List<Overrun>()
-  outcome.join(joining) catch OverLimit(refusal) {
-    overruns = refusal.overruns
-    outcome.join_over_limit(joining)
-  }
-
-  prove is_joined(office, joining, outcome)
+  var outcome = copy office
+  outcome.make_over_limit(move)
+  prove move.is_made(office, outcome)
   prove every after: Office {
-    if is_joined(office, joining, after) { identical(after, outcome) }
+    if move.is_made(office, after) { identical(after, outcome) }
   }
 
-  compare(office, outcome, overruns, now)
+  compare(office, outcome, now)
 }
 
-fn compare(office: Office, outcome: Office, take overruns: List<Overrun>, now: Moment) -> Trial {
+fn compare(office: Office, outcome: Office, now: Moment) -> Trial {
   before = forecast.of(office, now)
   after = forecast.of(outcome, now)
   stranded = after.slots.keys()
@@ -149,7 +120,7 @@ fn compare(office: Office, outcome: Office, take overruns: List<Overrun>, now: M
       and before.time_given(office, id) > 0s
   )
   Trial {
-    overruns,
+    overruns: office.overruns(outcome),
     stranded,
     shortened,
     past_stop,

@@ -129,7 +129,7 @@ test "whenever two students leave, a join names each question by whether it's in
   for patience in 0..=18 {
     var office = copy start
     office.correct_question(4, "heaps", 20)
-    office.rearrange([[0, 1], [2], [3], [4]])
+    office.make(:reorder([[0, 1], [2], [3], [4]]))
     _ = office.call_next(two_pm)
     leaves_at = two_pm + 1m * patience
     office.correct_student(one, start.students[one].name, leaves_at)

@@ -112,7 +112,7 @@ test "whoever is in a hurry, a merge's row names the question whose wait grows m
   (hurried, is_one_in) = (each(0..6), each(false, true))
   for patience in 0..=30 {
     var office = copy start
-    office.rearrange(line)
+    office.make(:reorder(line))
     office.correct_student(hurried, "Hurried", two_pm + 1m * patience)
     if is_one_in { _ = office.call_next(two_pm - 2m) }
     var desk = Desk.of(office)
