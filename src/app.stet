@@ -47,10 +47,25 @@ pub type App {
   claim @rows == rows.of(@office)
   claim identical(@forecast, forecast.of(@office, @clock.now))
 
-  // Office's rules are about its own methods, which also run on copies. These are about the real
-  // line. `commit` and `refresh` are private, so their callers answer for them, and view.stet says
-  // which keys the other exceptions take.
-  claim every method except [commit, refresh, override_limit, undo] {
+  // Office's rules are about its own methods, which also run on copies. The rest of these are about
+  // the real line, which other modules can only change by App's pub methods. view.stet claims that
+  // the methods that override, confirm, undo, answer, withdraw or unmark each take their own key.
+
+  // **Undo is no way around a rule.** Each change is kept, and `undo` takes back just that one. It
+  // can only return to a line that the rules allowed, which is why those below let it off.
+  claim every pub method except [undo] {
+    (@history == old @history and @office == old @office)
+      or is_pushed(old @history, old @office, @history)
+  }
+
+  // **No question is lost.** Not even undo removes one, since it couldn't be brought back.
+  claim every pub method { @office.questions.size >= (old @office).questions.size }
+  claim every pub method except [undo] {
+    office.loses_no_question((old @office).questions, @office.questions)
+  }
+
+  // **The limit holds.** `override_limit` is the professor's word, for the one move that's pending.
+  claim every pub method except [override_limit, undo] {
     office.keeps_limit(
       @office.pass_limit,
       (old @office).students,
@@ -60,86 +75,68 @@ pub type App {
     )
   }
 
-  claim every method except [commit, refresh, undo] {
+  // **The limit isn't raised, and no pass is forgotten,** even by an override.
+  claim every pub method except [undo] {
     @office.pass_limit == (old @office).pass_limit
       and office.forgets_no_pass((old @office).students, @office.students)
   }
 
-  claim every method except [commit, refresh, undo] {
-    office.loses_no_question((old @office).questions, @office.questions)
+  // **No move or proposal takes a student's minutes, or puts their turn past the stop, unasked.**
+  // `go_ahead` and `override_limit` answer the dialog that has named them.
+  claim every pub method except [go_ahead, override_limit, undo] {
+    if moves_someone(old @office, @office) {
+      trial.takes_no_minutes(old @office, @office, (old @clock).now)
+        and trial.puts_none_past_stop(old @office, @office, (old @clock).now)
+    }
   }
 
-  // Not even undo removes a question, since it would be on no list and couldn't be brought back.
-  claim every method except [commit, refresh] {
-    @office.questions.size >= (old @office).questions.size
-  }
-
-  claim every method except [commit, refresh, advance, undo] {
-    office.adds_none(:answered, (old @office).questions, @office.questions)
-  }
-
-  // **Joining is never proposed.** It starts with `nest`, and the methods after that carry it out.
-  claim every method except [
-    commit,
-    refresh,
-    advance,
-    undo,
-    nest,
-    attempt,
-    apply,
-    go_ahead,
-    override_limit,
-  ] {
+  // **Joining is never proposed.** `advance` calls in just the front turn, and `nest` brings in
+  // just what was picked up. `go_ahead` and `override_limit` make just the move that's pending.
+  claim every pub method except [advance, nest, go_ahead, override_limit, undo] {
     office.adds_none(:being_helped, (old @office).questions, @office.questions)
   }
 
-  claim every method except [commit, refresh, set_aside, undo] {
+  // **Only Enter starts or answers a turn.** `advance` answers just the questions that were in.
+  claim every pub method except [advance, undo] {
+    @office.called_at == (old @office).called_at
+      and office.adds_none(:answered, (old @office).questions, @office.questions)
+  }
+
+  // **Only `w` withdraws a question.** `set_aside` changes just those that are selected.
+  claim every pub method except [set_aside, undo] {
     office.adds_none(:withdrawn, (old @office).questions, @office.questions)
   }
 
-  claim every method except [commit, refresh, submit_form, undo] {
-    office.keeps_words((old @office).questions, @office.questions)
+  // **Only a form adds or rewords anything.** `submit_form` changes no question but its own.
+  claim every pub method except [submit_form, undo] {
+    @office.questions.size == (old @office).questions.size
+      and office.keeps_words((old @office).questions, @office.questions)
       and office.keeps_students((old @office).students, @office.students)
   }
 
-  claim every method except [commit, refresh, submit_form, toggle_private, undo] {
+  // **A private mark stays.** `submit_form` and `toggle_private` change just their own question's.
+  claim every pub method except [submit_form, toggle_private, undo] {
     office.keeps_marks((old @office).questions, @office.questions)
   }
 
-  claim every method except [commit, refresh, submit_stop, undo] {
-    @office.stops_at == (old @office).stops_at
+  // **Only its box changes the stop.** `submit_stop` changes no question or student.
+  claim every pub method except [submit_stop, undo] { @office.stops_at == (old @office).stops_at }
+
+  // **A key acts on the minute that was drawn.** Only the timer calls `set_time`.
+  claim every pub method except [set_time] { @clock.now == (old @clock).now }
+
+// Whether a question that was waiting has changed its place, or joined a turn that was already in.
+spec fn moves_someone(before: Office, after: Office) -> Bool {
+  any id, was in before.questions {
+    was.status is :waiting(place) and match after.questions.get(id)?.status {
+      some(:waiting(new_place)) => new_place != place
+      some(:being_helped) => before.is_helping()
+      else => false
+    }
   }
+}
 
-  // **No move or proposal takes a student's minutes, or puts their turn past the stop, without the
-  // professor's word,** which is given by `go_ahead` or `override_limit`. The methods after `undo`
-  // don't reorder the line.
-  claim every method except [
-    commit,
-    refresh,
-    apply,
-    go_ahead,
-    override_limit,
-    undo,
-    submit_form,
-    submit_stop,
-    advance,
-    set_aside,
-    student_left,
-    toggle_private,
-    end,
-  ] {
-    trial.takes_no_minutes(old @office, @office, (old @clock).now)
-      and trial.puts_none_past_stop(old @office, @office, (old @clock).now)
-  }
-
-  claim every method except [refresh, set_time] { @clock.now == (old @clock).now }
-
-  // So that undo isn't a way around the rules, each change is kept, and undo takes back just that.
-  claim every method except [commit, refresh, undo] {
-    (@history == old @history and @office == old @office)
-      or is_pushed(old @history, old @office, @history)
-  }
-
+// Whether the history has one more step, which keeps this office.
 spec fn is_pushed(before: [Frozen<Step>], kept: Office, after: [Frozen<Step>]) -> Bool {
   after.size == before.size + 1 and before.is_prefix_of(after) and after[before.size].before == kept
 }
@@ -188,6 +185,7 @@ fn App.select(edit self, questions: Turn) {
 // Every change to the office ends here.
 fn App.commit(edit self, take next: Office, message: Str) {
   claim @office == next and @mode is :browsing and is_pushed(old @history, old @office, @history)
+  claim @clock.now == (old @clock).now
 
   @history.push(Frozen.of(Step { before: @office, selected: @selected, message }))
   @refresh(next, @clock)

@@ -18,6 +18,13 @@ fn App.attempt(edit self, take move: Move, moved: Turn, message: Str) {
       and (@mode == old @mode or (@mode is :confirming(pending) and pending.move == move))
   }
 
+  // Every move begins here, so this is how each keeps App's rules on harm, undo and the clock.
+  claim trial.takes_no_minutes(old @office, @office, (old @clock).now)
+    and trial.puts_none_past_stop(old @office, @office, (old @clock).now)
+  claim (@history == old @history and @office == old @office)
+    or is_pushed(old @history, old @office, @history)
+  claim @clock.now == (old @clock).now
+
   if not move.changes(@office) { return @refuse("That wouldn't change the line.") }
   tried = trial.of(@office, move, @clock.now) catch refusal {
     return @refuse(
