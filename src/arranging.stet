@@ -36,12 +36,17 @@ fn App.attempt(edit self, take move: Move, moved: Turn, message: Str) {
   if tried.hurts_nobody() { @apply(pending) } else { @mode = :confirming(pending) }
 }
 
-fn App.apply(edit self, take pending: Pending) {
+fn App.apply(edit self, take pending: Pending, is_override: Bool = false) {
   claim pending.move.is_made(old @office, @office) and @mode is :browsing
 
   var next = copy @office
-  next.make(pending.move) catch _ { panic("the move was tried on this line") }
-  @commit(next, pending.message)
+  {
+    if is_override { next.make_over_limit(pending.move) } else { next.make(pending.move) }
+  } catch _ {
+    panic("the move was tried on this line")
+  }
+
+  @commit(next, pending.message + if is_override { " The limit was overridden." } else { "" })
   @select(pending.moved)
 }
 
@@ -64,11 +69,7 @@ pub fn App.override_limit(edit self) {
     @office == old @office
   }
 
-  :confirming(pending) = copy @mode else return
-  var next = copy @office
-  next.make_over_limit(pending.move) catch _ { panic("the move was tried on this line") }
-  @commit(next, "{pending.message} The limit was overridden.")
-  @select(pending.moved)
+  if copy @mode is :confirming(pending) { @apply(pending, is_override: true) }
 }
 
 // Returns the selected row and its turn's position, unless that has been called in.
