@@ -1,6 +1,6 @@
 // One afternoon's office hours: who came, what they asked, and where each question stands. This
 // module knows nothing about the screen, and every change to the line goes through it.
-part joining, moves, order, passing
+part office/moves, office/passes, order
 
 import json { Json }
 
@@ -39,12 +39,8 @@ pub data Question {
   status: Status,
 }
 
-// The two reasons for refusing a change.
+// Why a change was refused.
 pub data PrivateInHuddle { question: QuestionId }
-pub data OverLimit { overruns: List<Overrun> }
-
-// A student whom a change would take over the limit, and how often they would then be passed.
-pub data Overrun { student: StudentId, passes: Int }
 
 pub type Office {
   pub readonly pass_limit: Size,
@@ -106,24 +102,6 @@ pub type Office {
   claim every method except [set_stop] { @stops_at == old @stops_at }
 
 pub Office is Json { is_saved = true }
-
-pub spec fn keeps_limit(
-  limit: Int,
-  old_students: [Student],
-  before: [Question],
-  students: [Student],
-  after: [Question],
-) -> Bool {
-  every student in 0..students.size {
-    total_passes(students, after, student)
-      <= max(limit, total_passes(old_students, before, student))
-  }
-}
-
-pub spec fn forgets_no_pass(before: [Student], after: [Student]) -> Bool {
-  before.size <= after.size
-    and every id in 0..before.size { after[id].times_passed >= before[id].times_passed }
-}
 
 pub spec fn is_in_huddle(questions: [Question], id: Int) -> Bool {
   0 <= id < questions.size
@@ -331,17 +309,6 @@ pub spec fn is_at_front(questions: [Question], id: Int) -> Bool {
   }
 }
 
-spec fn is_left_behind(questions: [Question], student: Int) -> Bool {
-  any own in 0..questions.size {
-    any later in own + 1..questions.size {
-      questions[own].student == student
-        and questions[own].status is :waiting(_)
-        and questions[later].student != student
-        and questions[later].status is :being_helped
-    }
-  }
-}
-
 // Calls in the turn at the front of the line. Returns false if nobody is waiting.
 pub fn Office.call_next(edit self, now: Moment) -> Bool {
   require not @is_helping()
@@ -478,44 +445,4 @@ fn check_privacy(questions: [Question]) {
   for id, question in questions {
     if question.is_private and has_company(questions, id) { fail PrivateInHuddle { question: id } }
   }
-}
-
-spec fn is_overrun(office: Office, students: [Student], moved: [Question], student: Int) -> Bool {
-  total_passes(students, moved, student)
-    > max(office.pass_limit, total_passes(office.students, office.questions, student))
-}
-
-spec fn are_overruns(
-  overruns: [Overrun],
-  office: Office,
-  students: [Student],
-  moved: [Question],
-) -> Bool {
-  (every overrun in overruns {
-    is_overrun(office, students, moved, overrun.student)
-      and overrun.passes == total_passes(students, moved, overrun.student)
-  })
-    and every student in 0..students.size {
-      if is_overrun(office, students, moved, student) {
-        any overrun in overruns { overrun.student == student }
-      }
-    }
-}
-
-// The students whom a change to `after` would take over the limit. One who is over it from an
-// earlier override only counts if this makes it worse.
-pub fn Office.overruns(self, after: Office) -> List<Overrun> {
-  claim result.is_empty()
-    == keeps_limit(@pass_limit, @students, @questions, after.students, after.questions)
-  claim are_overruns(result, self, after.students, after.questions)
-
-  var found = List<Overrun>()
-  for student in 0..after.students.size {
-    passes = after.passes(student)
-    if passes > @pass_limit and passes > @passes(student) {
-      found.push(Overrun { student, passes })
-    }
-  }
-
-  found
 }
