@@ -1,24 +1,6 @@
 // Proofs that reordering whole turns gives just the line that was asked for.
 part of office
 
-// Whether this is the line in which these questions wait, as `Office.line` claims of its result.
-spec fn is_line_of(line: [Turn], questions: [Question]) -> Bool {
-  (every turn in line {
-    turn.size > 0
-      and turn[0] < questions.size
-      and questions[turn[0]].status is :waiting(_)
-      and is_listing(turn, questions, questions[turn[0]].status)
-  })
-    and (every a in 0..line.size {
-      every b in a + 1..line.size { place_of(line[a], questions) < place_of(line[b], questions) }
-    })
-    and every id, question in questions {
-      if question.status is :waiting(_) {
-        any turn in line { turn.has(id) }
-      }
-    }
-}
-
 proof fn one_listing(a: [QuestionId], b: [QuestionId], questions: [Question], status: Status) {
   require is_listing(a, questions, status), is_listing(b, questions, status)
   claim a == b
