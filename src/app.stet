@@ -1,12 +1,12 @@
 // The state of the interface, and what the professor can do to it. There are no ports here.
-part arranging
+part move_actions
 
 import unicode
 import ./clock { WallClock }
 import ./forecast { Forecast }
 import ./form { Form, StopBox, leave_time, why_not_private }
 import ./office { Move, Office, QuestionId, Turn, Unanswered }
-import ./plans
+import ./new_order
 import ./proposals { Proposal }
 import ./rescues { Rescue }
 import ./rows { Row }
@@ -336,6 +336,31 @@ pub fn App.add_question(edit self) {
 pub fn App.correct(edit self) {
   id = @one_question() else return
   @mode = :filling(Form.to_correct(@office, id, @clock))
+}
+
+pub fn App.toggle_private(edit self) {
+  claim every id, was in (old @office).questions {
+    @office.questions[id] == was or (old self).is_selected(id)
+  }
+
+  // The mark really changes, unless the question is in a huddle.
+  claim if (old self).selected_row() is some(row) and row.kind is not :heading {
+    office.is_in_huddle((old @office).questions, row.first())
+      or @office.questions[row.first()].is_private
+        != (old @office).questions[row.first()].is_private
+  }
+
+  id = @one_question() else return
+  var next = copy @office
+  is_private = not @office.questions[id].is_private
+  next.set_private(id, is_private) catch _ {
+    return @refuse(why_not_private(@office, id, "Take it out with x first."))
+  }
+
+  @commit(
+    next,
+    "{@names([id])}'s question is {if is_private { "now" } else { "no longer" }} private.",
+  )
 }
 
 pub fn App.student_left(edit self) {

@@ -203,8 +203,8 @@ fn Room.joining(self, step: Play) -> Observer? {
   if joined.whose_fate_is(:called).any(id => joined.notes[id].is_private) { none } else { joined }
 }
 
-// The observer works out a join for itself, but takes a new order from the screen. src/plans.tests
-// checks that it's the right one.
+// The observer works out a join for itself, but takes a new order from the screen.
+// src/new_order.tests checks that it's the right one.
 fn Room.move(edit self, step: Play) {
   selected = @app.selected_row()?.questions
   joined = @joining(step)

@@ -1,7 +1,7 @@
 // Finds huddles that would save time and hurt nobody.
 import ./forecast { Forecast }
 import ./office { Office, Overrun, QuestionId, StudentId, Turn, is_rearranged }
-import ./plans
+import ./new_order
 import ./topic { Topic }
 import ./trial
 
@@ -145,7 +145,7 @@ fn grown(office: Office, merge: Merge, turn: Turn, now: Moment) -> Merge? {
   last = merge.plan.find(turn) else panic("an unclaimed turn is still in the plan")
   var position = first + 1
   while position <= last {
-    plan = plans.put_before(merge.plan, huddle, position)
+    plan = new_order.put_before(merge.plan, huddle, position)
     prove if keeps_problems_apart(office, merge.plan)
         and can_mix(office, merge.huddle, turn)
         and can_mix(office, turn, merge.huddle) {

@@ -2,7 +2,6 @@
 // module knows nothing about the screen, and every change to the line goes through it. This file
 // has the data and the rules that always hold, and its parts have the ways to read and change it.
 part office/calling, office/line, office/moves, office/passes, office/privacy, office/questions
-part order
 
 import json { Json }
 

@@ -1,11 +1,12 @@
 // Finds the moves that would take questions out of risk.
-part moving_up
+part rescue_lemmas
 
 import ./forecast { free_at, span }
+import ./new_order { is_moved_up }
 import ./office {
-  Office, QuestionId, Turn, is_moved_up, is_rearranged, keeps_huddles, keeps_words, line_is_plan,
+  Office, Question, QuestionId, Status, Turn, is_arrangement, is_line_of, is_listing, is_rearranged,
+  keeps_words,
 }
-import ./plans
 import ./trial
 
 pub data Rescue {
@@ -60,6 +61,15 @@ pub spec fn works(office: Office, rescue: Rescue, now: Moment) -> Bool {
   }
 }
 
+// Whether the questions that share a turn are just those that did.
+spec fn keeps_huddles(before: [Question], after: [Question]) -> Bool {
+  after.size == before.size and every a in 0..before.size {
+    every b in 0..before.size {
+      (after[a].status == after[b].status) == (before[a].status == before[b].status)
+    }
+  }
+}
+
 // **A proposed rescue takes its question out of risk, hurts nobody, needs no override and changes
 // no huddle.**
 pub spec fn is_fair(office: Office, rescue: Rescue, now: Moment) -> Bool {
@@ -110,7 +120,7 @@ pub fn of(office: Office, id: QuestionId, now: Moment) -> Rescue? {
       continue
     }
 
-    rescue = Rescue { question: id, plan: plans.move_up(line, from, to), starts }
+    rescue = Rescue { question: id, plan: new_order.move_up(line, from, to), starts }
     prove would_do(office, id, from, to, now)
     prove is_last_place(office, id, from, to, now)
     prove is_rescue(office, id, rescue.plan, now)

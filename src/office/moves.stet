@@ -108,7 +108,7 @@ pub spec fn is_rearranged(before: Office, plan: List<Turn>, after: Office) -> Bo
 }
 
 // Each waiting question takes the place of the turn that it was put in, and nothing else changes.
-spec fn is_arrangement(before: [Question], line: [Turn], after: [Question]) -> Bool {
+pub spec fn is_arrangement(before: [Question], line: [Turn], after: [Question]) -> Bool {
   after.size == before.size and every id, was in before {
     if was.status is :waiting(_) {
       after[id].status is :waiting(place)

@@ -1,5 +1,6 @@
-// Ways to rearrange the line. These only propose a new one, which the office may refuse.
-import ./office { QuestionId, Turn, is_moved_up }
+// Works out the new order that each way of moving asks for. That's called a plan, since the office
+// may still refuse it.
+import ./office { QuestionId, Turn }
 
 // Takes the questions out of their turns, and leaves any empty turns so that positions stay valid.
 fn without(line: [Turn], questions: [QuestionId]) -> List<Turn> {
@@ -43,6 +44,16 @@ pub fn move_up(line: [Turn], from: Size, to: Size) -> List<Turn> {
   turn = plan.remove(from)
   plan.insert(to, turn)
   plan
+}
+
+// Whether the plan has the line's turns, each once, with the one at `from` moved up to `to`.
+pub spec fn is_moved_up(line: [Turn], from: Int, to: Int, plan: [Turn]) -> Bool {
+  0 <= to < from < line.size
+    and plan.size == line.size
+    and plan[to] == line[from]
+    and every at in 0..plan.size {
+      at == to or plan[at] == line[if to < at <= from { at - 1 } else { at }]
+    }
 }
 
 // Gives each question a turn of its own, where its arrival puts it: ahead of the first turn whose

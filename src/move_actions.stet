@@ -1,4 +1,4 @@
-// The professor's ways to rearrange the line. Any that would hurt a student asks first.
+// The professor's actions that make a move. Any that would hurt a student asks first.
 part of app
 
 // A change that's waiting for the professor's word.
@@ -113,13 +113,13 @@ pub fn App.nest(edit self, carried: Turn) {
 
   line = @office.line()
   message = "Huddled {@names(line[position] + carried)}."
-  @attempt(:reorder(plans.nest(line, carried, position)), carried, message)
+  @attempt(:reorder(new_order.nest(line, carried, position)), carried, message)
 }
 
 // Puts the questions ahead of the selected turn.
 pub fn App.put_before(edit self, carried: Turn) {
   (_, position) = @waiting_row() else return
-  plan = plans.put_before(@office.line(), carried, position)
+  plan = new_order.put_before(@office.line(), carried, position)
   @attempt(:reorder(plan), carried, "Moved {@names(carried)}.")
 }
 
@@ -175,30 +175,5 @@ pub fn App.separate(edit self) {
   (row, _) = @waiting_row() else return
   if row.kind is :alone { return @refuse("That question isn't in a huddle.") }
   message = "Took {@names(row.questions)} out of the huddle."
-  @attempt(:reorder(plans.separate(@office.line(), row.questions)), row.questions, message)
-}
-
-pub fn App.toggle_private(edit self) {
-  claim every id, was in (old @office).questions {
-    @office.questions[id] == was or (old self).is_selected(id)
-  }
-
-  // The mark really changes, unless the question is in a huddle.
-  claim if (old self).selected_row() is some(row) and row.kind is not :heading {
-    office.is_in_huddle((old @office).questions, row.first())
-      or @office.questions[row.first()].is_private
-        != (old @office).questions[row.first()].is_private
-  }
-
-  id = @one_question() else return
-  var next = copy @office
-  is_private = not @office.questions[id].is_private
-  next.set_private(id, is_private) catch _ {
-    return @refuse(why_not_private(@office, id, "Take it out with x first."))
-  }
-
-  @commit(
-    next,
-    "{@names([id])}'s question is {if is_private { "now" } else { "no longer" }} private.",
-  )
+  @attempt(:reorder(new_order.separate(@office.line(), row.questions)), row.questions, message)
 }
