@@ -37,6 +37,12 @@ pub fn Office.line(self) -> List<Turn> {
   }
 
   turns.retain(turn => not turn.is_empty())
+  prove every id, question in @questions {
+    if question.status is :waiting(_) {
+      any turn in turns { turn.has(id) }
+    }
+  }
+
   turns
 }
 
