@@ -27,6 +27,7 @@ pub spec fn overlooks_no_rescue(shown: [Proposal], office: Office, now: Moment) 
   }
 }
 
+// Each is accepted by a digit, so this can be at most 9.
 const most_rows = 3
 
 // Rescues come first, since merges can use up the passes that they need. But the best merge keeps a

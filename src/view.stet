@@ -1,5 +1,4 @@
 // What the screen shows, and what each key does.
-import unicode
 import extra/term_ui as ui
 import extra/tui { Run, Style }
 import ./app { App }
@@ -7,10 +6,9 @@ import ./board
 import ./clock
 import ./dialogs
 import ./form { Form, StopBox }
-import ./merges { Delay, Merge }
 import ./office { Turn }
+import ./proposal_panel
 import ./report
-import ./rescues { Rescue }
 
 // This runs again after every key or timer, so it changes the state only inside a handler.
 pub fn show(edit app: App, now: Moment) {
@@ -48,7 +46,8 @@ pub fn show(edit app: App, now: Moment) {
   summary_line(app)
   stop_line(app)
   ui.panel("Line · {report.tally(app.office)}", height: :fill, () => board.show(edit app))
-  proposals_panel(edit app)
+  proposal_panel.show(app)
+  proposal_keys(edit app)
   notice_line(app)
   if copy app.mode is :carrying(carried) {
     carrying_keys(edit app, carried)
@@ -107,71 +106,6 @@ fn stop_line(app: App) {
   })
 }
 
-const proposal_keys = ['1', '2', '3']
-
-fn proposals_panel(edit app: App) {
-  if app.proposals.is_empty() { return }
-  title = if app.proposals.all(proposal => proposal is :merge(_)) {
-    "Merges that save time"
-  } else if app.proposals.all(proposal => proposal is :rescue(_)) {
-    "Rescues"
-  } else {
-    "Rescues, and merges that save time"
-  }
-
-  keys = proposal_keys.first_items(app.proposals.size)
-  ui.panel("{title} · press a number", padding: (1, 0), () => {
-    for rank, key in keys {
-      runs = match app.proposals[rank] {
-        :rescue(rescue) => rescue_runs(app, rescue)
-        :merge(merge) => merge_runs(app, merge)
-      }
-
-      ui.with_size(height: :fixed(1), (width, _) => ui.row(gap: 2, () => {
-        number = Run { text: "{key} ", style: Style { bold: true } }
-        ui.styled_text([number] + runs, wraps: false, width: :fill)
-        if app.proposals[rank] is :merge(merge) and merge.delay is some(delay) {
-          delay_label(app, delay, width / 3)
-        }
-      }))
-    }
-  })
-
-  for rank, key in keys {
-    if app.mode is :browsing and ui.is_pressed(:char(key)) { return app.accept(rank) }
-  }
-}
-
-// The question comes last, since it may be cut.
-fn rescue_runs(app: App, rescue: Rescue) -> List<Run> {
-  wait = clock.format_span(rescue.starts - app.clock.now)
-  question = app.office.questions[rescue.question]
-  mark = if question.is_private { "[private] " } else { "" }
-  [
-    Run { text: "rescue, to wait {wait.pad_end(4)} ", style: Style { color: :green } },
-    Run { text: "{app.names([rescue.question])}: " },
-    Run { text: "{mark}{question.text}", style: Style { color: :cyan } },
-  ]
-}
-
-fn merge_runs(app: App, merge: Merge) -> List<Run> {
-  text = app.office.questions[merge.huddle[0]].text
-  [
-    Run {
-      text: "saves {clock.format_span(merge.saved).pad_end(4)} ",
-      style: Style { color: :green },
-    },
-    Run { text: unicode.fit(text, 26), style: Style { color: :cyan } },
-    Run { text: " {app.names(merge.huddle)}" },
-  ]
-}
-
-// This takes its room from the huddle's names. Its own name comes last, since it may be cut.
-fn delay_label(app: App, delay: Delay, most_columns: Size) {
-  text = "{clock.format_span(delay.span)} later for {app.names([delay.question])}"
-  ui.label(text, style: Style { color: :yellow, bold: true }, width: :at_most(most_columns))
-}
-
 fn notice_line(app: App) {
   match app.notice {
     some(:done(message)) => ui.label(message)
@@ -179,6 +113,13 @@ fn notice_line(app: App) {
     none if app.mode is :carrying(carried) =>
       ui.label("Picked up {app.names(carried)}. Select another turn.")
     none => ui.label("")
+  }
+}
+
+fn proposal_keys(edit app: App) {
+  if app.mode is not :browsing { return }
+  for rank in 0..app.proposals.size {
+    if ui.is_pressed(:char(proposal_panel.key_for(rank))) { return app.accept(rank) }
   }
 }
 
