@@ -125,8 +125,8 @@ fn student_text(app: App, row: Row) -> Text {
 fn question_cell(app: App, row: Row, style: Style) -> Cell {
   if row.kind is :heading { return Cell {} }
   question = app.office.questions[row.first()]
-  if not question.is_private { return Cell { text: question.text, style } }
-  Cell { text: "[private] {question.text}", style: Style { ..style, color: :magenta } }
+  color: tui.Color = if question.is_private { :magenta } else { style.color }
+  Cell { text: question.marked_text(), style: Style { ..style, color } }
 }
 
 // Every row that's past the stop is marked, even one whose wait is shown by its heading.

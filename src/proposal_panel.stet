@@ -36,11 +36,10 @@ fn title(shown: [Proposal]) -> Str {
 fn rescue_row(app: App, rank: Size, rescue: Rescue) {
   wait = clock.format_span(rescue.starts - app.clock.now)
   question = app.office.questions[rescue.question]
-  mark = if question.is_private { "[private] " } else { "" }
   numbered(rank, [
     Run { text: "rescue, to wait {wait.pad_end(4)} ", style: Style { color: :green } },
     Run { text: "{app.names([rescue.question])}: " },
-    Run { text: "{mark}{question.text}", style: Style { color: :cyan } },
+    Run { text: question.marked_text(), style: Style { color: :cyan } },
   ])
 }
 

@@ -56,8 +56,7 @@ fn describe(office: Office, id: QuestionId) -> Text {
   require id < office.questions.size
   claim describes(result, office, id)
 
-  question = office.questions[id]
-  "- {office.asker(id).name}: {if question.is_private { "[private] " } else { "" }}{question.text}"
+  "- {office.asker(id).name}: {office.questions[id].marked_text()}"
 }
 
 fn still_open(office: Office) -> List<QuestionId> {

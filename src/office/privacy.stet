@@ -1,8 +1,13 @@
-// Keeps private questions out of huddles.
+// Marks private questions, and keeps them out of huddles.
 part of office
 
 // Why a change was refused.
 pub data PrivateInHuddle { question: QuestionId }
+
+// The question's words, as they're shown and printed.
+pub fn Question.marked_text(self) -> Text {
+  if @is_private { "[private] {@text}" } else { @text }
+}
 
 pub spec fn is_in_huddle(questions: [Question], id: Int) -> Bool {
   0 <= id < questions.size
