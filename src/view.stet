@@ -34,7 +34,8 @@ pub fn show(edit app: App, now: Moment) {
 
   if ui.every("clock", 1s) { app.set_time(now) }
 
-  alt_and_escape(edit app)
+  hold_escape(edit app)
+  drop_alt_keys(app)
 
   // A notice lasts until the next key.
   ui.intercept_keys(_ => {
@@ -58,24 +59,30 @@ pub fn show(edit app: App, now: Moment) {
   dialogs.show(edit app)
 }
 
-// Esc alone closes whatever is open, and a key with Alt only reaches a field, to work on a word.
-//
-// The library reports Alt+Esc as two presses of Esc, so the first is held for an instant.
-fn alt_and_escape(edit app: App) {
+// Esc alone closes whatever is open. The library reports Alt+Esc as two presses of Esc, so an Esc
+// is held for an instant, and is dropped along with any key that comes in that time.
+fn hold_escape(edit app: App) {
   ui.intercept_keys(event => {
-    if replace(edit app.is_escape_held, false) { return true }
-    app.is_escape_held = event is :key(:escape, :plain)
-    match event {
-      :key(:char('b' | 'f' | 'd') | :backspace | :left | :right, :alt) =>
-        app.mode is not :filling(_) | :setting_stop(_)
-      :key(_, mods) => mods.has_alt or app.is_escape_held
-      else => false
-    }
+    was_held = app.is_escape_held
+    app.is_escape_held = not was_held and event is :key(:escape, :plain)
+    was_held or app.is_escape_held
   })
 
   if app.is_escape_held and ui.every("escape", 1ms) {
     (app.is_escape_held, app.mode, app.notice) = (false, :browsing, none)
   }
+}
+
+// A key with Alt is never a command. It only reaches a field, to work on a word.
+fn drop_alt_keys(app: App) {
+  is_typing = app.mode is :filling(_) | :setting_stop(_)
+  ui.intercept_keys(event => has_alt(event) and not (is_typing and is_word_key(event)))
+}
+
+fn has_alt(event: tui.Event) -> Bool { event is :key(_, mods) and mods.has_alt }
+
+fn is_word_key(event: tui.Event) -> Bool {
+  event is :key(:char('b' | 'f' | 'd') | :backspace | :left | :right, :alt)
 }
 
 fn summary_line(app: App) {
