@@ -4,7 +4,7 @@ part move_actions
 import unicode
 import ./clock { WallClock }
 import ./forecast { Forecast }
-import ./form { Form, StopBox, leave_time, why_not_private }
+import ./form { Form, why_not_private }
 import ./office { Move, Office, QuestionId, Turn, Unanswered }
 import ./new_order
 import ./proposals { Proposal }
@@ -20,6 +20,9 @@ pub type Mode =
   | carrying(Turn)
   | confirming(Pending)
   | quitting
+
+// What's been typed for the stop, and why it wasn't accepted.
+pub data StopBox { typed: Text = "", mistake: Text? = none }
 
 // What the last key did, or why it did nothing.
 pub type Notice = done(Text) | refused(Text)
@@ -255,8 +258,8 @@ pub fn App.submit_stop(edit self) {
   claim @office.questions == (old @office).questions and @office.students == (old @office).students
 
   :setting_stop(box) = copy @mode else return
-  stops_at = leave_time(box.typed, @clock) catch mistake {
-    @mode = :setting_stop(StopBox { ..box, mistake })
+  stops_at = @clock.read_field(box.typed) catch e {
+    @mode = :setting_stop(StopBox { ..box, mistake: e.advice })
     return
   }
 

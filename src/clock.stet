@@ -1,5 +1,6 @@
 // Times of day, as the professor types and reads them.
 import time
+import unicode
 import zone { LocalTime, Zone }
 
 // The time in the room. It moves a whole minute at a time, so that estimates don't flicker.
@@ -17,6 +18,16 @@ fn whole_minute(moment: Moment) -> Moment { Moment.from_ms(moment.ms().floor_div
 pub fn WallClock.format(self, moment: Moment) -> Text {
   time.TimeOfDay { hour, minute, .. } = @zone.to_local(moment).time
   "{(hour + 11) % 12 + 1}:{minute.zero_pad(2)}{if hour < 12 { "am" } else { "pm" }}"
+}
+
+pub data NotATime { advice: Text = "Enter a time such as 3:30, 15:30 or +45, or nothing." }
+
+// Reads a field that takes a time, and returns none if it's blank.
+pub fn WallClock.read_field(self, text: Str) -> Moment? {
+  typed = unicode.trim(text)
+  if typed.is_empty() { return none }
+  moment = @parse(typed) else fail NotATime {}
+  moment
 }
 
 // Reads "3:30", "3pm", "15:30", or "+45" for minutes from now.

@@ -59,12 +59,16 @@ fn form_fields(edit form: Form) -> Bool {
   ui.is_pressed(:enter) or is_finished
 }
 
-// Returns true at Enter.
 fn input(field: Field, title: Str, edit value: Text, hint: Str = "") -> Bool {
+  labeled_input(field.name, title, edit value, hint)
+}
+
+// Returns true at Enter.
+fn labeled_input(id: Str, title: Str, edit value: Text, hint: Str) -> Bool {
   var is_entered = false
   ui.row(() => {
-    ui.label(title, style: Style { bold: ui.has_focus(field.name) }, width: :fixed(11))
-    is_entered = ui.text_input(field.name, edit value, placeholder: hint)
+    ui.label(title, style: Style { bold: ui.has_focus(id) }, width: :fixed(11))
+    is_entered = ui.text_input(id, edit value, placeholder: hint)
   })
 
   is_entered
@@ -75,8 +79,8 @@ fn stop_dialog(edit app: App) {
     var is_entered = false
     if edit app.mode is :setting_stop(box) {
       is_entered =
-        input(:leaves_at, "Stop at", edit box.typed, "3:30, or +45, or nothing for no stop")
-      ui.text(box.mistake?.message else " ", style: Style { color: :red })
+        labeled_input("stop_at", "Stop at", edit box.typed, "3:30, or +45, or nothing for no stop")
+      ui.text(box.mistake else " ", style: Style { color: :red })
     }
 
     if is_entered { app.submit_stop() }

@@ -1,4 +1,4 @@
-// What the professor types about a student and a question, or about when to stop.
+// What the professor types about a student and a question.
 import unicode
 import ./clock { WallClock }
 import ./office { Minutes, Office, QuestionId, Student, StudentId }
@@ -21,8 +21,6 @@ pub data Form {
   is_private: Bool = false,
   mistake: Mistake? = none,
 }
-
-pub data StopBox { typed: Text = "", mistake: Mistake? = none }
 
 pub fn Form.to_correct(office: Office, id: QuestionId, clock: WallClock) -> Form {
   student = office.asker(id)
@@ -66,17 +64,8 @@ fn required(field: Field, typed: Str) -> Text {
   text
 }
 
-// Reads a time to leave, which is none if it's blank. The professor's stop is typed in the same
-// way.
-pub fn leave_time(text: Str, clock: WallClock) -> Moment? {
-  typed = unicode.trim(text)
-  if typed.is_empty() { return none }
-  moment = clock.parse(typed) else fail Mistake {
-    field: :leaves_at,
-    message: "Enter a time such as 3:30, 15:30 or +45, or nothing.",
-  }
-
-  moment
+fn Form.leave_time(self, clock: WallClock) -> Moment? {
+  clock.read_field(@leaves_at) catch e { fail Mistake { field: :leaves_at, message: e.advice } }
 }
 
 fn Form.estimate(self) -> Minutes {
@@ -107,7 +96,7 @@ pub fn Form.submit(self, edit office: Office, clock: WallClock) -> QuestionId {
 
   id = match @purpose {
     :new_student => {
-      student = office.arrive(@free_name(office, none), leave_time(@leaves_at, clock))
+      student = office.arrive(@free_name(office, none), @leave_time(clock))
       office.ask(student, required(:question, @question), @estimate())
     }
     :new_question(student) => office.ask(student, required(:question, @question), @estimate())
@@ -139,7 +128,7 @@ fn Form.correct(self, edit office: Office, id: QuestionId, clock: WallClock) {
 
   // The text has no date, so reading it again could move the time to another day.
   is_unchanged = @leaves_at == shown_leave_time(office.asker(id), clock)
-  leaves_at = if is_unchanged { office.asker(id).leaves_at } else { leave_time(@leaves_at, clock) }
+  leaves_at = if is_unchanged { office.asker(id).leaves_at } else { @leave_time(clock) }
   office.correct_student(student, name, leaves_at)
   office.correct_question(id, required(:question, @question), @estimate())
 }

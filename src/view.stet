@@ -1,11 +1,11 @@
 // What the screen shows, and what each key does.
 import extra/term_ui as ui
 import extra/tui { Run, Style }
-import ./app { App }
+import ./app { App, StopBox }
 import ./board
 import ./clock
 import ./dialogs
-import ./form { Form, StopBox }
+import ./form { Form }
 import ./office { Turn }
 import ./proposal_panel
 import ./report
