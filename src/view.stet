@@ -34,8 +34,8 @@ pub fn show(edit app: App, now: Moment) {
 
   if ui.every("clock", 1s) { app.set_time(now) }
 
-  hold_escape(edit app)
-  drop_alt_keys(app)
+  ui.intercept_keys(event => hold_escape(edit app, event) or is_stray_alt(app, event))
+  release_escape(edit app)
 
   // A notice lasts until the next key.
   ui.intercept_keys(_ => {
@@ -59,30 +59,29 @@ pub fn show(edit app: App, now: Moment) {
   dialogs.show(edit app)
 }
 
-// Esc alone closes whatever is open. The library reports Alt+Esc as two presses of Esc, so an Esc
-// is held for an instant, and is dropped along with any key that comes in that time.
-fn hold_escape(edit app: App) {
-  ui.intercept_keys(event => {
-    was_held = app.is_escape_held
-    app.is_escape_held = not was_held and event is :key(:escape, :plain)
-    was_held or app.is_escape_held
-  })
+// The library reports Alt+Esc as two presses of Esc. So an Esc is held for an instant, and is
+// dropped along with any key that comes in that time. Returns true if it takes the event.
+fn hold_escape(edit app: App, event: tui.Event) -> Bool {
+  was_held = app.is_escape_held
+  app.is_escape_held = not was_held and event is :key(:escape, :plain)
+  was_held or app.is_escape_held
+}
 
+// Esc alone closes whatever is open.
+fn release_escape(edit app: App) {
   if app.is_escape_held and ui.every("escape", 1ms) {
     (app.is_escape_held, app.mode, app.notice) = (false, :browsing, none)
   }
 }
 
 // A key with Alt is never a command. It only reaches a field, to work on a word.
-fn drop_alt_keys(app: App) {
+fn is_stray_alt(app: App, event: tui.Event) -> Bool {
   is_typing = app.mode is :filling(_) | :setting_stop(_)
-  ui.intercept_keys(event => has_alt(event) and not (is_typing and is_word_key(event)))
-}
-
-fn has_alt(event: tui.Event) -> Bool { event is :key(_, mods) and mods.has_alt }
-
-fn is_word_key(event: tui.Event) -> Bool {
-  event is :key(:char('b' | 'f' | 'd') | :backspace | :left | :right, :alt)
+  match event {
+    :key(:char('b' | 'f' | 'd') | :backspace | :left | :right, :alt) => not is_typing
+    :key(_, mods) => mods.has_alt
+    else => false
+  }
 }
 
 fn summary_line(app: App) {
