@@ -75,7 +75,7 @@ pub fn of(office: Office, now: Moment) -> Forecast {
     }
   }
 
-  // The rule for merges is worded with `is_too_late`, so this says what that means.
+  // The rule on whom a move hurts is worded with `is_too_late`, so this says what that means.
   claim every position, turn in line {
     every id in turn {
       result.is_too_late(office, id)
@@ -176,12 +176,12 @@ pub fn Forecast.time_given(self, office: Office, id: QuestionId) -> Duration {
   max(min(slot.ends, leaves_at) - slot.starts, 0s)
 }
 
-pub fn Forecast.short_of_time(self, office: Office) -> Set<StudentId> {
+pub fn Forecast.students_short_of_time(self, office: Office) -> Set<StudentId> {
   late = @slots.keys().filter(id => @is_too_late(office, id))
   Set.of(late.map(id => office.questions[id].student))
 }
 
-pub fn Forecast.past_stop(self, office: Office) -> Set<StudentId> {
+pub fn Forecast.students_past_stop(self, office: Office) -> Set<StudentId> {
   past = @slots.keys().filter(id => @is_past_stop(office, id))
   Set.of(past.map(id => office.questions[id].student))
 }

@@ -20,8 +20,8 @@ test "waits fall while a turn goes on, and stop falling when it runs over" {
 test "a turn that ends just as its student must leave is in time" {
   var office = office_of(["Ann: heaps"])
   _ = office.ask(office.arrive("Bo", two_pm + 8m), "tries", 3)
-  expect of(office, two_pm).short_of_time(office).is_empty()
-  expect of(office, two_pm + 1m).short_of_time(office).keys() == [1]
+  expect of(office, two_pm).students_short_of_time(office).is_empty()
+  expect of(office, two_pm + 1m).students_short_of_time(office).keys() == [1]
 }
 
 test "a student is given the part of their turn that comes before they leave" {
@@ -52,5 +52,5 @@ test "a turn that has been called in isn't past the stop, and a student is count
   var office = office_of(["Ann: heaps", "Bo: tries", "Bo: git"])
   office.set_stop(two_pm)
   _ = office.call_next(two_pm)
-  expect of(office, two_pm + 1m).past_stop(office).keys() == [1]
+  expect of(office, two_pm + 1m).students_past_stop(office).keys() == [1]
 }

@@ -1,5 +1,5 @@
 // Takes notes on an afternoon, and judges it as a student in the room would. This is written from
-// NOTES.md, and uses none of the code's counting, estimating or listing.
+// README.md and NOTES.md, and uses none of the code's counting, estimating or listing.
 import ./office { Office, Overrun, Status, Turn }
 
 pub type Fate = waiting | called | answered | withdrawn | follow_up

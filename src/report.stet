@@ -1,4 +1,4 @@
-// What's left to do after office hours, as text.
+// The tally, the follow-up list, and the printed report of every question that wasn't answered.
 import ./office { Office, QuestionId }
 
 pub fn tally(office: Office) -> Text {

@@ -93,7 +93,7 @@ fn summary_line(app: App) {
     }
 
     ui.label("pass limit {app.office.pass_limit}")
-    short = app.forecast.short_of_time(app.office).size
+    short = app.forecast.students_short_of_time(app.office).size
     if short > 0 {
       ui.label("{short} short of time (!)", style: Style { color: :red })
     }
@@ -105,7 +105,7 @@ fn stop_line(app: App) {
   stops_at = app.office.stops_at else return
   ui.row(gap: 3, padding: (1, 0), () => {
     ui.label("stop at {app.clock.format(stops_at)}")
-    past = app.forecast.past_stop(app.office).size
+    past = app.forecast.students_past_stop(app.office).size
     if past > 0 {
       ui.label("{past} past the stop (*)", style: Style { color: :red })
     }

@@ -103,6 +103,7 @@ pub spec fn Move.is_made(self, before: Office, after: Office) -> Bool {
     }
 }
 
+// The same, for a new order.
 pub spec fn is_rearranged(before: Office, plan: List<Turn>, after: Office) -> Bool {
   Move.reorder(plan).is_made(before, after)
 }
@@ -151,7 +152,7 @@ fn arranged(questions: [Question], line: [Turn]) -> List<Question> {
 
 // **Just these questions are brought in, and nobody is sent out.** The rest keep their places, and
 // so their order and their huddles.
-pub spec fn brings_in(before: [Question], joining: [QuestionId], after: [Question]) -> Bool {
+spec fn brings_in(before: [Question], joining: [QuestionId], after: [Question]) -> Bool {
   after.size == before.size and every id, was in before {
     after[id] == if joining.has(id) { Question { ..was, status: :being_helped } } else { was }
   }
