@@ -1,204 +1,194 @@
 # Office Hours Huddles
 
-A waiting line for office hours that fills the terminal. Enter each student's questions and the time
-they must leave, gather the same questions into huddles, and reorder the line. The screen estimates
-every wait, proposes rescues for those who won't be reached and merges that save time, asks before a
-move hurts anyone, and ends with the questions to follow up.
+This program runs the waiting line for a professor's office hours, and fills the terminal. You enter
+each student's questions and the time they must leave, and gather those with the same question into
+huddles. It estimates every wait, proposes ways to save time, and asks before you push anyone back
+too far. It ends with a list of the questions to follow up.
 
-     2:21pm   clears at 2:42pm (21m)   pass limit 2   1 short of time (!)
-     stop at 2:35pm   1 past the stop (*)
+## An example
+
+Build the program, and start it in a window of at least 80 columns and 24 rows. It saves each change
+in the folder that you name, so use a new one for each afternoon.
+
+    stet build
+    tmp/main thursday --limit 2
+
+Press these keys, and type the words in quotes.
+
+| Keys | What they do |
+|-|-|
+| `a` "Ann" Enter Enter "recursion base case" Enter | Ann arrives, with no time to leave. |
+| `a` "Bo" Enter Enter "segfault in insert" Enter | So does Bo. |
+| `c` "my grade" Enter `p` | Bo has a second question, which is private. |
+| `a` "Cy" Enter "+15" Enter "base case" Enter | Cy must leave in 15 minutes. |
+
+At 2:00pm the screen looks like this, without its empty rows and its help.
+
+     2:00pm   clears at 2:20pm (20m)   pass limit 2   1 short of time (!)
+    ╭ Line · 0 answered, 0 withdrawn, 0 to follow up ──────────────────────────────╮
+    │  # Student         Question                        Min  Wait   Leaves Passed │
+    │  1 Ann             recursion base case               5    0m             0/2 │
+    │  2 Bo              segfault in insert                5    5m             0/2 │
+    │  3 Bo              [private] my grade                5   10m             0/2 │
+    │  4 Cy              base case                         5   15m  !2:15pm    0/2 │
+    ╰──────────────────────────────────────────────────────────────────────────────╯
+    ╭ Rescues, and merges that save time · press a number ─────────────────────────╮
+    │ 1 rescue, to wait 10m  Cy: base case                                         │
+    │ 2 saves 4m   recursion base case        Ann, Cy                              │
+    ╰──────────────────────────────────────────────────────────────────────────────╯
+    Entered a question from Cy.
+
+The `!` says that Cy won't be reached in time. The program proposes to move her up, or to answer her
+together with Ann. Press `2` to do the second.
+
+     2:00pm   clears at 2:16pm (16m)   pass limit 2
     ╭ Line · 0 answered, 0 withdrawn, 0 to follow up ──────────────────────────────╮
     │  # Student         Question                        Min  Wait   Leaves Passed │
     │  1 Huddle of 2                                       6    0m                 │
-    │    · Ann           recursion base case               5         3:30pm    0/2 │
-    │    · Cy            base case                         5         2:41pm    0/2 │
+    │    · Ann           recursion base case               5                   0/2 │
+    │    · Cy            base case                         5         2:15pm    0/2 │
     │  2 Bo              segfault in insert                5    6m             1/2 │
     │  3 Bo              [private] my grade                5   11m             1/2 │
-    │  4 Di              insert segfaults                  5  *16m  !2:41pm    0/2 │
     ╰──────────────────────────────────────────────────────────────────────────────╯
-    ╭ Merges that save time · press a number ──────────────────────────────────────╮
-    │ 1 saves 4m   segfault in insert         Bo, Di                               │
-    ╰──────────────────────────────────────────────────────────────────────────────╯
+    Huddled Ann, Cy.
 
-**Passed** is how often later arrivals will have gone ahead of that student, out of the limit. A `!`
-marks a student who must leave before their turn ends, or who is over the limit by an override. A `*`
-marks a question that's past the stop.
+Press Enter to call Ann and Cy in, and again when they've been answered. Press it twice more for Bo's
+first question. Then press `q` and `e` to end office hours, and `q` to quit. The program prints this:
 
-If the selected row cuts its name or its question, both are shown in full below the line, with any
-private mark. At 80 by 24 there's always room for 140 columns of them, and usually for much more.
+    Office hours: 3 answered, 0 withdrawn, 1 to follow up.
+    - Bo: [private] my grade
 
-## Running it
+## How the line works
 
-    stet build
-    tmp/main thursday --limit 2    # begins office hours, or carries on with them
-    tmp/main thursday --list       # prints the unanswered questions
+**Turns and huddles.** You answer one turn at a time, which is either a single question or a huddle
+of several. A question takes 5 minutes unless you say otherwise. A huddle takes as long as its longest
+question, and a minute more for each of the others. A private question is never in a huddle.
 
-Each change is saved in the folder `thursday`, and nothing is saved before the first. Use a new folder
-for each session. The screen is laid out for at least 80 columns and 24 rows.
+**Passes.** A turn passes a student when it goes ahead of one of their questions and holds someone
+else's later question. That's one pass, however many sit in the turn or join it. Above, Cy came after
+Bo, so her huddle passes him once. The Passed column counts the passes that a student has had and
+those that the line has in store, out of the limit. The limit is 3 unless `--limit` sets it, and a `!`
+in that column marks someone who is over it.
 
-What's printed at the end, by `--list` or after a failed save has the follow-up list, then any
-questions that are "Still open:", and last any that were "Withdrawn:", in the order that they were
-entered.
+**Running out of time.** A `!` in the Leaves column marks a student who must leave before their turn
+ends. You can also set a stop, which is when you mean to begin no more turns. A `*` marks a waiting
+question that's past the stop, because its turn would begin at or after that time. A waiting question
+is at risk if it's short of time in either way.
+
+**Being hurt.** A move is any change to the order or the huddles. It hurts a student in three cases:
+- Their turn would have ended before they must leave, and now it won't.
+- They already had to leave before it ended, and now they get fewer of its minutes.
+- It puts their question past the stop, and they would have had some of that turn.
+
+A move that hurts someone names them, and waits for `y`. One that takes someone over the limit waits
+for `o` instead, to override. Any other move is made at once.
+
+**Proposals.** The screen offers up to three moves that hurt nobody and need no override. A rescue
+moves a whole turn earlier, to the last place where a question in it is no longer at risk. A merge
+huddles questions that are alike, to save time. It drops back behind anyone whom it would hurt, and
+if one of its own questions would then wait longer, its row says so, as in "15m later for Ann".
+
+## Running an afternoon
+
+Add students as they arrive, and press Enter as each turn begins and ends. In between, accept
+proposals or arrange the line by hand.
 
 | Key | What it does |
 |-|-|
-| ↑ ↓ | Select a question, or a huddle's heading |
-| Enter | Call the next turn in. Press it again when that turn is answered |
-| `a` | Add a student. They may leave at `3:30`, `3pm` or `15:30`, or in `+45` minutes |
-| `c`, `e` | Add another question for the selected student, or edit the selected one |
-| Space | Pick up a question or a huddle. Then Space nests it in another turn, even the one that's in, or `b` puts it before a waiting one |
-| `1` `2` `3` | Accept a proposed rescue or merge |
-| `x` | Take a question out of its huddle, or break up the huddle |
-| `[` `]` | Move a turn earlier or later |
-| `r` | Rescue the selected question |
-| `t` | Set the time when you must stop, typed as a time to leave is. An empty box removes it |
-| `p` | Mark a question private, or unmark it |
-| `w`, `f` | Withdraw the selection, or put it on the follow-up list |
-| `l` | The student has left, so follow up all their open questions |
-| `u` | Undo, back to the latest question that was entered. Edit or withdraw one that was a mistake |
-| `q` | Then `e` ends office hours and shows the follow-up list, or `q` quits for now |
+| ↑ ↓ | Select a question, or a huddle's heading. |
+| Enter | Call the next turn in, or mark the turn that's in as answered. |
+| `a` | Add a student. They may leave at `3:30`, `3pm` or `15:30`, or in `+45` minutes. |
+| `c`, `e` | Add another question for the selected student, or edit the selected one. |
+| `1` `2` `3` | Accept a proposal. |
+| Space | Pick up a question or a huddle, and then select another turn. Space huddles them, and `b` puts it before that turn. |
+| `x` | Take a question out of its huddle, or break up the huddle. |
+| `[` `]` | Move a turn earlier or later. |
+| `r` | Rescue the selected question, even if that has to ask first, or say why it can't be done. |
+| `t` | Set the stop, which is typed as a time to leave is. An empty box removes it. |
+| `p` | Mark a question as private, or unmark it. |
+| `w`, `f` | Withdraw the selection, or put it on the follow-up list. |
+| `l` | Follow up all the open questions of a student who has left. |
+| `u` | Undo a change, as far back as the latest question that was entered. |
+| Esc | Close a form or a dialog, or put down what's been picked up. |
+| `q` | Then press `e` to end office hours, or `q` to quit for now. |
 
-Esc cancels a form, a box or a dialog, or puts down what's been picked up. A key with Alt is never a
-command. Where you're typing, Alt+B and Alt+F move over a word, and Alt+Backspace and Alt+D rub one
-out. A terminal can't always tell Alt from Esc with another key an instant later, so a key that comes
-within about 50 ms of Esc is taken as Alt and that key, and the Esc cancels nothing.
+A latecomer can join the turn that's in, and be answered with it. Pick up their question or huddle,
+and press Space on any row of that turn. That's a move like any other, but it's never proposed.
 
-A change hurts a question if its turn would then end after its student leaves, and either it would
-have ended in time, or they would now get fewer of its minutes. It also hurts a question if it puts
-it past the stop, unless its student would have got no minutes of that turn anyway. No proposal does
-any of that. A move that does names the students and waits for `y`, and one that breaks the limit
-waits for `o`, to override. NOTES.md says just what counts as a pass, and has the smaller rules.
-
-**Latecomers.** Pick up a waiting question or a whole huddle, and press Space on any row of the turn
-that's in. They join it, and are answered with it. The turn is as long as any such huddle, counted
-from when it was called in. Joining is a move, so it asks first if it would hurt anyone or break the
-limit, and a private question can't join or be joined. It's never proposed.
-
-**The stop.** A waiting question is past the stop if its turn would begin at or after that time,
-since you finish any turn that you begin. You're told if a question is past it as it's entered.
-Nothing happens by itself at the stop. You may stay late, so the waits, the `!` and the first two
-kinds of hurt take no account of it.
-
-**Rescues.** A waiting question is at risk if it's past the stop, or its student must leave before
-its turn ends. Its rescue moves its whole turn earlier, to the last place where it wouldn't be at
-risk. `r` makes that move like any other, or says why it can't. A rescue that hurts nobody and needs
-no override is proposed, above the merges. The student who leaves soonest comes first, those who can
-stay come last, and ties go to the question that was entered first. Two that make the same move are
-shown once. There are three proposals at most, and the best merge always keeps a row.
-
-**Merges.** A proposed huddle drops back behind anyone whom it would hurt. If one of its own questions
-would then wait longer, the row says so, as in "15m later for Ann". That's the question whose wait
-grows most, and a tie goes to the one that was entered first. Whenever two waiting turns are alike and
-don't clash, and putting either into the other by hand would save time with no dialog, at least one
-merge is proposed.
-
-**Problem numbers** keep different problems out of one proposal. A problem number is the digits that
-follow the word Q, question, problem or exercise, in any case, with or without a space. So "Q2", "q2b"
-and "Problem 2" all name 2, and "returns 0" and "seq2seq" name nothing. Two questions clash if each
-names a problem number and they have none in common. No proposal brings clashing questions together,
-even by way of a third, but you can huddle them by hand.
-
-That rule is all that the program knows about problems. "Q2a" and "Q2b" don't clash, nor do "Q2.1" and
-"Q2.3", or the Q2s of two assignments. "Problem #3", "ex. 3" and "question three" name nothing, and
-"Q2 and 3" names only 2. So different problems that are worded in those ways can still be proposed.
+If you quit before the end, the same command carries on where you left off. Ending puts every open
+question on the follow-up list. At any time, `tmp/main thursday --list` prints that list, then any
+questions that are still open, and last any that were withdrawn.
 
 ## Take care
-- **A proposal's number can change with the clock.** The proposals are worked out again each minute, so
-  if you've looked away, read the row again before you press its number.
-- **Joins can keep delaying a student who can stay.** A turn is one pass however many join it, and
-  someone with no time to leave isn't hurt by waiting, so nothing asks unless it puts them past the
-  stop.
-- **Anyone at your screen can read a private question.** The mark keeps it out of huddles, but its
-  words and its student's name are shown like any others, and are printed even if it's withdrawn.
+
+- **One Enter too many marks a turn as answered.** Press `u` at once, since it can't be undone after
+  another question is entered. The same goes for a letter that you type with no form open.
+- **A proposal's number can change each minute.** Read its row again before you press the number.
+- **Likeness is a guess from the words, and can be wrong both ways.** "I'm stuck on heaps" is proposed
+  with "I'm stuck on git", and "heaps" isn't proposed with "priority queues". Questions that name
+  different problems, such as "Q2" and "Problem 3", clash and are kept apart, but "Problem #3" and
+  "ex. 3" aren't understood. You can huddle any of them by hand.
+- **A notice or a proposal's row with many long names is cut, with no count.** A merge may gather more
+  students than it shows. The line's own rows have them all.
+- **Joining a turn that has run over can clear a `!` without asking.** The turn still runs from when
+  it was called in, so it may be expected to end at once.
+- **Joins can keep delaying a student who can stay.** The turn is one pass, and waiting doesn't count
+  as being hurt, so nothing asks unless it puts them past the stop.
+- **Two students of one name can both be on the follow-up list,** since a name is free again once its
+  student is out of the line. Add an initial to the second.
+- **Anyone at your screen can read a private question.** It's printed too, even if it was withdrawn.
+- **A very long line is slow.** A change takes about 3 ms with 20 students who have two questions
+  each, up to 0.5 s with 100, and 1 to 6 s with 200. It can take 15 s if 100 students have five
+  questions each and are all at the limit.
+
+NOTES.md has the finer rules.
 
 ## What's proved
-These rules hold for every change to the line except undo. Undo takes `u`, and is proved to bring back
-just the line as it was before the last change, even if that line was overridden. It never removes a
-question.
 
-Where a rule names a key, it's proved what the key's action does, and that no other key sets it off.
-That the key itself does is only tested. Most of the claims are in src/office.stet, src/app.stet and
-src/view.stet.
+These hold for every change except undo, which is proved to bring back just the line from before the
+last change, and never to remove a question. Where a key is named, it's proved what its action does,
+and that no other key sets that off.
 
-- **Privacy.** A private question is never in a huddle, whether it's waiting or has been called in.
-  Its mark changes only by `p` while it's selected, or by its own form. Outside a huddle `p` does
-  change it, and a form that's saved gives its question the mark that was ticked.
-- **The limit.** A student goes over the limit, or further over it, only when `o` is pressed, and one
-  press makes one change. That counts the passes they've had and those that the line has in store.
-  A turn is one pass, however many later arrivals sit in it or join it. A call or a join records a
-  pass for just the students whom that turn passes, and hadn't passed already.
-- **No question is lost.** Saving a form for a new one puts it in the line, or says what's wrong.
-  None is dropped, and one that's settled stays so. Only `w` while it's selected withdraws it, only
-  Enter after a call answers it, and only its own form rewords it. Ending puts every open question
-  on the follow-up list.
-- **The follow-up list** has each of its questions once, with the student's name, the words and any
-  private mark, and has no others. What's printed at the end, or by `--list`, has every question that
-  wasn't answered, exactly once: that whole list, the open ones, and then the withdrawn ones in the
-  order that they were entered.
-- **The order.** A new order puts each question in the turn that it was given, with or without an
-  override. A call brings in the whole front turn, and nobody else.
-- **Joining** brings in just the questions that were picked up, and sends nobody out. Every other
-  question keeps its place, and so its order and its huddle. A join that breaks no rule and hurts
-  nobody is made at once, and no other is made without `y` or `o`. The turn still runs from when it
-  was called in. Accepting a proposal never brings a question in.
-- **The estimates.** A waiting question starts when the turns ahead of it end, and is too late just
-  if its student leaves before its own turn ends. It's past the stop just if it starts at or after
-  that time. No estimate is left over from an earlier line.
-- **Part of a turn.** No proposal delays a student's turn if, by those estimates, they'd have had some
-  of it and would then have to leave before it ends. Nor does a move, until `y` or `o` is pressed.
-- **The stop.** If a turn would begin before the stop, and before its student must leave, no proposal
-  puts it past the stop, and no move does until `y` or `o` is pressed. That the dialog names the
-  student is only tested. The stop changes only by its own box, which changes no question.
-- **Merges.** By those estimates, each proposed merge saves the time that it says, needs no override,
-  and makes nobody miss a turn. It comes with a warning just if one of its own questions would wait
-  longer, and that gives the one whose wait grows most, and by how much. Drawing the warning is only
-  tested. All that is for the line as it stands, in the minute that it's shown. Only the timer moves
-  the clock, so a key doesn't change the proposals before it accepts one.
-- **Rescues.** In the same way, each proposed rescue takes its question out of risk, by moving its
-  turn to the last place that will do. The turn then begins when the proposal says. It hurts nobody,
-  needs no override and changes no huddle. If any question has such a rescue, the first proposal is
-  a rescue.
-- **Different problems.** No proposal puts two clashing questions in one turn, unless they were in
-  one already. Reading the problem numbers from their words is only tested.
+- **Privacy.** A private question is never in a huddle. Only `p` or its own form changes its mark.
+- **The limit.** A student goes over the limit, or further over it, only by `o`, and one press makes
+  one move. Calling or joining a turn records a pass for just those whom it passes and hadn't yet.
+- **No question is lost.** Saving a new question's form puts it in the line, or says what's wrong. Only
+  `w` withdraws it, only Enter after a call or a join answers it, and only its own form rewords it.
+  Once it's settled it stays so, and ending puts every open question on the follow-up list.
+- **What's printed** has every question that wasn't answered exactly once, with its student's name and
+  any private mark.
+- **Moves.** A new order puts each question in the turn that it was given. A call brings in just the
+  front turn. A join brings in just what was picked up, and everyone else keeps their place.
+- **Asking first.** If a student would have had some of their turn, no move puts it past the stop, or
+  delays it so that they must leave before it ends, until `y` or `o` is pressed. A join that hurts
+  nobody and breaks no rule is made at once, and no other is. Accepting a proposal never makes a join.
+- **The estimates.** Each waiting turn begins when those ahead of it end, and being at risk is worked
+  out from that as described above. No estimate or proposal is left over from an earlier line or
+  minute, and only its own box changes the stop.
+- **Proposals** hurt nobody, need no override, and bring no clashing questions together. A merge saves
+  the time that it says, and knows which of its questions it delays most, and by how much. A rescue
+  takes its question out of risk at the last place that will do, has the wait that it says, and changes
+  no huddle. If any question has such a rescue, the first proposal is a rescue.
 - **Saving.** Whenever the program saves, the latest change has been written or the screen is given a
-  warning. What's written reads back as the same line. That supposes that nothing else touches the
-  file: the program doesn't notice if it's removed or replaced while the line is open.
+  warning. What's written reads back as the same line, if nothing else touches the file.
 
-The program checks every new order and every join against privacy and the limit, and tries every
-proposal to see whom it would hurt. It's proved that those checks refuse just what breaks a rule, and
-that a refused order or join changes nothing. A saved file is checked as it's read, for a private
-question in a huddle and for an open question after the end. It can't be checked against the limit,
-since it doesn't record overrides.
-
-The proofs are about calls that finish. They don't rule out a panic, which undoes that key.
+The program checks every move against privacy and the limit, and tries every proposal to see whom it
+would hurt. It's proved that those checks refuse just what breaks a rule, and that a refused move
+changes nothing. The proofs are about calls that finish, so they don't rule out a panic, which undoes
+that key. Most of the claims are in src/office.stet, src/office/, src/app.stet and src/view.stet.
 
 ## What's only tested
-- Drawing the screen, including the follow-up list, the dialog's list of who would be hurt and the
-  selection's full text, and that a key acts on the row that's shown as selected.
-- That no key with Alt changes the line or closes a form. Every ASCII key and each that moves the
-  cursor is tried, on every screen.
-- That a move doesn't ask about someone who would lose no minutes.
-- Working out the new order from a move's keys. That's tried for every line of four questions.
-- That a merge is proposed whenever one could be made by hand, that its questions are alike, and that
-  the huddle shown is the one made. Not every harmless merge is shown.
-- That the screen's clock keeps time.
-- The order of the proposals, that no move is shown twice, and that the best merge keeps a row.
-- That `r` makes the selected question's rescue, or says why it can't.
-- The words that the dialog and the refusals use for the turn that's in.
-- That a join which would hurt someone opens the dialog, that the screen says who joined, and that
-  the selection follows them.
-- The stop's marks and count, and the notice about a new question.
-- That the words and numbers typed in a form or the stop's box are what's entered, and reading
-  times.
-- That `l` follows up the selected student's questions.
-- When the program saves and prints, that it reads the file that it wrote, that the warning fits on
-  the screen, and that the file outlasts kills, power cuts and a full disk.
 
-src/app.tests plays generated afternoons, with edits, stops, rescues, joins, overrides, undos and
-restarts, in front of an observer that keeps its own notes of every question, pass and minute, and
-finds the rescues for itself (src/observer.tests).
+- **The screen.** Tests check what's drawn, including the marks, the warnings and the names in a
+  dialog, and that the clock keeps time.
+- **The keys.** Tests check that each key does its action, on the row that's shown as selected, that
+  what's typed is what's entered, and that no key with Alt changes the line or closes a form. What `l`
+  and `r` do is only tested, and so is working out the new order that a key asks for.
+- **Finding proposals.** Tests check likeness, reading problem numbers, the order of the proposals, and
+  that a merge is proposed whenever two alike turns could be huddled harmlessly to save time.
+- **The saved file.** Tests check when the program saves and prints, and that the file outlasts kills,
+  power cuts and a full disk.
 
-A change takes about 3 ms with 20 students and two questions each, 0.15 s with 100 students, and
-about 1 s with 200. If nobody has a minute to spare, those last two are 0.5 s and 6 s. Most of that
-is the search for merges, which is slowest when everyone has several questions and is at the limit:
-100 such students take 0.5 s with two questions each, and up to 15 s with five.
+Generated afternoons are also played in front of an observer, which keeps its own notes of every
+question, pass and minute, and the example above is run as it's shown. To check it all, run
+`stet prove --thorough` and `stet test --thorough --scripts`.

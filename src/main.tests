@@ -40,6 +40,29 @@ fn listed() -> Text { run_command("thursday --list").stdout }
 
 // **Starting, running and quitting**
 
+const readme: [u8] = embed "../README.md"
+
+// README.md indents each screen, and leaves out its empty rows and its two rows of help.
+fn is_in_readme(program: HostProcess) -> Bool {
+  rows = screen(program).lines().first_items(22).filter(row => not row.replace("│", "").is_blank())
+  readme.contains("\n\n{rows.map(row => "    {row}\n").join("")}\n")
+}
+
+test "README.md's example runs as shown" with scenarios {
+  scenarios.run(main, autostart: false, () => {
+    _ = tasks.sleep(5h)  // The simulated day begins at 9:00am.
+    program = open("thursday --limit 2")
+    program.type_text("aAnn\r\rrecursion base case\raBo\r\rsegfault in insert\rcmy grade\rp")
+    press(program, "aCy\r+15\rbase case\r", "from Cy")
+    expect is_in_readme(program)
+    press(program, "2", "Huddled Ann, Cy.")
+    expect is_in_readme(program)
+    program.type_text("\r\r\r\rqeq")
+    expect program.wait_for_exit(5s) == 0
+    expect screen(program).contains("1 to follow up.") and is_in_readme(program)
+  })
+}
+
 test "it says so if there's no terminal, or nothing to list" with scenarios {
   scenarios.run(main, autostart: false, () => {
     unattended = run_command("thursday")

@@ -12,6 +12,12 @@ test "filler, or one word of two, isn't enough" {
   expect not are_alike("how do I", "how do I") and not are_alike("?", "heaps")
 }
 
+// README.md warns of these.
+test "likeness can be wrong both ways" {
+  expect are_alike("I'm stuck on heaps", "I'm stuck on git")
+  expect not are_alike("heaps", "priority queues")
+}
+
 test "a problem number follows one of four words, in any case, with or without a space" {
   word = each("q", "Q", "question", "QUESTION", "Problem", "exercise")
   gap = each("", " ", "  ", "\u{a0}")
